@@ -1,0 +1,16 @@
+# Notes
+
+## Open questions for the owner
+1. **Which measure is the relatedness limit in?** We use kinship, which is the inbreeding that the pair's cub would have: 1/4 for siblings, 1/8 for half siblings and 1/16 for first cousins. The "coefficient of relationship" is about twice that, so a limit that's meant in those terms has to be halved. A pair that's exactly at the limit isn't over it.
+2. **Are the listed fathers equally likely?** We assume so in scores and founder contributions. Refusals don't depend on it.
+3. **Is an unrecorded parent related to anyone?** We assume not, as studbooks do for wild animals. So an empty list of fathers means a wild father, and not "any male". If he may have been in the studbook, the candidates have to be listed.
+4. **Can a mother be uncertain?** The spec only gives rules for fathers, so a mother is either known or unrecorded.
+
+## What must always hold
+1. We're never advised to pair two pandas who'd be over our relatedness limit, whichever of the listed fathers are the real ones.
+2. When we're told that a pair is over the limit, it really is, with the fathers that we're shown.
+3. The founder contributions to each panda are exact fractions that add up to one.
+4. A pedigree that makes a panda its own ancestor is rejected, and we're shown the loop.
+5. Each pair is the best one left for rare family lines, once the cubs of the earlier pairs are counted.
+6. Each pair is a female and a male who are available, are of breeding age and can meet, and nobody is booked more often than we allow.
+7. The ancestors that are listed behind a score account for all of it.
