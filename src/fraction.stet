@@ -1,0 +1,85 @@
+// Exact fractions that are zero or more. Their parts can be of any size, since each generation of a
+// pedigree at least doubles a denominator.
+
+import big { Nat }
+
+// An exact fraction. Those that the library returns are in lowest terms.
+pub data Fraction { numerator: Nat, denominator: Nat } where not denominator.is_zero()
+
+pub Fraction is Shown {
+  fn text(self) -> Text { @to_text() }
+}
+
+// Writes the fraction exactly, as in "3/16". A whole number has no denominator.
+export fn Fraction.to_text(self) -> Text {
+  if @denominator.to_u64() == 1 { "{@numerator}" } else { "{@numerator}/{@denominator}" }
+}
+
+// Returns the nearest floating-point number, for display.
+export fn Fraction.to_double(self) -> F64 {
+  @numerator.to_integer().divide_to_float(@denominator.to_integer()) else F64.infinity()
+}
+
+pub fn Fraction.new(numerator: Int, denominator: Int = 1) -> Fraction {
+  require numerator >= 0, denominator > 0
+
+  Fraction.reduced(Nat.from_u64(u64(numerator)), Nat.from_u64(u64(denominator)))
+}
+
+// Returns the fraction in lowest terms, so that `==` compares values.
+pub fn Fraction.reduced(numerator: Nat, denominator: Nat) -> Fraction {
+  require not denominator.is_zero()
+
+  claim result.numerator.value() * denominator.value()
+    == numerator.value() * result.denominator.value()
+
+  common = numerator.gcd(denominator)
+  Fraction { numerator: cancel(numerator, common), denominator: cancel(denominator, common) }
+}
+
+fn cancel(number: Nat, factor: Nat) -> Nat {
+  claim result.value() * factor.value() == number.value()
+
+  exact_quotient(number, factor) else panic("a common divisor leaves no remainder")
+}
+
+// Returns none unless the divisor goes into the number evenly.
+pub fn exact_quotient(number: Nat, divisor: Nat) -> Nat? {
+  claim if result is some(quotient) { quotient.value() * divisor.value() == number.value() }
+
+  division = try number.long_div_rem(divisor)
+  if division.remainder.is_zero() { division.quotient } else { none }
+}
+
+pub fn Fraction.is_zero(self) -> Bool { @numerator.is_zero() }
+
+pub fn Fraction.is_below(self, other: Fraction) -> Bool {
+  @numerator.mul(other.denominator).compare(other.numerator.mul(@denominator)) < 0
+}
+
+pub fn Fraction.plus(self, other: Fraction) -> Fraction {
+  numerator = @numerator.mul(other.denominator).add(other.numerator.mul(@denominator))
+  Fraction.reduced(numerator, @denominator.mul(other.denominator))
+}
+
+// Returns none if the difference would be negative.
+pub fn Fraction.minus(self, other: Fraction) -> Fraction? {
+  numerator = try @numerator.mul(other.denominator).checked_sub(other.numerator.mul(@denominator))
+  Fraction.reduced(numerator, @denominator.mul(other.denominator))
+}
+
+pub fn Fraction.times(self, other: Fraction) -> Fraction {
+  Fraction.reduced(@numerator.mul(other.numerator), @denominator.mul(other.denominator))
+}
+
+pub fn Fraction.divided_by(self, divisor: Int) -> Fraction {
+  require divisor > 0
+
+  Fraction.reduced(@numerator, @denominator.mul(Nat.from_u64(u64(divisor))))
+}
+
+pub fn sum(fractions: [Fraction]) -> Fraction {
+  var total = Fraction(0)
+  for fraction in fractions { total = total.plus(fraction) }
+  total
+}
