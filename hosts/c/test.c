@@ -1,0 +1,54 @@
+// Calls each export from C, as a studbook program would, and frees all that it's given.
+#include "panda.h"
+
+#include <assert.h>
+#include <string.h>
+
+#define COUNT(array) (sizeof(array) / sizeof *(array))
+#define FEMALE(number) .id = number, .sex = panda_Sex_female, .status = panda_Status_available, .age = 9
+#define MALE(number) .id = number, .sex = panda_Sex_male, .status = panda_Status_available, .age = 9
+#define MOTHER(number) .mother = {.is_some = true, .value = number}
+#define FATHERS(...) \
+  .fathers = {.data = (int64_t[]){__VA_ARGS__}, .size = COUNT(((int64_t[]){__VA_ARGS__}))}
+
+// Compares a text from the library, and frees it.
+static bool text_is(panda_Text text, const char *expected) {
+  bool is_same = text.size == strlen(expected) && memcmp(text.data, expected, text.size) == 0;
+  panda_drop_Text(&text);
+  return is_same;
+}
+
+// #5 and #6 are half siblings if #3 is the father of both.
+static panda_Studbook open_studbook(void) {
+  panda_Animal animals[] = {
+      {MALE(6), MOTHER(2), FATHERS(3, 4)},
+      {FEMALE(5), MOTHER(1), FATHERS(3)},
+      {FEMALE(1)}, {FEMALE(2)}, {MALE(3)}, {MALE(4)},
+  };
+  panda_StudbookOrProblem opened = panda_Studbook_new((panda_AnimalSlice){animals, COUNT(animals)});
+  assert(opened.kind == panda_StudbookOrProblem_ok);
+
+  // The studbook has its own copy, so the caller is free to change these.
+  animals[0].fathers.data[0] = 99;
+  return opened.ok;
+}
+
+static void test_loop_is_shown(void) {
+  panda_Animal animals[] = {{FEMALE(1), FATHERS(2, 3)}, {MALE(2)}, {MALE(3), MOTHER(1)}};
+  panda_StudbookOrProblem opened = panda_Studbook_new((panda_AnimalSlice){animals, COUNT(animals)});
+  assert(opened.kind == panda_StudbookOrProblem_failed);
+  assert(opened.failed.kind == panda_Problem_own_ancestor);
+
+  panda_IntList loop = opened.failed.own_ancestor;
+  assert(loop.size == 3 && loop.data[0] == 1 && loop.data[1] == 3 && loop.data[2] == 1);
+  assert(text_is(panda_Problem_message(&opened.failed),
+                 "an animal is its own ancestor: #1, child of #3, child of #1"));
+  panda_drop_Problem(&opened.failed);
+}
+
+int main(void) {
+  test_loop_is_shown();
+
+  panda_Studbook studbook = open_studbook();
+  panda_drop_Studbook(&studbook);
+}

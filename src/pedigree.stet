@@ -1,0 +1,114 @@
+// Checks the caller's records, and puts them in order with parents first.
+
+import graph
+import ./problem { ParentLink, Problem }
+import ./tree { Parents, Tree }
+
+pub type Sex = unknown | female | male
+
+pub type Status =
+  // Dead, or no longer in the managed population. It only counts as an ancestor.
+  | gone
+  // In the population, but not to be paired this season.
+  | resting
+  // In the population, and may be paired.
+  | available
+
+// One animal's record in the studbook.
+pub data Animal {
+  // Its studbook number.
+  id: Int,
+  sex: Sex,
+  status: Status,
+  // In whole years. It's only read if the animal is available.
+  age: Int,
+  // The caller's own number for the place where it lives.
+  location: Int,
+  // None if she's wild or unrecorded, and so taken to be related to nobody else.
+  mother: Int?,
+  // Every male who may be the father, each as likely as the others. Empty if he's wild or
+  // unrecorded, and so taken to be related to nobody else.
+  fathers: List<Int>,
+}
+
+fn Animal.parent_ids(self) -> List<Int> {
+  if @mother is some(mother) { [mother] + @fathers } else { @fathers }
+}
+
+// Records that make sense together. `animals` and `tree` share their positions.
+pub type Pedigree {
+  pub readonly animals: List<Animal>,
+  pub readonly tree: Tree,
+  positions: Map<Int, Size>,
+}
+
+pub fn Pedigree.new(records: [Animal]) -> Pedigree fails Problem {
+  // Sorting first keeps every answer independent of the order of the caller's records.
+  animals = parents_first(records.sorted_by(animal => animal.id))
+  positions = positions_by_id(animals)
+
+  var parents = List<Parents>()
+  for animal in animals {
+    if animal.status is :available and animal.age < 0 { fail :negative_age(animal.id) }
+    found = find_parents(animal, positions)
+    check_parents(animal.id, found, animals)
+    parents.push(found)
+  }
+
+  Pedigree { animals, tree: Tree { parents }, positions }
+}
+
+fn positions_by_id(animals: [Animal]) -> Map<Int, Size> fails Problem {
+  var positions = Map<Int, Size>()
+  for position, animal in animals {
+    if positions.has(animal.id) { fail :repeated_id(animal.id) }
+    positions[animal.id] = position
+  }
+
+  positions
+}
+
+// Every listed father counts here. A loop leaves each animal by just one of its parents, so there's
+// always a choice of fathers that would make it real.
+fn parents_first(animals: [Animal]) -> List<Animal> fails Problem {
+  positions = positions_by_id(animals)
+  var links = List<(Int, Int)>()
+  for position, animal in animals {
+    for parent in animal.parent_ids() {
+      links.push((position, find_parent(animal.id, parent, positions)))
+    }
+  }
+
+  descent = graph.Graph.from_edges(animals.size, links) else panic("over 2^30 animals or parents")
+  order = descent.reverse_toposort() catch cycle {
+    ids = cycle.nodes.map(node => animals[node].id)
+    fail :own_ancestor(ids + [ids[0]])
+  }
+
+  order.map(node => animals[node])
+}
+
+fn find_parent(cub: Int, parent: Int, positions: Map<Int, Size>) -> Size fails Problem {
+  positions.get(parent) else fail :missing_parent(ParentLink { cub, parent })
+}
+
+fn find_parents(animal: Animal, positions: Map<Int, Size>) -> Parents fails Problem {
+  Parents {
+    mother: if animal.mother is some(id) { find_parent(animal.id, id, positions) } else { none },
+    fathers: animal.fathers.map(id => find_parent(animal.id, id, positions)),
+  }
+}
+
+fn check_parents(cub: Int, parents: Parents, animals: [Animal]) fails Problem {
+  if parents.mother is some(mother) and animals[mother].sex is not :female {
+    fail :mother_not_female(ParentLink { cub, parent: animals[mother].id })
+  }
+
+  for at, father in parents.fathers {
+    link = ParentLink { cub, parent: animals[father].id }
+    if animals[father].sex is not :male { fail :father_not_male(link) }
+
+    // A repeat may be a mistyped number for another male, who would then go unchecked.
+    if parents.fathers[..at].has(father) { fail :repeated_father(link) }
+  }
+}

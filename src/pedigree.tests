@@ -1,0 +1,72 @@
+import /tests/herds { female, male, random_herd }
+
+expect Pedigree([]).animals.is_empty()
+expect Pedigree([female(1), male(1)]) fails :repeated_id(1)
+expect Pedigree([female(1, 9)]) fails :missing_parent(ParentLink { cub: 1, parent: 9 })
+
+test "parents have to be of the right sex, and listed once" {
+  link = ParentLink { cub: 2, parent: 1 }
+  expect problem_with([male(1), male(2, 1)]) == :mother_not_female(link)
+  expect problem_with([female(1), male(2, none, [1])]) == :father_not_male(link)
+  expect problem_with([male(1), male(2, none, [1, 1])]) == :repeated_father(link)
+}
+
+test "only an available animal needs an age" {
+  expect Pedigree([Animal { ..male(1), age: -1 }]) fails :negative_age(1)
+  expect problem_with([Animal { ..male(1), age: -1, status: :gone }]) is none
+}
+
+test "an animal can't be its own parent, whatever its sex" {
+  expect problem_with([each(female(1, 1), male(1, 1), male(1, none, [1]))]) == :own_ancestor([1, 1])
+}
+
+test "a loop through a possible father is shown without the animals that descend from it" {
+  herd = [female(1, 3), male(2), female(3, none, [2, 5]), female(4, 3), male(5, 4)]
+  expect problem_with(herd)?.message()
+    == "an animal is its own ancestor: #3, child of #5, child of #4, child of #3"
+}
+
+test "one more father is rejected just if he closes a loop" (seed: u64, cub_at: u8, father_at: u8) {
+  var herd = random_herd(seed, 12)
+  cub = herd[cub_at % 12].id
+  father = herd[father_at % 12].id
+  if herd[father_at % 12].sex is not :male or lists_parent(herd, cub, father) { return }
+
+  var line = Set.of([cub])
+  for animal in herd {
+    if line.any(id => lists_parent(herd, animal.id, id)) { line.add(animal.id) }
+  }
+
+  herd[cub_at % 12].fathers.push(father)
+  if not line.has(father) {
+    expect problem_with(herd) is none
+    return
+  }
+
+  some(:own_ancestor(ids)) = problem_with(herd) else panic("the loop wasn't found")
+  expect ids.size >= 2 and ids.first() == ids.last()
+  for at in 1..ids.size { expect lists_parent(herd, ids[at - 1], ids[at]) }
+}
+
+test "the tree has each record's parents, whatever order they came in" (seed: u64) {
+  herd = random_herd(seed, 12)
+  pedigree = Pedigree(herd)
+  expect pedigree == Pedigree(herd.reversed())
+  expect pedigree.animals.sorted_by(animal => animal.id) == herd.sorted_by(animal => animal.id)
+
+  ids = pedigree.animals.map(animal => animal.id)
+  for position, animal in pedigree.animals {
+    parents = pedigree.tree.parents[position]
+    expect parents.mother.map(mother => ids[mother]) == animal.mother
+    expect parents.fathers.map(father => ids[father]) == animal.fathers
+  }
+}
+
+fn problem_with(herd: [Animal]) -> Problem? {
+  _ = Pedigree(herd) catch problem { return problem }
+  none
+}
+
+fn lists_parent(herd: [Animal], cub: Int, parent: Int) -> Bool {
+  herd.any(animal => animal.id == cub and (animal.mother == parent or animal.fathers.has(parent)))
+}

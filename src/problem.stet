@@ -1,0 +1,34 @@
+// The ways in which a caller's records or questions can be wrong.
+
+// A record's mention of its mother, or of a possible father.
+pub data ParentLink { cub: Int, parent: Int }
+
+// Why a call was rejected. Animals are named by their studbook numbers.
+pub type Problem =
+  | repeated_id(Int)
+  | missing_parent(ParentLink)
+  // Each animal lists the next as a parent, and the last is the first one again.
+  | own_ancestor(List<Int>)
+  | mother_not_female(ParentLink)
+  | father_not_male(ParentLink)
+  | repeated_father(ParentLink)
+  | negative_age(Int)
+
+pub Problem is Shown {
+  fn text(self) -> Text { @message() }
+}
+
+// Describes the problem in English.
+export fn Problem.message(self) -> Text {
+  match self {
+    :repeated_id(id) => "#{id} has more than one record"
+    :missing_parent(link) => "#{link.cub} lists #{link.parent} as a parent, who has no record"
+    :own_ancestor(ids) => {
+      "an animal is its own ancestor: " + ids.map(id => "#{id}").join(", child of ")
+    }
+    :mother_not_female(link) => "#{link.cub} lists #{link.parent} as its mother, who isn't female"
+    :father_not_male(link) => "#{link.cub} lists #{link.parent} as a father, who isn't male"
+    :repeated_father(link) => "#{link.cub} lists #{link.parent} as a father more than once"
+    :negative_age(id) => "#{id} is available for breeding, but has a negative age"
+  }
+}

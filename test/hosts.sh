@@ -1,0 +1,13 @@
+#!/bin/sh
+# Builds the library for C, and runs its callers. It runs in the package's folder.
+set -eu
+
+stet build --lib c panda.stet -o dist/c
+
+compile() {
+  cc -O2 -Wall -Wextra -Werror -iquote dist/c "hosts/c/$1.c" dist/c/panda_rt.c dist/c/libpanda.a \
+    -pthread -o "dist/$1"
+}
+
+compile test
+dist/test
