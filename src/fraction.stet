@@ -83,3 +83,21 @@ pub fn sum(fractions: [Fraction]) -> Fraction {
   for fraction in fractions { total = total.plus(fraction) }
   total
 }
+
+// Whether the fractions add up to exactly `numerator / denominator`.
+pub spec fn sums_to(fractions: [Fraction], numerator: Int, denominator: Int) -> Bool {
+  (above, below) = unreduced_sum(fractions)
+  above * denominator == numerator * below
+}
+
+// The numerator and the denominator of a sum, by the rule a/b + c/d = (ad + cb)/bd.
+pub spec fn unreduced_sum(fractions: [Fraction]) -> (Int, Int) {
+  claim result.1 > 0
+
+  last = fractions.last() else return (0, 1)
+  (above, below) = unreduced_sum(fractions[..fractions.size - 1])
+  (
+    above * last.denominator.value() + last.numerator.value() * below,
+    below * last.denominator.value(),
+  )
+}

@@ -58,6 +58,20 @@ pub fn Pedigree.new(records: [Animal]) -> Pedigree fails Problem {
   Pedigree { animals, tree: Tree { parents }, positions }
 }
 
+pub fn Pedigree.position(self, id: Int) -> Size fails Problem {
+  @positions.get(id) else fail :unknown_animal(id)
+}
+
+// Returns the positions of the living population.
+pub fn Pedigree.population(self) -> List<Size> {
+  var members = List<Size>()
+  for position, animal in @animals {
+    if animal.status is not :gone { members.push(position) }
+  }
+
+  members
+}
+
 fn positions_by_id(animals: [Animal]) -> Map<Int, Size> fails Problem {
   var positions = Map<Int, Size>()
   for position, animal in animals {

@@ -13,6 +13,7 @@ pub type Problem =
   | father_not_male(ParentLink)
   | repeated_father(ParentLink)
   | negative_age(Int)
+  | unknown_animal(Int)
 
 pub Problem is Shown {
   fn text(self) -> Text { @message() }
@@ -30,5 +31,6 @@ export fn Problem.message(self) -> Text {
     :father_not_male(link) => "#{link.cub} lists #{link.parent} as a father, who isn't male"
     :repeated_father(link) => "#{link.cub} lists #{link.parent} as a father more than once"
     :negative_age(id) => "#{id} is available for breeding, but has a negative age"
+    :unknown_animal(id) => "#{id} has no record"
   }
 }

@@ -46,9 +46,29 @@ static void test_loop_is_shown(void) {
   panda_drop_Problem(&opened.failed);
 }
 
+static void test_founders(const panda_Studbook *studbook) {
+  panda_ContributionListOrProblem found = panda_Studbook_founders_of(studbook, 6);
+  assert(found.kind == panda_ContributionListOrProblem_ok && found.ok.size == 3);
+  const panda_Contribution *last = &found.ok.data[2];
+  assert(last->founder.kind == panda_Founder_animal && last->founder.animal == 4);
+  assert(text_is(panda_Fraction_to_text(&last->share), "1/4"));
+  assert(panda_Fraction_to_double(&last->share) == 0.25);
+  panda_drop_ContributionList(&found.ok);
+
+  found = panda_Studbook_founders_of(studbook, 7);
+  assert(found.kind == panda_ContributionListOrProblem_failed);
+  assert(text_is(panda_Problem_message(&found.failed), "#7 has no record"));
+  panda_drop_Problem(&found.failed);
+
+  panda_ContributionList population = panda_Studbook_population_founders(studbook);
+  assert(population.size == 4 && text_is(panda_Fraction_to_text(&population.data[3].share), "5/24"));
+  panda_drop_ContributionList(&population);
+}
+
 int main(void) {
   test_loop_is_shown();
 
   panda_Studbook studbook = open_studbook();
+  test_founders(&studbook);
   panda_drop_Studbook(&studbook);
 }

@@ -1,0 +1,41 @@
+// A slow, plain version of the genetics, which shares no logic with the library. It spells out each
+// choice of fathers as a "world", and counts in whole numbers. It's for herds of up to 12 animals,
+// with parents listed first.
+
+import /src/founders { Founder }
+import /src/pedigree { Animal }
+
+// This stands for 1, and can be halved as often as such a herd needs.
+pub const whole = 1 << 24
+
+// The herd, with at most one father for each animal.
+pub type World = List<Animal>
+
+pub fn worlds(herd: [Animal]) -> List<World> {
+  var found: List<World> = [[]]
+  for animal in herd {
+    var versions = animal.fathers.map(father => Animal { ..animal, fathers: [father] })
+    if versions.is_empty() { versions.push(animal) }
+    found = found.flat_map(world => versions.map(version => world + [version]))
+  }
+
+  found
+}
+
+fn place(world: World, id: Int) -> Int {
+  world.find_where(animal => animal.id == id) else panic("the herd has no #{id}")
+}
+
+pub fn contribution(world: World, founder: Founder, id: Int) -> Int {
+  animal = world[place(world, id)]
+  if animal.mother is none and animal.fathers.is_empty() {
+    return if founder == :animal(id) { whole } else { 0 }
+  }
+
+  var both = 0
+  if animal.mother is some(mother) { both += contribution(world, founder, mother) }
+  if animal.fathers.first() is some(father) { both += contribution(world, founder, father) }
+  if animal.mother is none and founder == :mother_of(id) { both += whole }
+  if animal.fathers.is_empty() and founder == :father_of(id) { both += whole }
+  both / 2
+}
