@@ -1,28 +1,34 @@
 // Breeding advice from a panda studbook, for a caller in C.
 
 import ./src/founders { Contribution, sum_to_one }
+import ./src/kinship { Ancestry, Relationship }
 import ./src/pedigree { Animal, Pedigree }
 import ./src/problem { Problem }
 
 // A checked copy of the caller's records. Nothing changes it, so make another when they change.
-pub type Studbook { pedigree: Pedigree }
+pub type Studbook { ancestry: Ancestry }
 
 // Checks the records, which may be in any order.
 export fn Studbook.new(animals: [Animal]) -> Studbook fails Problem {
-  Studbook { pedigree: Pedigree(animals) }
+  Studbook { ancestry: Ancestry(Pedigree(animals)) }
 }
 
 // Returns what each of an animal's founders contributed to it.
 export fn Studbook.founders_of(self, id: Int) -> List<Contribution> fails Problem {
   claim if succeeds { sum_to_one(result) }
 
-  founders.of_group(@pedigree, [@pedigree.position(id)])
+  founders.of_group(@ancestry.pedigree, [@ancestry.pedigree.position(id)])
 }
 
 // Returns what each founder contributed to the living population. The small shares are the rare
 // lines, and a line that has died out isn't listed.
 export fn Studbook.population_founders(self) -> List<Contribution> {
-  claim @pedigree.population().is_empty() or sum_to_one(result)
+  claim @ancestry.pedigree.population().is_empty() or sum_to_one(result)
 
-  founders.of_group(@pedigree, @pedigree.population())
+  founders.of_group(@ancestry.pedigree, @ancestry.pedigree.population())
+}
+
+// Returns the expected kinship of any two animals, and the ancestors that it comes from.
+export fn Studbook.relationship(self, one: Int, other: Int) -> Relationship fails Problem {
+  @ancestry.relationship(@ancestry.pedigree.position(one), @ancestry.pedigree.position(other))
 }

@@ -39,3 +39,22 @@ pub fn contribution(world: World, founder: Founder, id: Int) -> Int {
   if animal.fathers.is_empty() and founder == :father_of(id) { both += whole }
   both / 2
 }
+
+// The textbook rule: replace the younger of the two by each of its parents, and take the average.
+pub fn kinship(world: World, one: Int, other: Int) -> Int {
+  if place(world, one) < place(world, other) { return kinship(world, other, one) }
+  animal = world[place(world, one)]
+
+  var both = 0
+  if one == other {
+    both += whole
+    if animal.mother is some(mother) and animal.fathers.first() is some(father) {
+      both += kinship(world, mother, father)
+    }
+  } else {
+    if animal.mother is some(mother) { both += kinship(world, mother, other) }
+    if animal.fathers.first() is some(father) { both += kinship(world, father, other) }
+  }
+
+  both / 2
+}

@@ -65,10 +65,19 @@ static void test_founders(const panda_Studbook *studbook) {
   panda_drop_ContributionList(&population);
 }
 
+static void test_relationship(const panda_Studbook *studbook) {
+  panda_RelationshipOrProblem found = panda_Studbook_relationship(studbook, 5, 6);
+  assert(found.kind == panda_RelationshipOrProblem_ok);
+  assert(text_is(panda_Fraction_to_text(&found.ok.kinship), "1/16"));
+  assert(found.ok.shared_ancestors.size == 1 && found.ok.shared_ancestors.data[0].id == 3);
+  panda_drop_Relationship(&found.ok);
+}
+
 int main(void) {
   test_loop_is_shown();
 
   panda_Studbook studbook = open_studbook();
   test_founders(&studbook);
+  test_relationship(&studbook);
   panda_drop_Studbook(&studbook);
 }
