@@ -4,6 +4,8 @@ import ./src/founders { Contribution, sum_to_one }
 import ./src/kinship { Ancestry, Relationship }
 import ./src/pedigree { Animal, Pedigree }
 import ./src/problem { Problem }
+import ./src/screening { Refusal }
+import ./src/search { Limit }
 
 // A checked copy of the caller's records. Nothing changes it, so make another when they change.
 pub type Studbook { ancestry: Ancestry }
@@ -31,4 +33,12 @@ export fn Studbook.population_founders(self) -> List<Contribution> {
 // Returns the expected kinship of any two animals, and the ancestors that it comes from.
 export fn Studbook.relationship(self, one: Int, other: Int) -> Relationship fails Problem {
   @ancestry.relationship(@ancestry.pedigree.position(one), @ancestry.pedigree.position(other))
+}
+
+// Returns the reason to refuse a pair, or none if they're within the limit whichever of the listed
+// fathers are the real ones. It looks only at kinship, and not at sex, age or location.
+export fn Studbook.refusal(self, one: Int, other: Int, limit: Limit) -> Refusal? fails Problem {
+  screening.check_limit(limit)
+  pedigree = @ancestry.pedigree
+  screening.refusal(pedigree, pedigree.position(one), pedigree.position(other), limit)
 }

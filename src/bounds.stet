@@ -12,6 +12,8 @@ pub const scale = 1 << 61
 pub type Scaled = Int where 0 <= it <= scale
 pub data Range { low: Scaled, high: Scaled }
 
+pub fn Range.width(self) -> Int { @high - @low }
+
 const unrelated = Range { low: 0, high: 0 }
 const same_gene = Range { low: scale, high: scale }
 

@@ -14,6 +14,7 @@ pub type Problem =
   | repeated_father(ParentLink)
   | negative_age(Int)
   | unknown_animal(Int)
+  | bad_limit
 
 pub Problem is Shown {
   fn text(self) -> Text { @message() }
@@ -32,5 +33,6 @@ export fn Problem.message(self) -> Text {
     :repeated_father(link) => "#{link.cub} lists #{link.parent} as a father more than once"
     :negative_age(id) => "#{id} is available for breeding, but has a negative age"
     :unknown_animal(id) => "#{id} has no record"
+    :bad_limit => "the limit has to be a fraction from 0 to 1, with max_trials of at least 1"
   }
 }

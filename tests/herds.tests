@@ -2,6 +2,11 @@
 
 import random
 import /src/pedigree { Animal, Status }
+import /src/search { Limit, usual_max_trials }
+
+pub fn limit(numerator: Int, denominator: Int) -> Limit {
+  Limit { numerator, denominator, max_trials: usual_max_trials }
+}
 
 pub fn female(id: Int, mother: Int? = none, take fathers: List<Int> = []) -> Animal {
   Animal { id, sex: :female, status: :available, age: 10, location: 0, mother, fathers }

@@ -73,11 +73,29 @@ static void test_relationship(const panda_Studbook *studbook) {
   panda_drop_Relationship(&found.ok);
 }
 
+static void test_refusal(const panda_Studbook *studbook) {
+  panda_Limit limit = {.numerator = 1, .denominator = 16, .max_trials = panda_usual_max_trials};
+  panda_RefusalOrNoneOrProblem found = panda_Studbook_refusal(studbook, 5, 6, &limit);
+  assert(found.kind == panda_RefusalOrNoneOrProblem_ok);
+  assert(found.ok.is_some && found.ok.value.kind == panda_Refusal_over_limit);
+
+  const panda_Possibility *possibility = &found.ok.value.over_limit;
+  assert(possibility->fathers.size == 1);
+  assert(possibility->fathers.data[0].cub == 6 && possibility->fathers.data[0].father == 3);
+  assert(text_is(panda_Fraction_to_text(&possibility->least_kinship), "1/8"));
+  panda_drop_Refusal(&found.ok.value);
+
+  limit.denominator = 8;
+  found = panda_Studbook_refusal(studbook, 5, 6, &limit);
+  assert(found.kind == panda_RefusalOrNoneOrProblem_ok && !found.ok.is_some);
+}
+
 int main(void) {
   test_loop_is_shown();
 
   panda_Studbook studbook = open_studbook();
   test_founders(&studbook);
   test_relationship(&studbook);
+  test_refusal(&studbook);
   panda_drop_Studbook(&studbook);
 }

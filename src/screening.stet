@@ -1,0 +1,52 @@
+// Decides whether a pair is too closely related, and says why by studbook number.
+
+import ./bounds { Picks, scale }
+import ./family { Family }
+import ./fraction { Fraction }
+import ./pedigree { Pedigree }
+import ./problem { Problem }
+import ./search { Limit }
+
+pub data Paternity { cub: Int, father: Int }
+
+// A listed possibility that puts a pair over the limit.
+pub data Possibility {
+  // The uncertain fathers that it rests on. If there are none, any choice of fathers would do.
+  fathers: List<Paternity>,
+  // With those fathers, the kinship is at least this, whoever the others are.
+  least_kinship: Fraction,
+}
+
+pub type Refusal =
+  | over_limit(Possibility)
+  // The pair couldn't be shown to be within the limit, or over it. Raise the limit's `max_trials`.
+  | undecided
+
+pub fn check_limit(limit: Limit) fails Problem {
+  is_fraction = 0 <= limit.numerator <= limit.denominator and limit.denominator > 0
+  if not is_fraction or limit.max_trials < 1 { fail :bad_limit }
+}
+
+// Returns none if the pair is within the limit for every choice of fathers.
+pub fn refusal(pedigree: Pedigree, one: Size, other: Size, limit: Limit) -> Refusal? {
+  family = Family(pedigree.tree, one, other)
+  match search.search(family.tree, family.position(one), family.position(other), limit) {
+    :within => none
+    :undecided => :undecided
+    :over(evidence) => :over_limit(Possibility {
+      fathers: paternities(pedigree, family.members, evidence.picks),
+      least_kinship: Fraction(evidence.kinship, scale),
+    })
+  }
+}
+
+fn paternities(pedigree: Pedigree, members: [Size], picks: Picks) -> List<Paternity> {
+  var found = List<Paternity>()
+  for at, pick in picks {
+    index = pick else continue
+    cub = pedigree.animals[members[at]]
+    found.push(Paternity { cub: cub.id, father: cub.fathers[index] })
+  }
+
+  found
+}
