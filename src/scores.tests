@@ -1,0 +1,36 @@
+import /tests/herds { female, male, random_herd }
+import /tests/model
+import ./pedigree { Pedigree }
+
+test "a father of many is most of his pair's score" {
+  ancestry = Ancestry(Pedigree([female(0), male(1), male(2, none, [1]), male(3, none, [1])]))
+  scores = Scores(ancestry, [0, 1, 2, 3])
+  pair = Pair { female: 0, male: 1 }
+
+  expect scores.of(pair) == Fraction(3, 16)
+  expect scores.explain(ancestry, pair).map(describe) == ["#1 1/2 1/2 1/8", "#0 1/2 1/4 1/16"]
+}
+
+fn describe(found: ScoredAncestor) -> Text {
+  "#{found.id} {found.share_of_cub} {found.share_of_population} {found.part_of_score}"
+}
+
+test "a score is the cub's mean kinship, and its ancestors add up to it" (seed: u64, a: u8, b: u8) {
+  pedigree = Pedigree(random_herd(seed, 9))
+  population = pedigree.population()
+  if population.is_empty() { return }
+  pair = Pair { female: a % 9, male: b % 9 }
+
+  cub = female(100, pedigree.animals[pair.female].id, [pedigree.animals[pair.male].id])
+  worlds = model.worlds(pedigree.animals + [cub])
+  var total = 0
+  for member in population {
+    total += worlds.sum(world => model.kinship(world, cub.id, pedigree.animals[member].id))
+  }
+
+  ancestry = Ancestry(pedigree)
+  scores = Scores(ancestry, population)
+  expect scores.of(pair) == Fraction(total, worlds.size * population.size * model.whole)
+  parts = scores.explain(ancestry, pair).map(ancestor => ancestor.part_of_score)
+  expect fraction.sum(parts) == scores.of(pair)
+}
