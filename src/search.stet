@@ -50,7 +50,7 @@ fn simplify(edit bounds: Bounds, one: Size, other: Size, limit: Limit) -> Eviden
   var evidence = Evidence { picks: bounds.picks, kinship: bounds.between(one, other).low }
   for animal in 0..evidence.picks.size {
     if evidence.picks[animal] is none { continue }
-    bounds.assume(with_pick(evidence.picks, animal, none))
+    bounds.assume(with_pick(copy evidence.picks, animal, none))
     kinship = bounds.between(one, other).low
     if not limit.allows(kinship) { evidence = Evidence { picks: bounds.picks, kinship } }
   }
