@@ -3,6 +3,8 @@
 import ./src/founders { Contribution, sum_to_one }
 import ./src/kinship { Ancestry, Relationship }
 import ./src/pedigree { Animal, Pedigree }
+import ./src/planner { Advice }
+import ./src/policy { Policy }
 import ./src/problem { Problem }
 import ./src/screening { Refusal }
 import ./src/search { Limit }
@@ -41,4 +43,10 @@ export fn Studbook.refusal(self, one: Int, other: Int, limit: Limit) -> Refusal?
   screening.check_limit(limit)
   pedigree = @ancestry.pedigree
   screening.refusal(pedigree, pedigree.position(one), pedigree.position(other), limit)
+}
+
+// Proposes this season's pairs. It records nothing, and the final choice is the caller's.
+export fn Studbook.recommend(self, policy: Policy) -> Advice fails Problem {
+  policy.check()
+  planner.recommend(@ancestry, policy)
 }

@@ -15,6 +15,8 @@ pub type Problem =
   | negative_age(Int)
   | unknown_animal(Int)
   | bad_limit
+  | bad_ages
+  | bad_pair_count
 
 pub Problem is Shown {
   fn text(self) -> Text { @message() }
@@ -34,5 +36,7 @@ export fn Problem.message(self) -> Text {
     :negative_age(id) => "#{id} is available for breeding, but has a negative age"
     :unknown_animal(id) => "#{id} has no record"
     :bad_limit => "the limit has to be a fraction from 0 to 1, with max_trials of at least 1"
+    :bad_ages => "breeding ages can't be negative, and the youngest can't be above the oldest"
+    :bad_pair_count => "max_pairs can't be negative, and max_pairs_per_male has to be at least 1"
   }
 }

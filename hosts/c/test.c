@@ -90,6 +90,29 @@ static void test_refusal(const panda_Studbook *studbook) {
   assert(found.kind == panda_RefusalOrNoneOrProblem_ok && !found.ok.is_some);
 }
 
+static void test_recommend(const panda_Studbook *studbook) {
+  panda_Policy policy = {
+      .limit = {.numerator = 1, .denominator = 16, .max_trials = panda_usual_max_trials},
+      .female_ages = {.youngest = 5, .oldest = 20},
+      .male_ages = {.youngest = 6, .oldest = 22},
+      .max_pairs = 10,
+      .max_pairs_per_male = 1,
+  };
+  panda_AdviceOrProblem advice = panda_Studbook_recommend(studbook, &policy);
+  assert(advice.kind == panda_AdviceOrProblem_ok && advice.ok.pairs.size == 2);
+
+  const panda_Recommendation *best = &advice.ok.pairs.data[0];
+  assert(best->female == 1 && best->male == 4 && best->ancestors.size == 2);
+  assert(text_is(panda_Fraction_to_text(&best->score), "11/96"));
+  assert(advice.ok.refused.size == 1);
+  assert(advice.ok.refused.data[0].female == 5 && advice.ok.refused.data[0].male == 6);
+  panda_drop_Advice(&advice.ok);
+
+  advice = panda_Studbook_recommend(studbook, &(panda_Policy){0});
+  assert(advice.kind == panda_AdviceOrProblem_failed && advice.failed.kind == panda_Problem_bad_limit);
+  panda_drop_Problem(&advice.failed);
+}
+
 int main(void) {
   test_loop_is_shown();
 
@@ -97,5 +120,6 @@ int main(void) {
   test_founders(&studbook);
   test_relationship(&studbook);
   test_refusal(&studbook);
+  test_recommend(&studbook);
   panda_drop_Studbook(&studbook);
 }
