@@ -12,7 +12,7 @@ pub const scale = 1 << 61
 pub type Scaled = Int where 0 <= it <= scale
 pub data Range { low: Scaled, high: Scaled }
 
-pub fn Range.width(self) -> Int { @high - @low }
+pub fn Range.is_exact(self) -> Bool { @low == @high }
 
 const unrelated = Range { low: 0, high: 0 }
 const same_gene = Range { low: scale, high: scale }
@@ -47,6 +47,11 @@ pub fn Bounds.assume(edit self, picks: Picks) {
 }
 
 pub fn Bounds.between(self, one: Size, other: Size) -> Range { look_up(@rows, one, other) }
+
+// Returns the parents that are still possible for an animal.
+pub fn Bounds.parents(self, animal: Size) -> Parents {
+  narrowed(@tree.parents[animal], @picks[animal])
+}
 
 fn look_up(rows: [Row], one: Size, other: Size) -> Range { rows[max(one, other)][min(one, other)] }
 
