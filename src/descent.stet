@@ -95,7 +95,7 @@ fn Genes.cut(edit self, animal: Size, portions: Nat) -> Nat {
   for at, parts in @held {
     invariant total(finer) == total(@held[..at]) * portions.value()
 
-    finer.push(parts.mul(portions))
+    finer.push(if parts.is_zero() { Nat.zero() } else { parts.mul(portions) })
   }
 
   self = Genes { held: finer, whole: @whole.mul(portions) }

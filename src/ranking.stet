@@ -6,6 +6,7 @@
 
 import ./fraction { Fraction }
 import ./kinship { Ancestry }
+import ./pedigree { Animal }
 import ./scores { Pair, Scores }
 
 pub type Ranking { ancestry: read Ancestry, scores: read Scores, pairs: [Pair], queue: Heap<Entry> }
@@ -23,7 +24,7 @@ type Entry {
 type Stage = waiting(List<Size>) | ready
 
 pub fn Ranking.new(ancestry: Ancestry, scores: Scores, pairs: [Pair]) -> Ranking {
-  ranks = animal_ranks(ancestry, scores)
+  ranks = male_ranks(ancestry.pedigree.animals, scores, pairs)
   var indexes = List<Size>.filled_by(pairs.size, index => index)
   indexes.sort_by_int(index => -ranks[pairs[index].male])
 
@@ -69,14 +70,13 @@ fn comes_before(a: Entry, b: Entry) -> Bool {
   a.ids < b.ids
 }
 
-// Numbers the animals by mean kinship, and then by id, since numbers are cheaper to compare.
-fn animal_ranks(ancestry: Ancestry, scores: Scores) -> List<Int> {
-  animals = ancestry.pedigree.animals
-  var order = List.filled_by(animals.size, animal => animal)
-  order.sort_by_int(animal => animals[animal].id)
-  order.sort_with((a, b) => scores.mean_kinships[a].is_below(scores.mean_kinships[b]))
+// Numbers the males by mean kinship, and then by id, since numbers are cheaper to compare.
+fn male_ranks(animals: [Animal], scores: Scores, pairs: [Pair]) -> List<Int> {
+  var males = Set.of(pairs.map(pair => pair.male)).keys()
+  males.sort_by_int(male => animals[male].id)
+  males.sort_with((a, b) => scores.mean_kinships[a].is_below(scores.mean_kinships[b]))
 
   var ranks = List.filled(animals.size, 0)
-  for rank, animal in order { ranks[animal] = rank }
+  for rank, male in males { ranks[male] = rank }
   ranks
 }

@@ -11,3 +11,10 @@ compile() {
 
 compile test
 dist/test
+
+# First 2,000 records, far more than a reserve has. Then a small, closed herd over
+# 100 generations, whose fractions are hundreds of bits long.
+compile large
+test "$(dist/large 8 250 25 16)" = "250 pairs, 6 refused, 0 undecided"
+test "$(dist/large 100 6 25 1)" = "6 pairs, 0 refused, 0 undecided"
+test "$(dist/large 100 6 25 2)" = "0 pairs, 36 refused, 0 undecided"

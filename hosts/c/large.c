@@ -1,0 +1,99 @@
+// Plans a season for a large, made-up studbook, checks the advice and says how long it took.
+#include "panda.h"
+
+#include <assert.h>
+#include <stdio.h>
+#include <stdlib.h>
+#include <time.h>
+
+enum { max_fathers = 3, pairs_per_male = 2 };
+
+static int random_below(int bound) {
+  static uint64_t state = 1;
+  state = state * 6364136223846793005u + 1442695040888963407u;
+  return (int)((state >> 33) % (uint64_t)bound);
+}
+
+// Ids count up from 0, and the even ones are female. The last three generations are alive, and the
+// last two are of breeding age.
+static panda_Studbook make_studbook(int generations, int width, int percent_uncertain) {
+  int count = generations * width;
+  panda_Animal *animals = calloc(count, sizeof *animals);
+  int64_t(*fathers)[max_fathers] = calloc(count, sizeof *fathers);
+  assert(animals && fathers);
+
+  for (int id = 0; id < count; id++) {
+    int generations_ago = generations - 1 - id / width;
+    animals[id] = (panda_Animal){
+        .id = id,
+        .sex = id % 2 ? panda_Sex_male : panda_Sex_female,
+        .status = generations_ago < 3 ? panda_Status_available : panda_Status_gone,
+        .age = 7 + 9 * generations_ago,
+    };
+    if (id < width) continue;
+
+    int first_parent = (id / width - 1) * width, first_father = random_below(width / 2);
+    int listed = random_below(100) < percent_uncertain ? 2 + random_below(max_fathers - 1) : 1;
+    for (int at = 0; at < listed; at++) {
+      fathers[id][at] = first_parent + 2 * ((first_father + at) % (width / 2)) + 1;
+    }
+    animals[id].mother = (panda_IntOrNone){true, first_parent + 2 * random_below(width / 2)};
+    animals[id].fathers = (panda_IntList){.data = fathers[id], .size = listed};
+  }
+
+  panda_StudbookOrProblem opened = panda_Studbook_new((panda_AnimalSlice){animals, count});
+  assert(opened.kind == panda_StudbookOrProblem_ok);
+  free(fathers);
+  free(animals);
+  return opened.ok;
+}
+
+static void check_pair(const panda_Recommendation *pair, double limit) {
+  assert(pair->female % 2 == 0 && pair->male % 2 == 1);
+  assert(panda_Fraction_to_double(&pair->relationship.kinship) <= limit);
+
+  double left = panda_Fraction_to_double(&pair->score);
+  for (size_t at = 0; at < pair->ancestors.size; at++) {
+    left -= panda_Fraction_to_double(&pair->ancestors.data[at].part_of_score);
+  }
+  assert(-1e-12 < left && left < 1e-12);
+}
+
+static double seconds(void) { return (double)clock() / CLOCKS_PER_SEC; }
+
+int main(int argc, char **argv) {
+  if (argc != 5 || atoi(argv[1]) < 1 || atoi(argv[2]) < 2 * max_fathers || atoi(argv[2]) % 2) {
+    fputs("usage: large GENERATIONS WIDTH PERCENT_UNCERTAIN LIMIT_DENOMINATOR\n"
+          "WIDTH is the size of a generation, which is even and at least 6.\n", stderr);
+    return 2;
+  }
+
+  int width = atoi(argv[2]);
+  panda_Studbook studbook = make_studbook(atoi(argv[1]), width, atoi(argv[3]));
+  double opened_at = seconds();
+
+  panda_Policy policy = {
+      .limit = {.numerator = 1, .denominator = atoi(argv[4]), .max_trials = panda_usual_max_trials},
+      .female_ages = {.youngest = 5, .oldest = 20},
+      .male_ages = {.youngest = 6, .oldest = 22},
+      .max_pairs = width,
+      .max_pairs_per_male = pairs_per_male,
+  };
+  panda_AdviceOrProblem advice = panda_Studbook_recommend(&studbook, &policy);
+  assert(advice.kind == panda_AdviceOrProblem_ok);
+  fprintf(stderr, "opened in %.2f s, planned in %.2f s\n", opened_at, seconds() - opened_at);
+
+  for (size_t at = 0; at < advice.ok.pairs.size; at++) {
+    check_pair(&advice.ok.pairs.data[at], 1.0 / policy.limit.denominator);
+  }
+
+  size_t undecided = 0;
+  for (size_t at = 0; at < advice.ok.refused.size; at++) {
+    undecided += advice.ok.refused.data[at].reason.kind == panda_Refusal_undecided;
+  }
+  printf("%zu pairs, %zu refused, %zu undecided\n", advice.ok.pairs.size, advice.ok.refused.size,
+         undecided);
+
+  panda_drop_Advice(&advice.ok);
+  panda_drop_Studbook(&studbook);
+}
