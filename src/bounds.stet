@@ -3,7 +3,10 @@
 // Each step takes whichever father suits it, so a bound may rely on two fathers for one cub. That
 // makes it safe, but not always tight. Picking fathers narrows it.
 
+part proofs/bounds
+
 import ./tree { Parents, Tree }
+import ./worlds { are_possible, real_father, same_gene_count }
 
 // This stands for a kinship of 1. It can be halved exactly for 30 generations on each side of a
 // pair. After that, ranges are rounded outward.
@@ -20,13 +23,22 @@ const same_gene = Range { low: scale, high: scale }
 // For each animal, the index of the father that's assumed, or none if he's still open.
 pub type Picks = List<Size?>
 
+// Whether a choice of all the fathers has those that were picked.
+pub spec fn agree(choices: [Size], picks: [Size?]) -> Bool {
+  choices.size == picks.size
+    and every animal in 0..picks.size { picks[animal] is none or picks[animal] == choices[animal] }
+}
+
 // Each animal's row has its kinship with every animal up to itself.
 type Row = List<Range>
 
 pub type Bounds { pub readonly tree: Tree, pub readonly picks: Picks, rows: List<Row> }
+  claim @rows.size == @tree.parents.size and are_safe(@rows, @tree, @picks)
 
 // Begins with every father open.
 pub fn Bounds.new(take tree: Tree) -> Bounds {
+  claim result.tree == old tree and result.picks.all(pick => pick is none)
+
   picks = List<Size?>.filled(tree.parents.size, none)
   var rows = List<Row>()
   add_missing_rows(edit rows, tree, picks)
@@ -38,8 +50,14 @@ pub fn Bounds.new(take tree: Tree) -> Bounds {
 pub fn Bounds.assume(edit self, picks: Picks) {
   require picks.size == @picks.size
 
+  claim @picks == picks and @tree == old @tree
+
   var kept = 0
-  while kept < picks.size and picks[kept] == @picks[kept] { kept += 1 }
+  while kept < picks.size and picks[kept] == @picks[kept] {
+    invariant every animal in 0..kept { picks[animal] == @picks[animal] }
+
+    kept += 1
+  }
 
   @picks = picks
   @rows.truncate(kept)
@@ -56,12 +74,20 @@ pub fn Bounds.parents(self, animal: Size) -> Parents {
 fn look_up(rows: [Row], one: Size, other: Size) -> Range { rows[max(one, other)][min(one, other)] }
 
 fn add_missing_rows(edit rows: List<Row>, tree: Tree, picks: Picks) {
+  proved require are_safe(rows, tree, picks)
+
+  claim rows.size == tree.parents.size and are_safe(rows, tree, picks)
+
   for animal in rows.size..tree.parents.size {
+    invariant rows.size == animal and are_safe(rows, tree, picks)
+
     rows.push(next_row(rows, narrowed(tree.parents[animal], picks[animal])))
   }
 }
 
 fn narrowed(parents: Parents, pick: Size?) -> Parents {
+  claim result.mother == parents.mother and result.fathers == remaining(parents.fathers, pick)
+
   index = pick else return parents
   Parents { mother: parents.mother, fathers: [parents.fathers[index]] }
 }
@@ -69,9 +95,16 @@ fn narrowed(parents: Parents, pick: Size?) -> Parents {
 // An animal's kinship with an earlier one is the mean of its parents' kinships with it. With
 // itself, it's the mean of 1 and the kinship between its parents.
 fn next_row(rows: [Row], parents: Parents) -> Row {
+  claim is_safe(result, rows, parents.mother, parents.fathers)
+
   var row = List<Range>()
   row.reserve(rows.size + 1)
   for other in 0..rows.size {
+    invariant row.size == other
+    invariant every done in 0..other {
+      covers(2 * row[done].high - high_at(rows, parents.mother, done), rows, parents.fathers, done)
+    }
+
     maternal = if parents.mother is some(mother) { look_up(rows, mother, other) } else { unrelated }
     row.push(mean(maternal, span(rows, parents.fathers, other)))
   }
@@ -92,9 +125,13 @@ fn mean(a: Range, b: Range) -> Range {
 
 // Returns a range that covers each father's kinship with `other`.
 fn span(rows: [Row], fathers: [Size], other: Size) -> Range {
+  claim covers(result.high, rows, fathers, other)
+
   first = fathers.first() else return unrelated
   var covered = look_up(rows, first, other)
   for at in 1..fathers.size {
+    invariant covers(covered.high, rows, fathers[..at], other)
+
     range = look_up(rows, fathers[at], other)
     covered = Range { low: min(covered.low, range.low), high: max(covered.high, range.high) }
   }
