@@ -7,7 +7,7 @@ import ./src/planner { Advice }
 import ./src/policy { Policy }
 import ./src/problem { Problem }
 import ./src/screening { Refusal }
-import ./src/search { Limit }
+import ./src/limit { Limit }
 
 // A checked copy of the caller's records. Nothing changes it, so make another when they change.
 pub type Studbook { ancestry: Ancestry }
@@ -40,7 +40,7 @@ export fn Studbook.relationship(self, one: Int, other: Int) -> Relationship fail
 // Returns the reason to refuse a pair, or none if they're within the limit whichever of the listed
 // fathers are the real ones. It looks only at kinship, and not at sex, age or location.
 export fn Studbook.refusal(self, one: Int, other: Int, limit: Limit) -> Refusal? fails Problem {
-  screening.check_limit(limit)
+  limit.check()
   pedigree = @ancestry.pedigree
   screening.refusal(pedigree, pedigree.position(one), pedigree.position(other), limit)
 }

@@ -8,7 +8,7 @@ import ./policy { Policy }
 import ./ranking { Ranking }
 import ./scores { Pair, ScoredAncestor, Scores }
 import ./screening { Refusal }
-import ./search { Limit }
+import ./limit { Limit }
 
 pub data Recommendation {
   female: Int,

@@ -2,8 +2,7 @@
 
 import ./pedigree { Animal }
 import ./problem { Problem }
-import ./screening
-import ./search { Limit }
+import ./limit { Limit }
 
 // In whole years. Both ends are included.
 pub data Ages { youngest: Int, oldest: Int }
@@ -23,7 +22,7 @@ pub data Policy {
 }
 
 pub fn Policy.check(self) fails Problem {
-  screening.check_limit(@limit)
+  @limit.check()
   if not (@female_ages.are_valid() and @male_ages.are_valid()) { fail :bad_ages }
   if @max_pairs < 0 or @max_pairs_per_male < 1 { fail :bad_pair_count }
 }

@@ -4,8 +4,8 @@ import ./bounds { Picks, scale }
 import ./family { Family }
 import ./fraction { Fraction }
 import ./pedigree { Pedigree }
-import ./problem { Problem }
-import ./search { Limit }
+import ./limit { Limit }
+import ./search
 
 pub data Paternity { cub: Int, father: Int }
 
@@ -21,11 +21,6 @@ pub type Refusal =
   | over_limit(Possibility)
   // The pair couldn't be shown to be within the limit, or over it. Raise the limit's `max_trials`.
   | undecided
-
-pub fn check_limit(limit: Limit) fails Problem {
-  is_fraction = 0 <= limit.numerator <= limit.denominator and limit.denominator > 0
-  if not is_fraction or limit.max_trials < 1 { fail :bad_limit }
-}
 
 // Returns none if the pair is within the limit for every choice of fathers.
 pub fn refusal(pedigree: Pedigree, one: Size, other: Size, limit: Limit) -> Refusal? {

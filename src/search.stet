@@ -3,26 +3,10 @@
 // There can be far too many choices to list, so this is a branch and bound. It only picks a father
 // while the pair's range straddles the limit.
 
-import ./bounds { Bounds, Picks, Scaled, scale }
+import ./bounds { Bounds, Picks, Scaled }
 import ./doubts { Doubt }
+import ./limit { Limit }
 import ./tree { Tree }
-
-// A value for `max_trials`. Most pairs need fewer than 20, but one that's very near the limit and
-// has dozens of uncertain ancestors may need millions.
-export const usual_max_trials = 2_000
-
-// The highest kinship that a pair may have, as a fraction from 0 to 1.
-pub data Limit {
-  numerator: Int,
-  denominator: Int,
-  // How many sets of fathers may be tried for one pair before it's refused as undecided. At
-  // least 1.
-  max_trials: Int,
-}
-
-fn Limit.allows(self, kinship: Scaled) -> Bool {
-  i128(kinship) * @denominator <= i128(@numerator) * scale
-}
 
 // Fathers that give a pair at least this kinship, whoever the other fathers are.
 pub data Evidence { picks: Picks, kinship: Scaled }

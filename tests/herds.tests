@@ -2,9 +2,9 @@
 
 import random
 import /src/pedigree { Animal, Status }
-import /src/search { Limit, usual_max_trials }
+import /src/limit { Limit, usual_max_trials }
 
-pub fn limit(numerator: Int, denominator: Int) -> Limit {
+pub fn at_most(numerator: Int, denominator: Int) -> Limit {
   Limit { numerator, denominator, max_trials: usual_max_trials }
 }
 

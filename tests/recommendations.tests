@@ -2,11 +2,11 @@ import /panda { Studbook }
 import /src/fraction { Fraction }
 import /src/pedigree { Animal }
 import /src/policy { Ages, Policy, Route }
-import ./herds { female, limit, male, random_herd }
+import ./herds { at_most, female, male, random_herd }
 import ./model
 
 const usual = Policy {
-  limit: limit(1, 16),
+  limit: at_most(1, 16),
   female_ages: Ages { youngest: 5, oldest: 14 },
   male_ages: Ages { youngest: 6, oldest: 15 },
   routes: [Route { one: 0, other: 1 }, Route { one: 1, other: 2 }],
@@ -40,12 +40,12 @@ test "a policy that makes no sense is rejected" {
   expect pairs([], Policy { ..usual, male_ages: ages }) fails :bad_ages
   expect pairs([], Policy { ..usual, max_pairs: -1 }) fails :bad_pair_count
   expect pairs([], Policy { ..usual, max_pairs_per_male: 0 }) fails :bad_pair_count
-  expect pairs([], Policy { ..usual, limit: limit(1, 0) }) fails :bad_limit
+  expect pairs([], Policy { ..usual, limit: at_most(1, 0) }) fails :bad_limit
 }
 
 test "each pair is the best one left, once the earlier cubs are in the herd" (seed: u64, dial: u8) {
   var herd = random_herd(seed, 9), booked = List<Int>()
-  policy = Policy { ..usual, limit: limit(dial % 5, 16), max_pairs_per_male: 1 + dial % 3 }
+  policy = Policy { ..usual, limit: at_most(dial % 5, 16), max_pairs_per_male: 1 + dial % 3 }
   advice = Studbook(herd).recommend(policy)
 
   for pair in advice.pairs {

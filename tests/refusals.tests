@@ -1,8 +1,8 @@
 import /panda { Studbook }
 import /src/fraction { Fraction }
 import /src/screening { Paternity, Possibility, Refusal }
-import /src/search { Limit }
-import ./herds { female, limit, male, random_herd }
+import /src/limit { Limit }
+import ./herds { at_most, female, male, random_herd }
 import ./model
 
 fn over_limit(least_kinship: Fraction, take fathers: List<Paternity> = []) -> Refusal {
@@ -11,15 +11,15 @@ fn over_limit(least_kinship: Fraction, take fathers: List<Paternity> = []) -> Re
 
 test "a pair at the limit is allowed, and one just over it isn't" {
   siblings = Studbook([female(1), male(2), female(3, 1, [2]), male(4, 1, [2])])
-  expect siblings.refusal(3, 4, limit(1, 4)) is none
-  expect siblings.refusal(3, 4, limit(Int.max_value() / 4, Int.max_value()))
+  expect siblings.refusal(3, 4, at_most(1, 4)) is none
+  expect siblings.refusal(3, 4, at_most(Int.max_value() / 4, Int.max_value()))
     == over_limit(Fraction(1, 4))
 }
 
 test "one possible father is enough to refuse a pair, though the average is under the limit" {
   studbook = Studbook([male(1), male(2), male(3), female(4, none, [2]), male(5, none, [1, 2, 3])])
   expect studbook.relationship(4, 5).kinship == Fraction(1, 24)
-  expect studbook.refusal(4, 5, limit(1, 16))
+  expect studbook.refusal(4, 5, at_most(1, 16))
     == over_limit(Fraction(1, 8), [Paternity { cub: 5, father: 2 }])
 }
 
@@ -36,17 +36,17 @@ fn related_either_way() -> Studbook {
 }
 
 test "a cub isn't given two fathers at once" {
-  expect related_either_way().refusal(3, 6, limit(1, 16)) is none
+  expect related_either_way().refusal(3, 6, at_most(1, 16)) is none
 }
 
 test "a pair is refused if the trials run out" {
-  expect related_either_way().refusal(3, 6, Limit { ..limit(1, 16), max_trials: 2 }) == :undecided
-  expect related_either_way().refusal(3, 6, Limit { ..limit(1, 16), max_trials: 3 }) is none
+  expect related_either_way().refusal(3, 6, Limit { ..at_most(1, 16), max_trials: 2 }) == :undecided
+  expect related_either_way().refusal(3, 6, Limit { ..at_most(1, 16), max_trials: 3 }) is none
 }
 
 test "a limit that makes no sense is rejected" {
-  bad = each(limit(0, 0), limit(-1, 8), limit(-1, -8), limit(9, 8), Limit {
-    ..limit(1, 8),
+  bad = each(at_most(0, 0), at_most(-1, 8), at_most(-1, -8), at_most(9, 8), Limit {
+    ..at_most(1, 8),
     max_trials: 0,
   })
 
@@ -61,7 +61,7 @@ test "the worst choice of fathers decides" (seed: u64, one_at: u8) {
   for other in herd {
     kinships = Set.of(worlds.map(world => model.kinship(world, one, other.id))).keys()
     for allowed in kinships.flat_map(kinship => [max(kinship - 1, 0), kinship]) {
-      refusal = studbook.refusal(one, other.id, limit(allowed, model.whole))
+      refusal = studbook.refusal(one, other.id, at_most(allowed, model.whole))
       if kinships.all(kinship => kinship <= allowed) {
         expect refusal is none
         continue
