@@ -1,14 +1,35 @@
 // Cuts a tree down to a pair and their ancestors, since nobody else affects their kinship.
 
+part proofs/family
+
+import ./limit { Limit }
 import ./tree { Parents, Tree }
+import ./worlds { World, are_possible, is_always_within, is_within, real_father, same_gene_count }
 
 // A smaller tree, and the position that each of its animals has in the whole one.
 pub data Family { tree: Tree, members: List<Size> }
 
+// Whether the members keep the order and the parents that they have in the whole tree.
+pub spec fn Family.is_part_of(self, whole: Tree) -> Bool {
+  is_rising(@members) and @members.size == @tree.parents.size and every at, member in @members {
+    member < whole.parents.size and are_same(@tree.parents[at], whole.parents[member], @members)
+  }
+}
+
 pub fn Family.new(whole: Tree, one: Size, other: Size) -> Family {
+  claim result.is_part_of(whole)
+
   members = with_ancestors(whole, one, other)
   var parents = List<Parents>()
-  for member in members { parents.push(renumbered(whole.parents[member], members)) }
+  for at, member in members {
+    invariant parents.size == at and every done in 0..at {
+      members[done] < whole.parents.size
+        and are_same(parents[done], whole.parents[members[done]], members)
+    }
+
+    parents.push(renumbered(whole.parents[member], members))
+  }
+
   Family { tree: Tree { parents }, members }
 }
 
@@ -16,6 +37,8 @@ pub fn Family.new(whole: Tree, one: Size, other: Size) -> Family {
 pub fn Family.position(self, animal: Size) -> Size { position_among(@members, animal) }
 
 fn with_ancestors(whole: Tree, one: Size, other: Size) -> List<Size> {
+  claim is_rising(result)
+
   var is_member = List.filled(max(one, other) + 1, false)
   is_member[one] = true
   is_member[other] = true
@@ -27,6 +50,8 @@ fn with_ancestors(whole: Tree, one: Size, other: Size) -> List<Size> {
 
   var members = List<Size>()
   for animal in 0..is_member.size {
+    invariant is_rising(members) and members.all(member => member < animal)
+
     if is_member[animal] { members.push(animal) }
   }
 
@@ -34,6 +59,8 @@ fn with_ancestors(whole: Tree, one: Size, other: Size) -> List<Size> {
 }
 
 fn renumbered(parents: Parents, members: [Size]) -> Parents {
+  claim are_same(result, parents, members)
+
   Parents {
     mother: parents.mother.map(mother => position_among(members, mother)),
     fathers: parents.fathers.map(father => position_among(members, father)),

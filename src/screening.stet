@@ -6,6 +6,7 @@ import ./fraction { Fraction }
 import ./pedigree { Pedigree }
 import ./limit { Limit }
 import ./search
+import ./worlds { is_always_within }
 
 pub data Paternity { cub: Int, father: Int }
 
@@ -24,9 +25,15 @@ pub type Refusal =
 
 // Returns none if the pair is within the limit for every choice of fathers.
 pub fn refusal(pedigree: Pedigree, one: Size, other: Size, limit: Limit) -> Refusal? {
+  claim if result is none { is_always_within(limit, pedigree.tree, one, other) }
+
   family = Family(pedigree.tree, one, other)
-  match search.search(family.tree, family.position(one), family.position(other), limit) {
-    :within => none
+  (first, second) = (family.position(one), family.position(other))
+  match search.search(family.tree, first, second, limit) {
+    :within => {
+      proof family.speaks_for(pedigree.tree, limit, first, second)
+      none
+    }
     :undecided => :undecided
     :over(evidence) => :over_limit(Possibility {
       fathers: paternities(pedigree, family.members, evidence.picks),

@@ -3,29 +3,53 @@
 // There can be far too many choices to list, so this is a branch and bound. It only picks a father
 // while the pair's range straddles the limit.
 
-import ./bounds { Bounds, Picks, Scaled }
+part proofs/search
+
+import ./bounds { Bounds, Picks, Scaled, agree }
 import ./doubts { Doubt }
 import ./limit { Limit }
 import ./tree { Tree }
+import ./worlds { World, are_possible, is_always_within, is_within }
 
 // Fathers that give a pair at least this kinship, whoever the other fathers are.
 pub data Evidence { picks: Picks, kinship: Scaled }
 
 pub type Finding = within | over(Evidence) | undecided
 
-pub fn search(take tree: Tree, one: Size, other: Size, limit: Limit) -> Finding {
+pub fn search(tree: Tree, one: Size, other: Size, limit: Limit) -> Finding {
+  require limit.denominator > 0
+
+  claim if result is :within { is_always_within(limit, tree, one, other) }
+
   var bounds = Bounds(tree)
   var untried: List<Picks> = [bounds.picks]
+  spec no_picks = bounds.picks
   for _ in 0..limit.max_trials {
+    invariant bounds.tree == tree
+    invariant if every left in untried { is_clear(left, limit, tree, one, other) } {
+      is_clear(no_picks, limit, tree, one, other)
+    }
+
     picks = untried.pop() else break
     bounds.assume(picks)
     range = bounds.between(one, other)
-    if limit.allows(range.high) { continue }
+    if limit.allows(range.high) {
+      proof cleared_by_bound(bounds, limit, one, other, range.high)
+      continue
+    }
+
     if not limit.allows(range.low) { return :over(simplify(edit bounds, one, other, limit)) }
 
     // With no doubt left, the kinship is too near the limit to tell after rounding.
     doubt = doubts.most_telling(bounds, one, other) else return :undecided
-    untried.append(branches(bounds, doubt))
+    narrower = branches(bounds, doubt)
+    prove if every branch in narrower { is_clear(branch, limit, tree, one, other) } {
+      is_clear(picks, limit, tree, one, other)
+    } by {
+      cleared_by_branches(picks, doubt.cub, limit, tree, one, other)
+    }
+
+    untried.append(narrower)
   }
 
   if untried.is_empty() { :within } else { :undecided }
@@ -47,6 +71,12 @@ fn simplify(edit bounds: Bounds, one: Size, other: Size, limit: Limit) -> Eviden
 // Returns a set of picks for each of the cub's possible fathers. The most closely related father is
 // last, so that he's tried first.
 fn branches(bounds: Bounds, doubt: Doubt) -> List<Picks> {
+  require doubt.cub < bounds.picks.size, not bounds.tree.parents[doubt.cub].fathers.is_empty()
+
+  claim every index in 0..bounds.tree.parents[doubt.cub].fathers.size {
+    result.has(bounds.picks.with_item_at(doubt.cub, Size(index)))
+  }
+
   var indexes = List<Size>.filled_by(bounds.tree.parents[doubt.cub].fathers.size, index => index)
   indexes.sort_by(index => -doubt.drops[index])
   indexes.map(index => with_pick(bounds.picks, doubt.cub, index))

@@ -3,6 +3,7 @@
 // Pick a gene in each of two animals, and keep tracing the younger one's back to a parent, tossing
 // a coin to say which. Kinship is the chance that the two turn out to be the same gene.
 
+import ./limit { Limit }
 import ./tree { Tree }
 
 // For each animal, the index of its real father. Each toss goes back at least one position, so
@@ -45,4 +46,18 @@ pub spec fn same_gene_count(
 
   same_gene_count(tree, choices, parents.mother, older, tosses - 1)
     + same_gene_count(tree, choices, father, older, tosses - 1)
+}
+
+// Whether a pair's kinship is within the limit, whichever of the listed fathers are the real ones.
+pub spec fn is_always_within(limit: Limit, tree: Tree, one: Size, other: Size) -> Bool {
+  opaque
+
+  every world: World {
+    if are_possible(tree, world.choices) { is_within(limit, tree, world, one, other) }
+  }
+}
+
+pub spec fn is_within(limit: Limit, tree: Tree, world: World, one: Size, other: Size) -> Bool {
+  count = same_gene_count(tree, world.choices, one, other, world.tosses)
+  count * limit.denominator <= limit.numerator * pow2(world.tosses)
 }

@@ -13,6 +13,8 @@ spec fn high_at(rows: [Row], one: Size?, other: Size?) -> Int {
   range.high
 }
 
+pub spec fn Bounds.high(self, one: Size, other: Size) -> Int { high_at(@rows, one, other) }
+
 spec fn remaining(fathers: [Size], pick: Size?) -> [Size] {
   if pick is some(index) and index < fathers.size { [fathers[index]] } else { fathers }
 }

@@ -1,0 +1,74 @@
+// Why a family has the same kinships as the whole tree.
+
+part of family
+
+spec fn is_rising(members: [Size]) -> Bool {
+  every later in 0..members.size {
+    every earlier in 0..later { members[earlier] < members[later] }
+  }
+}
+
+// Whether these are the same parents, given the position of each member in the whole tree.
+spec fn are_same(inner: Parents, outer: Parents, members: [Size]) -> Bool {
+  (if inner.mother is some(mother) {
+    mother < members.size and outer.mother == members[mother]
+  } else {
+    outer.mother is none
+  })
+    and inner.fathers.size == outer.fathers.size
+    and every at, father in inner.fathers {
+      father < members.size and outer.fathers[at] == members[father]
+    }
+}
+
+spec fn Family.in_whole(self, animal: Size?) -> Size? { @members.get(try animal) }
+
+spec fn Family.choices_from(self, choices: [Size]) -> [Size] {
+  @members.map(member => choices.get(member) else 0)
+}
+
+proof fn Family.counts_match(
+  self,
+  whole: Tree,
+  choices: [Size],
+  one: Size?,
+  other: Size?,
+  tosses: Int,
+) {
+  require @is_part_of(whole), are_possible(whole, choices)
+  decreases max(tosses, 0)
+
+  claim same_gene_count(@tree, @choices_from(choices), one, other, tosses)
+    == same_gene_count(whole, choices, @in_whole(one), @in_whole(other), tosses)
+
+  if tosses > 0 and one is some(a) and other is some(b) and max(a, b) < @members.size {
+    (younger, older) = (max(a, b), min(a, b))
+    mother = @tree.parents[younger].mother
+    father = real_father(@tree, @choices_from(choices), younger)
+    prove @members[younger] == max(@members[a], @members[b])
+    prove are_same(@tree.parents[younger], whole.parents[@members[younger]], @members)
+    prove @in_whole(mother) == whole.parents[@members[younger]].mother
+    prove @in_whole(father) == real_father(whole, choices, @members[younger])
+    @counts_match(whole, choices, father, mother, tosses - 1)
+    @counts_match(whole, choices, mother, older, tosses - 1)
+    @counts_match(whole, choices, father, older, tosses - 1)
+  }
+}
+
+pub proof fn Family.speaks_for(self, whole: Tree, limit: Limit, one: Size, other: Size) {
+  require @is_part_of(whole), one < @members.size, other < @members.size
+  require is_always_within(limit, @tree, one, other)
+
+  claim is_always_within(limit, whole, @members[one], @members[other])
+
+  prove every world: World {
+    if are_possible(whole, world.choices) {
+      is_within(limit, whole, world, @members[one], @members[other])
+    }
+  } by {
+    inner = World { choices: @choices_from(world.choices), tosses: world.tosses }
+    prove are_possible(@tree, inner.choices)
+    prove is_within(limit, @tree, inner, one, other)
+    @counts_match(whole, world.choices, one, other, world.tosses)
+  }
+}
