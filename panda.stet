@@ -2,7 +2,7 @@
 
 import ./src/founders { Contribution, sum_to_one }
 import ./src/kinship { Ancestry, Relationship }
-import ./src/pedigree { Animal, Pedigree }
+import ./src/pedigree { Animal, Pedigree, are_same_records }
 import ./src/planner { Advice }
 import ./src/policy { Policy }
 import ./src/problem { Problem }
@@ -14,6 +14,8 @@ pub type Studbook { ancestry: Ancestry }
 
 // Checks the records, which may be in any order.
 export fn Studbook.new(animals: [Animal]) -> Studbook fails Problem {
+  claim if succeeds { are_same_records(result.ancestry.pedigree.animals, animals) }
+
   Studbook { ancestry: Ancestry(Pedigree(animals)) }
 }
 

@@ -41,14 +41,43 @@ pub type Pedigree {
   pub readonly tree: Tree,
   positions: Map<Int, Size>,
 }
+  claim is_index_of(@positions, @animals)
+  // The tree has exactly the parents that the records list. Since it puts them before their cubs,
+  // the records can't have a loop.
+  claim @tree.parents.size == @animals.size
+    and every at, animal in @animals { are_listed(@tree.parents[at], animal, @positions) }
+
+spec fn is_index_of(positions: Map<Int, Size>, animals: [Animal]) -> Bool {
+  (every at, animal in animals { positions.get(animal.id) is some(found) and found == at })
+    and every id, at in positions { at < animals.size and animals[at].id == id }
+}
+
+spec fn are_listed(parents: Parents, animal: Animal, positions: Map<Int, Size>) -> Bool {
+  (if animal.mother is some(id) {
+    positions.has(id) and parents.mother == positions.get(id)
+  } else {
+    parents.mother is none
+  })
+    and parents.fathers.size == animal.fathers.size
+    and every at, id in animal.fathers { positions.get(id) == parents.fathers[at] }
+}
+
+pub spec fn are_same_records(some_records: [Animal], others: [Animal]) -> Bool {
+  some_records.all(record => others.has(record)) and others.all(record => some_records.has(record))
+}
 
 pub fn Pedigree.new(records: [Animal]) -> Pedigree fails Problem {
+  claim if succeeds { are_same_records(result.animals, records) }
+
   // Sorting first keeps every answer independent of the order of the caller's records.
   animals = parents_first(records.sorted_by(animal => animal.id))
   positions = positions_by_id(animals)
 
   var parents = List<Parents>()
-  for animal in animals {
+  for at, animal in animals {
+    invariant parents.size == at
+    invariant every done in 0..at { are_listed(parents[done], animals[done], positions) }
+
     if animal.status is :available and animal.age < 0 { fail :negative_age(animal.id) }
     found = find_parents(animal, positions)
     check_parents(animal.id, found, animals)
@@ -58,8 +87,10 @@ pub fn Pedigree.new(records: [Animal]) -> Pedigree fails Problem {
   Pedigree { animals, tree: Tree { parents }, positions }
 }
 
+pub fn Pedigree.find(self, id: Int) -> Size? { @positions.get(id) }
+
 pub fn Pedigree.position(self, id: Int) -> Size fails Problem {
-  @positions.get(id) else fail :unknown_animal(id)
+  @find(id) else fail :unknown_animal(id)
 }
 
 // Returns the positions of the living population.
@@ -73,8 +104,12 @@ pub fn Pedigree.population(self) -> List<Size> {
 }
 
 fn positions_by_id(animals: [Animal]) -> Map<Int, Size> fails Problem {
+  claim if succeeds { is_index_of(result, animals) }
+
   var positions = Map<Int, Size>()
   for position, animal in animals {
+    invariant is_index_of(positions, animals[..position])
+
     if positions.has(animal.id) { fail :repeated_id(animal.id) }
     positions[animal.id] = position
   }
@@ -85,6 +120,8 @@ fn positions_by_id(animals: [Animal]) -> Map<Int, Size> fails Problem {
 // Every listed father counts here. A loop leaves each animal by just one of its parents, so there's
 // always a choice of fathers that would make it real.
 fn parents_first(animals: [Animal]) -> List<Animal> fails Problem {
+  claim if succeeds { are_same_records(result, animals) }
+
   positions = positions_by_id(animals)
   var links = List<(Int, Int)>()
   for position, animal in animals {
