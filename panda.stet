@@ -6,8 +6,10 @@ import ./src/pedigree { Animal, Pedigree, are_same_records }
 import ./src/planner { Advice }
 import ./src/policy { Policy }
 import ./src/problem { Problem }
+import ./src/promises { is_fit_pair, is_nobody_overbooked }
 import ./src/screening { Refusal }
 import ./src/limit { Limit }
+import ./src/worlds { is_always_within }
 
 // A checked copy of the caller's records. Nothing changes it, so make another when they change.
 pub type Studbook { ancestry: Ancestry }
@@ -29,7 +31,7 @@ export fn Studbook.founders_of(self, id: Int) -> List<Contribution> fails Proble
 // Returns what each founder contributed to the living population. The small shares are the rare
 // lines, and a line that has died out isn't listed.
 export fn Studbook.population_founders(self) -> List<Contribution> {
-  claim @ancestry.pedigree.population().is_empty() or sum_to_one(result)
+  claim if @has_living_animals() { sum_to_one(result) }
 
   founders.of_group(@ancestry.pedigree, @ancestry.pedigree.population())
 }
@@ -42,6 +44,12 @@ export fn Studbook.relationship(self, one: Int, other: Int) -> Relationship fail
 // Returns the reason to refuse a pair, or none if they're within the limit whichever of the listed
 // fathers are the real ones. It looks only at kinship, and not at sex, age or location.
 export fn Studbook.refusal(self, one: Int, other: Int, limit: Limit) -> Refusal? fails Problem {
+  claim if succeeds and result is none {
+    @ancestry.pedigree.find(one) is some(first)
+      and @ancestry.pedigree.find(other) is some(second)
+      and is_always_within(limit, @ancestry.pedigree.tree, first, second)
+  }
+
   limit.check()
   pedigree = @ancestry.pedigree
   screening.refusal(pedigree, pedigree.position(one), pedigree.position(other), limit)
@@ -49,6 +57,20 @@ export fn Studbook.refusal(self, one: Int, other: Int, limit: Limit) -> Refusal?
 
 // Proposes this season's pairs. It records nothing, and the final choice is the caller's.
 export fn Studbook.recommend(self, policy: Policy) -> Advice fails Problem {
+  claim if succeeds {
+    every pair in result.pairs {
+      is_fit_pair(@ancestry.pedigree, policy, pair.female, pair.male)
+    }
+  }
+
+  claim if succeeds { result.pairs.size <= policy.max_pairs }
+  claim if succeeds { is_nobody_overbooked(policy, result.pairs) }
+  claim if succeeds and @has_living_animals() { sum_to_one(result.founders_after) }
+
   policy.check()
   planner.recommend(@ancestry, policy)
+}
+
+spec fn Studbook.has_living_animals(self) -> Bool {
+  any animal in @ancestry.pedigree.animals { animal.status is not :gone }
 }

@@ -95,6 +95,8 @@ pub fn Pedigree.position(self, id: Int) -> Size fails Problem {
 
 // Returns the positions of the living population.
 pub fn Pedigree.population(self) -> List<Size> {
+  claim result.size == @animals.count(animal => animal.status is not :gone)
+
   var members = List<Size>()
   for position, animal in @animals {
     if animal.status is not :gone { members.push(position) }

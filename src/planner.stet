@@ -1,14 +1,15 @@
 // Chooses pairs one at a time, scoring each as though the earlier ones had produced a cub.
 
-import ./founders { Contribution }
+import ./founders { Contribution, sum_to_one }
 import ./fraction { Fraction }
 import ./kinship { Ancestry, Relationship }
 import ./pedigree { Animal }
 import ./policy { Policy }
+import ./promises { are_eligible, is_fit_pair, is_nobody_overbooked }
 import ./ranking { Ranking }
 import ./scores { Pair, ScoredAncestor, Scores }
 import ./screening { Refusal }
-import ./limit { Limit }
+import ./worlds { is_always_within }
 
 pub data Recommendation {
   female: Int,
@@ -34,29 +35,118 @@ pub data Advice {
 }
 
 pub fn recommend(ancestry: Ancestry, policy: Policy) -> Advice {
-  pedigree = ancestry.pedigree
-  var open = eligible_pairs(pedigree.animals, policy)
-  var pairs = List<Recommendation>(), refused = List<RefusedPair>()
+  require policy.max_pairs >= 0
 
-  // Each item is half of an animal's genes. So a living animal is listed twice, and a planned cub
-  // lists each of its parents once.
-  var gene_pool = pedigree.population() + pedigree.population()
-
-  while pairs.size < policy.max_pairs {
-    scores = Scores(ancestry, gene_pool)
-    pair = choose(ancestry, scores, policy.limit, edit open, edit refused) else break
-    pairs.push(describe(ancestry, scores, pair))
-    gene_pool.extend([pair.female, pair.male])
-
-    bookings = pairs.count(booked => booked.male == pedigree.animals[pair.male].id)
-    open.retain(other => other.female != pair.female)
-    if bookings >= policy.max_pairs_per_male { open.retain(other => other.male != pair.male) }
+  claim every pair in result.pairs {
+    is_fit_pair(ancestry.pedigree, policy, pair.female, pair.male)
   }
 
-  Advice { pairs, refused, founders_after: founders.of_group(pedigree, gene_pool) }
+  claim result.pairs.size <= policy.max_pairs and is_nobody_overbooked(policy, result.pairs)
+  claim ancestry.pedigree.population().is_empty() or sum_to_one(result.founders_after)
+
+  var season = Season(ancestry, policy)
+  while season.pairs.size < policy.max_pairs {
+    invariant identical(season.ancestry, ancestry) and season.policy == policy
+    invariant season.pairs.size <= policy.max_pairs
+    invariant season.gene_pool.size >= ancestry.pedigree.population().size
+
+    scores = Scores(ancestry, season.gene_pool)
+    pair = season.choose(scores) else break
+    season.book(pair, scores)
+  }
+
+  founders_after = founders.of_group(ancestry.pedigree, season.gene_pool)
+  Advice { pairs: season.pairs, refused: season.refused, founders_after }
+}
+
+// A plan in the making.
+type Season {
+  ancestry: read Ancestry,
+  policy: read Policy,
+  // Each item is half of an animal's genes. So a living animal is listed twice, and a planned cub
+  // lists each of its parents once.
+  gene_pool: List<Size>,
+  // The pairs that could still be booked, if they're within the limit.
+  open: List<Pair>,
+  pairs: List<Recommendation> = [],
+  refused: List<RefusedPair> = [],
+}
+  claim every pair in @pairs {
+    is_fit_pair(@ancestry.pedigree, @policy, pair.female, pair.male)
+  }
+  claim is_nobody_overbooked(@policy, @pairs)
+  claim every pair in @open { is_eligible(pair, @ancestry.pedigree.animals, @policy) }
+  claim every pair in @open { has_room(pair, @ancestry.pedigree.animals, @policy, @pairs) }
+
+fn Season.new(ancestry: Ancestry, policy: Policy) -> Season {
+  require policy.max_pairs_per_male >= 1
+
+  population = ancestry.pedigree.population()
+  open = eligible_pairs(ancestry.pedigree.animals, policy)
+  Season { ancestry, policy, gene_pool: population + population, open }
+}
+
+// Returns the best open pair that's within the limit. Any better ones move to `refused`.
+fn Season.choose(edit self, scores: Scores) -> Pair? {
+  claim if result is some(best) { @can_book(best) }
+
+  pedigree = @ancestry.pedigree
+  var ranking = Ranking(@ancestry, scores, @open)
+  var chosen: Pair? = none, reasons = Map<Pair, Refusal>()
+  while chosen is none and ranking.next() is some(index) {
+    pair = @open[index]
+    match screening.refusal(pedigree, pair.female, pair.male, @policy.limit) {
+      some(reason) => reasons[pair] = reason
+      none => chosen = pair
+    }
+  }
+
+  @open.retain(pair => not reasons.has(pair))
+  for pair, reason in reasons {
+    (female, male) = (pedigree.animals[pair.female].id, pedigree.animals[pair.male].id)
+    @refused.push(RefusedPair { female, male, reason })
+  }
+
+  chosen
+}
+
+// Recommends the pair, counts their cub, and closes the pairs that this rules out.
+fn Season.book(edit self, pair: Pair, scores: Scores) {
+  proved require @can_book(pair)
+
+  male_id = @ancestry.pedigree.animals[pair.male].id
+  @pairs.push(describe(@ancestry, scores, pair))
+  @gene_pool.extend([pair.female, pair.male])
+
+  is_male_full = @pairs.count(booked => booked.male == male_id) >= @policy.max_pairs_per_male
+  @open.retain(
+    other => other.female != pair.female and not (is_male_full and other.male == pair.male)
+  )
+}
+
+spec fn Season.can_book(self, pair: Pair) -> Bool {
+  pedigree = @ancestry.pedigree
+  is_eligible(pair, pedigree.animals, @policy)
+    and has_room(pair, pedigree.animals, @policy, @pairs)
+    and is_always_within(@policy.limit, pedigree.tree, pair.female, pair.male)
+}
+
+spec fn is_eligible(pair: Pair, animals: [Animal], policy: Policy) -> Bool {
+  her = animals.get(pair.female) else return false
+  him = animals.get(pair.male) else return false
+  are_eligible(policy, her, him)
+}
+
+spec fn has_room(pair: Pair, animals: [Animal], policy: Policy, booked: [Recommendation]) -> Bool {
+  her = animals.get(pair.female) else return false
+  him = animals.get(pair.male) else return false
+  booked.count(other => other.female == her.id) == 0
+    and booked.count(other => other.male == him.id) < policy.max_pairs_per_male
 }
 
 fn eligible_pairs(animals: [Animal], policy: Policy) -> List<Pair> {
+  claim every pair in result { is_eligible(pair, animals, policy) }
+
   var pairs = List<Pair>()
   for female, her in animals {
     if her.sex is not :female or not policy.can_breed(her) { continue }
@@ -72,37 +162,10 @@ fn eligible_pairs(animals: [Animal], policy: Policy) -> List<Pair> {
   pairs
 }
 
-// Returns the best open pair that's within the limit. Any better ones move to `refused`.
-fn choose(
-  ancestry: Ancestry,
-  scores: Scores,
-  limit: Limit,
-  edit open: List<Pair>,
-  edit refused: List<RefusedPair>,
-) -> Pair? {
-  animals = ancestry.pedigree.animals
-  var ranking = Ranking(ancestry, scores, open)
-  var chosen: Pair? = none, closed = Set<Pair>()
-  while chosen is none and ranking.next() is some(index) {
-    pair = open[index]
-    if screening.refusal(ancestry.pedigree, pair.female, pair.male, limit) is some(reason) {
-      refused.push(RefusedPair {
-        female: animals[pair.female].id,
-        male: animals[pair.male].id,
-        reason,
-      })
-
-      closed.add(pair)
-    } else {
-      chosen = pair
-    }
-  }
-
-  open.retain(pair => not closed.has(pair))
-  chosen
-}
-
 fn describe(ancestry: Ancestry, scores: Scores, pair: Pair) -> Recommendation {
+  claim result.female == ancestry.pedigree.animals[pair.female].id
+  claim result.male == ancestry.pedigree.animals[pair.male].id
+
   Recommendation {
     female: ancestry.pedigree.animals[pair.female].id,
     male: ancestry.pedigree.animals[pair.male].id,

@@ -1,0 +1,36 @@
+// What the claims say about advice, in terms of the caller's own records. None of this runs.
+
+import ./pedigree { Animal, Pedigree }
+import ./planner { Recommendation }
+import ./policy { Policy }
+import ./worlds { is_always_within }
+
+// Whether the two may be paired, and are within the limit for every choice of fathers.
+pub spec fn is_fit_pair(pedigree: Pedigree, policy: Policy, female_id: Int, male_id: Int) -> Bool {
+  female = pedigree.find(female_id) else return false
+  male = pedigree.find(male_id) else return false
+  are_eligible(policy, pedigree.animals[female], pedigree.animals[male])
+    and is_always_within(policy.limit, pedigree.tree, female, male)
+}
+
+pub spec fn are_eligible(policy: Policy, her: Animal, him: Animal) -> Bool {
+  can_meet = her.location == him.location or any route in policy.routes {
+    (route.one == her.location and route.other == him.location)
+      or (route.one == him.location and route.other == her.location)
+  }
+
+  can_meet
+    and her.sex is :female
+    and him.sex is :male
+    and her.status is :available
+    and him.status is :available
+    and policy.female_ages.youngest <= her.age <= policy.female_ages.oldest
+    and policy.male_ages.youngest <= him.age <= policy.male_ages.oldest
+}
+
+pub spec fn is_nobody_overbooked(policy: Policy, pairs: [Recommendation]) -> Bool {
+  every id: Int {
+    pairs.count(pair => pair.female == id) <= 1
+      and pairs.count(pair => pair.male == id) <= policy.max_pairs_per_male
+  }
+}
