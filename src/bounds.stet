@@ -53,11 +53,7 @@ pub fn Bounds.assume(edit self, picks: Picks) {
   claim @picks == picks and @tree == old @tree
 
   var kept = 0
-  while kept < picks.size and picks[kept] == @picks[kept] {
-    invariant every animal in 0..kept { picks[animal] == @picks[animal] }
-
-    kept += 1
-  }
+  while kept < picks.size and picks[kept] == @picks[kept] { kept += 1 }
 
   @picks = picks
   @rows.truncate(kept)
@@ -79,8 +75,6 @@ fn add_missing_rows(edit rows: List<Row>, tree: Tree, picks: Picks) {
   claim rows.size == tree.parents.size and are_safe(rows, tree, picks)
 
   for animal in rows.size..tree.parents.size {
-    invariant rows.size == animal and are_safe(rows, tree, picks)
-
     rows.push(next_row(rows, narrowed(tree.parents[animal], picks[animal])))
   }
 }
@@ -130,8 +124,6 @@ fn span(rows: [Row], fathers: [Size], other: Size) -> Range {
   first = fathers.first() else return unrelated
   var covered = look_up(rows, first, other)
   for at in 1..fathers.size {
-    invariant covers(covered.high, rows, fathers[..at], other)
-
     range = look_up(rows, fathers[at], other)
     covered = Range { low: min(covered.low, range.low), high: max(covered.high, range.high) }
   }

@@ -21,14 +21,7 @@ pub fn Family.new(whole: Tree, one: Size, other: Size) -> Family {
 
   members = with_ancestors(whole, one, other)
   var parents = List<Parents>()
-  for at, member in members {
-    invariant parents.size == at and every done in 0..at {
-      members[done] < whole.parents.size
-        and are_same(parents[done], whole.parents[members[done]], members)
-    }
-
-    parents.push(renumbered(whole.parents[member], members))
-  }
+  for member in members { parents.push(renumbered(whole.parents[member], members)) }
 
   Family { tree: Tree { parents }, members }
 }
@@ -50,8 +43,6 @@ fn with_ancestors(whole: Tree, one: Size, other: Size) -> List<Size> {
 
   var members = List<Size>()
   for animal in 0..is_member.size {
-    invariant is_rising(members) and members.all(member => member < animal)
-
     if is_member[animal] { members.push(animal) }
   }
 

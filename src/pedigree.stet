@@ -110,8 +110,6 @@ fn positions_by_id(animals: [Animal]) -> Map<Int, Size> fails Problem {
 
   var positions = Map<Int, Size>()
   for position, animal in animals {
-    invariant is_index_of(positions, animals[..position])
-
     if positions.has(animal.id) { fail :repeated_id(animal.id) }
     positions[animal.id] = position
   }

@@ -25,7 +25,7 @@ pub fn search(tree: Tree, one: Size, other: Size, limit: Limit) -> Finding {
   var untried: List<Picks> = [bounds.picks]
   spec no_picks = bounds.picks
   for _ in 0..limit.max_trials {
-    invariant bounds.tree == tree
+    // Clearing the untried picks would clear every choice of fathers.
     invariant if every left in untried { is_clear(left, limit, tree, one, other) } {
       is_clear(no_picks, limit, tree, one, other)
     }

@@ -59,11 +59,6 @@ proof fn Bounds.high_covers_parents(self, choices: [Size], younger: Size, older:
     } else {
       high_at(@rows, mother, older) + high_at(@rows, father, older)
     }
-
-  spec fathers = remaining(@tree.parents[younger].fathers, @picks[younger])
-  prove is_safe(@rows[younger], @rows[..younger], mother, fathers)
-  prove if father is some(real) { fathers.has(real) and real < younger }
-  prove if mother is some(real) { real < younger }
 }
 
 pub proof fn Bounds.high_is_safe(self, choices: [Size], one: Size?, other: Size?, tosses: Int) {

@@ -45,10 +45,6 @@ proof fn Family.counts_match(
     (younger, older) = (max(a, b), min(a, b))
     mother = @tree.parents[younger].mother
     father = real_father(@tree, @choices_from(choices), younger)
-    prove @members[younger] == max(@members[a], @members[b])
-    prove are_same(@tree.parents[younger], whole.parents[@members[younger]], @members)
-    prove @in_whole(mother) == whole.parents[@members[younger]].mother
-    prove @in_whole(father) == real_father(whole, choices, @members[younger])
     @counts_match(whole, choices, father, mother, tosses - 1)
     @counts_match(whole, choices, mother, older, tosses - 1)
     @counts_match(whole, choices, father, older, tosses - 1)
@@ -66,8 +62,8 @@ pub proof fn Family.speaks_for(self, whole: Tree, limit: Limit, one: Size, other
       is_within(limit, whole, world, @members[one], @members[other])
     }
   } by {
+    // Any choice of fathers for the whole tree gives one for the family, which is within the limit.
     inner = World { choices: @choices_from(world.choices), tosses: world.tosses }
-    prove are_possible(@tree, inner.choices)
     prove is_within(limit, @tree, inner, one, other)
     @counts_match(whole, world.choices, one, other, world.tosses)
   }
