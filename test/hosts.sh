@@ -12,6 +12,10 @@ compile() {
 compile test
 dist/test
 
+compile demo
+dist/demo >dist/demo.txt
+diff hosts/c/demo.txt dist/demo.txt
+
 # First 2,000 records, far more than a reserve has. Then a small, closed herd over
 # 100 generations, whose fractions are hundreds of bits long.
 compile large

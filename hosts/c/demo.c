@@ -1,0 +1,138 @@
+// A small studbook program: it passes in a reserve's records, and prints the season's advice.
+#include "panda.h"
+
+#include <inttypes.h>
+#include <stdio.h>
+
+#define COUNT(array) (sizeof(array) / sizeof *(array))
+
+// The program's own records. A panda's studbook number is its row, and 0 means nobody.
+enum { valley, ridge, overseas };
+static struct {
+  const char *name;
+  panda_Sex sex;
+  panda_Status status;
+  int64_t age, location, mother, fathers[2];
+} records[] = {
+    [1] = {"Lan", panda_Sex_female, panda_Status_gone, 0, valley, 0, {0}},
+    [2] = {"Shan", panda_Sex_male, panda_Status_available, 21, valley, 0, {0}},
+    [3] = {"Mei", panda_Sex_female, panda_Status_resting, 19, valley, 0, {0}},
+    [4] = {"Feng", panda_Sex_male, panda_Status_gone, 0, ridge, 0, {0}},
+    [5] = {"Yue", panda_Sex_female, panda_Status_available, 11, valley, 1, {2}},
+    [6] = {"Tao", panda_Sex_male, panda_Status_available, 9, valley, 1, {2}},
+    [7] = {"Hua", panda_Sex_female, panda_Status_available, 10, overseas, 3, {2}},
+    [8] = {"Song", panda_Sex_male, panda_Status_available, 8, ridge, 3, {4, 10}},
+    [9] = {"Xue", panda_Sex_female, panda_Status_available, 7, ridge, 0, {4}},
+    [10] = {"Lei", panda_Sex_male, panda_Status_gone, 0, ridge, 0, {0}},
+};
+
+static panda_StudbookOrProblem open_studbook(void) {
+  panda_Animal animals[COUNT(records) - 1];
+  for (size_t id = 1; id < COUNT(records); id++) {
+    int64_t *fathers = records[id].fathers;
+    animals[id - 1] = (panda_Animal){
+        .id = id,
+        .sex = records[id].sex,
+        .status = records[id].status,
+        .age = records[id].age,
+        .location = records[id].location,
+        .mother = {.is_some = records[id].mother != 0, .value = records[id].mother},
+        .fathers = {.data = fathers, .size = (fathers[0] != 0) + (fathers[1] != 0)},
+    };
+  }
+  return panda_Studbook_new((panda_AnimalSlice){animals, COUNT(animals)});
+}
+
+static int report(panda_Problem *problem) {
+  panda_Text message = panda_Problem_message(problem);
+  fprintf(stderr, "%.*s\n", (int)message.size, message.data);
+  panda_drop_Text(&message);
+  panda_drop_Problem(problem);
+  return 1;
+}
+
+// The library's text has a size, and no zero byte at its end.
+static void print_fraction(const char *before, const panda_Fraction *fraction, const char *after) {
+  panda_Text text = panda_Fraction_to_text(fraction);
+  printf("%s%.*s%s", before, (int)text.size, text.data, after);
+  panda_drop_Text(&text);
+}
+
+static void print_pair(const panda_Recommendation *pair) {
+  printf("Pair %s with %s", records[pair->female].name, records[pair->male].name);
+  print_fraction(": score ", &pair->score, "");
+  print_fraction(", kinship ", &pair->relationship.kinship, "\n");
+
+  for (size_t at = 0; at < pair->ancestors.size; at++) {
+    const panda_ScoredAncestor *ancestor = &pair->ancestors.data[at];
+    print_fraction("  ", &ancestor->part_of_score, " from ");
+    printf("%s (%.0f%% of the cub, %.0f%% of the population)\n", records[ancestor->id].name,
+           100 * panda_Fraction_to_double(&ancestor->share_of_cub),
+           100 * panda_Fraction_to_double(&ancestor->share_of_population));
+  }
+}
+
+static void print_refusal(const panda_RefusedPair *pair) {
+  printf("Refused %s with %s", records[pair->female].name, records[pair->male].name);
+  if (pair->reason.kind == panda_Refusal_undecided) {
+    puts(": couldn't be shown to be within the limit");
+    return;
+  }
+
+  const panda_Possibility *possibility = &pair->reason.over_limit;
+  print_fraction(": kinship of at least ", &possibility->least_kinship, "");
+  for (size_t at = 0; at < possibility->fathers.size; at++) {
+    panda_Paternity paternity = possibility->fathers.data[at];
+    printf(" %s %s is %s's father", at == 0 ? "if" : "and", records[paternity.father].name,
+           records[paternity.cub].name);
+  }
+  putchar('\n');
+}
+
+static void print_founders(const char *title, const panda_ContributionList *contributions) {
+  printf("%s: ", title);
+  for (size_t at = 0; at < contributions->size; at++) {
+    panda_Founder founder = contributions->data[at].founder;
+    switch (founder.kind) {
+      case panda_Founder_animal: printf("%s", records[founder.animal].name); break;
+      case panda_Founder_mother_of: printf("%s's mother", records[founder.mother_of].name); break;
+      case panda_Founder_father_of: printf("%s's father", records[founder.father_of].name); break;
+    }
+    print_fraction(" ", &contributions->data[at].share, at + 1 < contributions->size ? ", " : "\n");
+  }
+}
+
+static int print_advice(const panda_Studbook *studbook) {
+  panda_Route routes[] = {{.one = valley, .other = ridge}};
+  panda_Policy policy = {
+      .limit = {.numerator = 1, .denominator = 16, .max_trials = panda_usual_max_trials},
+      .female_ages = {.youngest = 5, .oldest = 20},
+      .male_ages = {.youngest = 6, .oldest = 22},
+      .routes = {.data = routes, .size = COUNT(routes)},
+      .max_pairs = 5,
+      .max_pairs_per_male = 1,
+  };
+  panda_AdviceOrProblem result = panda_Studbook_recommend(studbook, &policy);
+  if (result.kind == panda_AdviceOrProblem_failed) return report(&result.failed);
+
+  panda_Advice *advice = &result.ok;
+  for (size_t at = 0; at < advice->pairs.size; at++) print_pair(&advice->pairs.data[at]);
+  for (size_t at = 0; at < advice->refused.size; at++) print_refusal(&advice->refused.data[at]);
+
+  panda_ContributionList founders = panda_Studbook_population_founders(studbook);
+  print_founders("Founders now", &founders);
+  print_founders("With the cubs", &advice->founders_after);
+
+  panda_drop_ContributionList(&founders);
+  panda_drop_Advice(advice);
+  return 0;
+}
+
+int main(void) {
+  panda_StudbookOrProblem studbook = open_studbook();
+  if (studbook.kind == panda_StudbookOrProblem_failed) return report(&studbook.failed);
+
+  int status = print_advice(&studbook.ok);
+  panda_drop_Studbook(&studbook.ok);
+  return status;
+}
