@@ -70,3 +70,8 @@ fn problem_with(herd: [Animal]) -> Problem? {
 fn lists_parent(herd: [Animal], cub: Int, parent: Int) -> Bool {
   herd.any(animal => animal.id == cub and (animal.mother == parent or animal.fathers.has(parent)))
 }
+
+test "a very long loop is shown in full" {
+  ring = List.filled_by(50_000, id => female(id, (id + 1) % 50_000))
+  expect problem_with(ring) == :own_ancestor(List.filled_by(50_001, at => at % 50_000))
+}

@@ -95,3 +95,8 @@ fn plain_ranking(herd: [Animal], policy: Policy, booked: [Int]) -> List<(Int, In
 
   ranking.sorted()
 }
+
+test "a shorter plan is the start of a longer one, in any order of records" (seed: u64) {
+  herd = random_herd(seed, 30)
+  expect pairs(herd.reversed(), Policy { ..usual, max_pairs: 2 }) == pairs(herd).first_items(2)
+}

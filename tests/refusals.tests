@@ -82,3 +82,17 @@ fn has_fathers(world: model.World, fathers: [Paternity]) -> Bool {
     shown => world.any(animal => animal.id == shown.cub and animal.fathers == [shown.father])
   )
 }
+
+test "a kinship that's too small to measure still isn't cleared as zero" {
+  line = List.filled_by(62, id => if id == 0 { male(0) } else { male(id, none, [id - 1]) })
+  expect Studbook(line).refusal(0, 60, at_most(0, 1)) == over_limit(Fraction(1, 1 << 61))
+  expect Studbook(line).refusal(0, 61, at_most(0, 1)) == :undecided
+}
+
+test "a refusal names the grandfathers that it rests on, and no other fathers" {
+  founders = [1, 2, 3, 4, 5].map(id => male(id))
+  mothers = [female(6, none, [1, 2]), female(7, none, [3, 1])]
+  studbook = Studbook(founders + mothers + [female(8, 6, [4, 5]), male(9, 7)])
+  grandfathers = [6, 7].map(cub => Paternity { cub, father: 1 })
+  expect studbook.refusal(8, 9, at_most(1, 64)) == over_limit(Fraction(1, 32), grandfathers)
+}
