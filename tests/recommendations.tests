@@ -1,7 +1,10 @@
 import /panda { Studbook }
 import /src/fraction { Fraction }
+import /src/limit { Limit }
 import /src/pedigree { Animal }
+import /src/planner { RefusedPair }
 import /src/policy { Ages, Policy, Route }
+import /src/screening { Paternity, Possibility }
 import ./herds { at_most, female, male, random_herd }
 import ./model
 
@@ -32,6 +35,35 @@ test "routes work both ways, but don't chain" {
   expect pairs([female(1), Animal { ..male(2), location: 1 }]) == [(1, 2)]
   expect pairs([Animal { ..female(1), location: 1 }, male(2)]) == [(1, 2)]
   expect pairs([female(1), Animal { ..male(2), location: 2 }]).is_empty()
+}
+
+// #3 and #6 are at 1/16 whichever of #1 and #2 is her father, but that takes three trials to show.
+fn hard_to_settle() -> List<Animal> {
+  ancestors = [male(1), male(2), female(4, none, [1]), male(5, none, [2])]
+  ancestors.map(animal => Animal { ..animal, status: :gone })
+    + [female(3, none, [1, 2]), male(6, 4, [5])]
+}
+
+const hasty = Policy { ..usual, limit: Limit { ..usual.limit, max_trials: 2 } }
+
+test "an undecided pair is listed as refused, though no other pair is left" {
+  advice = Studbook(hard_to_settle()).recommend(hasty)
+  expect advice.pairs.is_empty()
+  expect advice.refused == [RefusedPair { female: 3, male: 6, reason: :undecided }]
+  expect pairs(hard_to_settle()) == [(3, 6)]
+}
+
+test "each better pair that's passed over is listed, in order and with its own reason" {
+  half_brother = male(7, none, [1])
+  cubs = [9, 10, 11].map(id => Animal { ..male(id, none, [8]), age: 1 })
+  advice = Studbook(hard_to_settle() + [half_brother, male(8)] + cubs).recommend(hasty)
+
+  shown = Possibility { fathers: [Paternity { cub: 3, father: 1 }], least_kinship: Fraction(1, 8) }
+  expect advice.pairs.map(pair => (pair.female, pair.male)) == [(3, 8)]
+  expect advice.refused == [
+    RefusedPair { female: 3, male: 6, reason: :undecided },
+    RefusedPair { female: 3, male: 7, reason: :over_limit(shown) },
+  ]
 }
 
 test "a policy that makes no sense is rejected" {
