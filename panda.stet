@@ -7,6 +7,7 @@ import ./src/planner { Advice }
 import ./src/policy { Policy }
 import ./src/problem { Problem }
 import ./src/promises { is_fit_pair, is_nobody_overbooked }
+import ./src/records { are_sound }
 import ./src/screening { Refusal }
 import ./src/limit { Limit }
 import ./src/worlds { is_always_within }
@@ -17,6 +18,7 @@ pub type Studbook { ancestry: Ancestry }
 // Checks the records, which may be in any order.
 export fn Studbook.new(animals: [Animal]) -> Studbook fails Problem {
   claim if succeeds { are_same_records(result.ancestry.pedigree.animals, animals) }
+  claim if succeeds { are_sound(animals) }
 
   Studbook { ancestry: Ancestry(Pedigree(animals)) }
 }

@@ -2,6 +2,7 @@
 
 import graph
 import ./problem { ParentLink, Problem }
+import ./records { are_sound, is_sound }
 import ./tree { Parents, Tree }
 
 pub type Sex = unknown | female | male
@@ -68,15 +69,19 @@ pub spec fn are_same_records(some_records: [Animal], others: [Animal]) -> Bool {
 
 pub fn Pedigree.new(records: [Animal]) -> Pedigree fails Problem {
   claim if succeeds { are_same_records(result.animals, records) }
+  claim if succeeds { are_sound(records) }
 
   // Sorting first keeps every answer independent of the order of the caller's records.
-  animals = parents_first(records.sorted_by(animal => animal.id))
+  by_id = records.sorted_by(animal => animal.id)
+  proof permutation_distinct(by_id, records, record => record.id)
+  animals = parents_first(by_id)
   positions = positions_by_id(animals)
 
   var parents = List<Parents>()
   for at, animal in animals {
     invariant parents.size == at
     invariant every done in 0..at { are_listed(parents[done], animals[done], positions) }
+    invariant every done in 0..at { is_sound(animals[done], animals) }
 
     if animal.status is :available and animal.age < 0 { fail :negative_age(animal.id) }
     found = find_parents(animal, positions)
@@ -121,6 +126,7 @@ fn positions_by_id(animals: [Animal]) -> Map<Int, Size> fails Problem {
 // always a choice of fathers that would make it real.
 fn parents_first(animals: [Animal]) -> List<Animal> fails Problem {
   claim if succeeds { are_same_records(result, animals) }
+  claim if succeeds { animals.all_distinct(animal => animal.id) }
 
   positions = positions_by_id(animals)
   var links = List<(Int, Int)>()

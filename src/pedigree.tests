@@ -11,6 +11,15 @@ test "parents have to be of the right sex, and listed once" {
   expect problem_with([male(1), male(2, none, [1, 1])]) == :repeated_father(link)
 }
 
+test "a parent of unknown sex is rejected, even if it's gone" {
+  parent = Animal { ..male(1), sex: :unknown, status: each(Status.all) }
+  link = ParentLink { cub: 2, parent: 1 }
+  expect problem_with([parent, male(2, 1)]) == :mother_not_female(link)
+  expect problem_with([parent, male(2, none, [1])]) == :father_not_male(link)
+  expect problem_with([parent, male(3), male(2, none, [3, 1])]) == :father_not_male(link)
+  expect problem_with([parent, male(2)]) is none
+}
+
 test "only an available animal needs an age" {
   expect Pedigree([Animal { ..male(1), age: -1 }]) fails :negative_age(1)
   expect problem_with([Animal { ..male(1), age: -1, status: :gone }]) is none
