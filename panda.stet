@@ -7,7 +7,7 @@ import ./src/planner { Advice }
 import ./src/policy { Policy }
 import ./src/problem { Problem }
 import ./src/promises { is_fit_pair, is_nobody_overbooked }
-import ./src/records { are_sound }
+import ./src/records { are_sound, is_found_in, is_loop }
 import ./src/screening { Refusal }
 import ./src/limit { Limit }
 import ./src/worlds { is_always_within }
@@ -19,6 +19,12 @@ pub type Studbook { ancestry: Ancestry }
 export fn Studbook.new(animals: [Animal]) -> Studbook fails Problem {
   claim if succeeds { are_same_records(result.ancestry.pedigree.animals, animals) }
   claim if succeeds { are_sound(animals) }
+  claim if succeeds {
+    every ids: List<Int> { not is_loop(ids, animals) }
+  }
+
+  // So good records are always accepted, and a loop that's shown is one in the caller's records.
+  claim if fails problem { is_found_in(problem, animals) }
 
   Studbook { ancestry: Ancestry(Pedigree(animals)) }
 }

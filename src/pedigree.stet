@@ -1,8 +1,10 @@
 // Checks the caller's records, and puts them in order with parents first.
 
+part proofs/pedigree
+
 import graph
 import ./problem { ParentLink, Problem }
-import ./records { are_sound, is_sound }
+import ./records { are_sound, is_found_in, is_loop, is_sound, has_parent }
 import ./tree { Parents, Tree }
 
 pub type Sex = unknown | female | male
@@ -45,12 +47,16 @@ pub type Pedigree {
   claim is_index_of(@positions, @animals)
   // The tree has exactly the parents that the records list. Since it puts them before their cubs,
   // the records can't have a loop.
-  claim @tree.parents.size == @animals.size
-    and every at, animal in @animals { are_listed(@tree.parents[at], animal, @positions) }
+  claim is_tree_of(@tree, @animals, @positions)
 
 spec fn is_index_of(positions: Map<Int, Size>, animals: [Animal]) -> Bool {
   (every at, animal in animals { positions.get(animal.id) is some(found) and found == at })
     and every id, at in positions { at < animals.size and animals[at].id == id }
+}
+
+spec fn is_tree_of(tree: Tree, animals: [Animal], positions: Map<Int, Size>) -> Bool {
+  tree.parents.size == animals.size
+    and every at, animal in animals { are_listed(tree.parents[at], animal, positions) }
 }
 
 spec fn are_listed(parents: Parents, animal: Animal, positions: Map<Int, Size>) -> Bool {
@@ -70,26 +76,20 @@ pub spec fn are_same_records(some_records: [Animal], others: [Animal]) -> Bool {
 pub fn Pedigree.new(records: [Animal]) -> Pedigree fails Problem {
   claim if succeeds { are_same_records(result.animals, records) }
   claim if succeeds { are_sound(records) }
+  claim if succeeds {
+    every ids: List<Int> { not is_loop(ids, records) }
+  }
+
+  claim if fails problem { is_found_in(problem, records) }
 
   // Sorting first keeps every answer independent of the order of the caller's records.
   by_id = records.sorted_by(animal => animal.id)
   proof permutation_distinct(by_id, records, record => record.id)
   animals = parents_first(by_id)
   positions = positions_by_id(animals)
-
-  var parents = List<Parents>()
-  for at, animal in animals {
-    invariant parents.size == at
-    invariant every done in 0..at { are_listed(parents[done], animals[done], positions) }
-    invariant every done in 0..at { is_sound(animals[done], animals) }
-
-    if animal.status is :available and animal.age < 0 { fail :negative_age(animal.id) }
-    found = find_parents(animal, positions)
-    check_parents(animal.id, found, animals)
-    parents.push(found)
-  }
-
-  Pedigree { animals, tree: Tree { parents }, positions }
+  pedigree = Pedigree { animals, tree: checked_tree(animals, positions), positions }
+  prove every ids: List<Int> { not is_loop(ids, records) } by { pedigree.rules_out(ids, records) }
+  pedigree
 }
 
 pub fn Pedigree.find(self, id: Int) -> Size? { @positions.get(id) }
@@ -112,6 +112,7 @@ pub fn Pedigree.population(self) -> List<Size> {
 
 fn positions_by_id(animals: [Animal]) -> Map<Int, Size> fails Problem {
   claim if succeeds { is_index_of(result, animals) }
+  claim if fails problem { problem is :repeated_id(_) and is_found_in(problem, animals) }
 
   var positions = Map<Int, Size>()
   for position, animal in animals {
@@ -127,6 +128,8 @@ fn positions_by_id(animals: [Animal]) -> Map<Int, Size> fails Problem {
 fn parents_first(animals: [Animal]) -> List<Animal> fails Problem {
   claim if succeeds { are_same_records(result, animals) }
   claim if succeeds { animals.all_distinct(animal => animal.id) }
+  claim if succeeds { result.all_distinct(animal => animal.id) }
+  claim if fails problem { is_found_in(problem, animals) }
 
   positions = positions_by_id(animals)
   var links = List<(Int, Int)>()
@@ -138,11 +141,53 @@ fn parents_first(animals: [Animal]) -> List<Animal> fails Problem {
 
   descent = graph.Graph.from_edges(animals.size, links) else panic("over 2^30 animals or parents")
   order = descent.reverse_toposort() catch cycle {
-    ids = cycle.nodes.map(node => animals[node].id)
-    fail :own_ancestor(ids + [ids[0]])
+    ids = as_loop(cycle.nodes, animals) else panic("a cycle of the graph is a loop of the records")
+    fail :own_ancestor(ids)
   }
 
-  order.map(node => animals[node])
+  ordered = order.map(node => animals[node])
+  proof no_record_is_doubled(animals, ordered)
+  ordered
+}
+
+// Returns the animals' numbers with the first one again, or none unless each lists the next as a
+// parent. The graph library claims nothing about the cycle that it finds, so that's checked here.
+fn as_loop(positions: [u32], animals: [Animal]) -> List<Int>? {
+  claim if result is some(ids) { is_loop(ids, animals) }
+
+  line = (positions + [try positions.first()]).map(position => animals[position])
+  for at in 1..line.size {
+    if not line[at - 1].parent_ids().has(line[at].id) { return none }
+  }
+
+  line.map(animal => animal.id)
+}
+
+fn checked_tree(animals: [Animal], positions: Map<Int, Size>) -> Tree fails Problem {
+  proved require is_index_of(positions, animals)
+
+  claim if succeeds { is_tree_of(result, animals, positions) }
+  claim if succeeds {
+    every animal in animals { is_sound(animal, animals) }
+  }
+
+  claim if fails problem {
+    problem is not :repeated_id(_) and is_found_in(problem, animals)
+  }
+
+  var parents = List<Parents>()
+  for at, animal in animals {
+    invariant parents.size == at
+    invariant every done in 0..at { are_listed(parents[done], animals[done], positions) }
+    invariant every done in 0..at { is_sound(animals[done], animals) }
+
+    if animal.status is :available and animal.age < 0 { fail :negative_age(animal.id) }
+    found = find_parents(animal, positions)
+    check_parents(animal.id, found, animals)
+    parents.push(found)
+  }
+
+  Tree { parents }
 }
 
 fn find_parent(cub: Int, parent: Int, positions: Map<Int, Size>) -> Size fails Problem {
@@ -150,6 +195,14 @@ fn find_parent(cub: Int, parent: Int, positions: Map<Int, Size>) -> Size fails P
 }
 
 fn find_parents(animal: Animal, positions: Map<Int, Size>) -> Parents fails Problem {
+  claim if succeeds { are_listed(result, animal, positions) }
+  claim if fails problem {
+    problem is :missing_parent(link)
+      and link.cub == animal.id
+      and (animal.mother == link.parent or animal.fathers.has(link.parent))
+      and not positions.has(link.parent)
+  }
+
   Parents {
     mother: if animal.mother is some(id) { find_parent(animal.id, id, positions) } else { none },
     fathers: animal.fathers.map(id => find_parent(animal.id, id, positions)),

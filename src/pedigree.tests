@@ -35,6 +35,15 @@ test "a loop through a possible father is shown without the animals that descend
     == "an animal is its own ancestor: #3, child of #5, child of #4, child of #3"
 }
 
+test "only a real loop passes for one" {
+  herd = [female(10, 11), female(11, none, [13, 12]), male(12, 10), male(13)]
+  expect as_loop([1, 2, 0], herd) == [11, 12, 10, 11]
+  expect as_loop([2, 1, 0], herd) is none  // It runs from parent to cub.
+  expect as_loop([0, 1], herd) is none     // It doesn't close.
+  expect as_loop([0], herd) is none
+  expect as_loop([], herd) is none
+}
+
 test "one more father is rejected just if he closes a loop" (seed: u64, cub_at: u8, father_at: u8) {
   var herd = random_herd(seed, 12)
   cub = herd[cub_at % 12].id

@@ -1,6 +1,7 @@
 // What the claims say about the caller's records, by studbook number. None of this runs.
 
 import ./pedigree { Animal, Sex }
+import ./problem { Problem }
 
 // Whether the records keep every rule, apart from the one against loops.
 pub spec fn are_sound(records: [Animal]) -> Bool {
@@ -16,4 +17,46 @@ pub spec fn is_sound(cub: Animal, records: [Animal]) -> Bool {
 
 spec fn has_sex(records: [Animal], id: Int, sex: Sex) -> Bool {
   any record in records { record.id == id and record.sex == sex }
+}
+
+// Whether the problem says something that's true of the records.
+pub spec fn is_found_in(problem: Problem, records: [Animal]) -> Bool {
+  match problem {
+    :repeated_id(id) => records.count(record => record.id == id) > 1
+    :own_ancestor(ids) => is_loop(ids, records)
+    :missing_parent(link) => {
+      has_parent(records, link.cub, link.parent)
+        and every record in records { record.id != link.parent }
+    }
+    :mother_not_female(link) => {
+      not has_sex(records, link.parent, :female)
+        and any cub in records { cub.id == link.cub and cub.mother == link.parent }
+    }
+    :father_not_male(link) => {
+      not has_sex(records, link.parent, :male)
+        and any cub in records { cub.id == link.cub and cub.fathers.has(link.parent) }
+    }
+    :repeated_father(link) => {
+      any cub in records { cub.id == link.cub and cub.fathers.count_of(link.parent) > 1 }
+    }
+    :negative_age(id) => {
+      any record in records {
+        record.id == id and record.status is :available and record.age < 0
+      }
+    }
+    :unknown_animal(_) | :bad_limit | :bad_ages | :bad_pair_count => false
+  }
+}
+
+// Whether each animal lists the next as a parent, and the last is the first one again.
+pub spec fn is_loop(ids: [Int], records: [Animal]) -> Bool {
+  ids.size >= 2
+    and ids[0] == ids[ids.size - 1]
+    and every at in 1..ids.size { has_parent(records, ids[at - 1], ids[at]) }
+}
+
+pub spec fn has_parent(records: [Animal], cub: Int, parent: Int) -> Bool {
+  any record in records {
+    record.id == cub and (record.mother == parent or record.fathers.has(parent))
+  }
 }
