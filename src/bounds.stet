@@ -96,7 +96,7 @@ fn next_row(rows: [Row], parents: Parents) -> Row {
   for other in 0..rows.size {
     invariant row.size == other
     invariant every done in 0..other {
-      covers(2 * row[done].high - high_at(rows, parents.mother, done), rows, parents.fathers, done)
+      covers_mean(row[done], rows, parents.mother, parents.fathers, done)
     }
 
     maternal = if parents.mother is some(mother) { look_up(rows, mother, other) } else { unrelated }
@@ -119,7 +119,7 @@ fn mean(a: Range, b: Range) -> Range {
 
 // Returns a range that covers each father's kinship with `other`.
 fn span(rows: [Row], fathers: [Size], other: Size) -> Range {
-  claim covers(result.high, rows, fathers, other)
+  claim covers(result.low, result.high, rows, fathers, other)
 
   first = fathers.first() else return unrelated
   var covered = look_up(rows, first, other)
