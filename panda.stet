@@ -6,7 +6,7 @@ import ./src/pedigree { Animal, Pedigree, are_same_records }
 import ./src/planner { Advice }
 import ./src/policy { Policy }
 import ./src/problem { Problem }
-import ./src/promises { is_fit_pair, is_nobody_overbooked }
+import ./src/promises { is_fair_refusal, is_fit_pair, is_nobody_overbooked }
 import ./src/records { are_sound, is_found_in, is_loop }
 import ./src/screening { Refusal }
 import ./src/limit { Limit }
@@ -56,6 +56,10 @@ export fn Studbook.refusal(self, one: Int, other: Int, limit: Limit) -> Refusal?
     @ancestry.pedigree.find(one) is some(first)
       and @ancestry.pedigree.find(other) is some(second)
       and is_always_within(limit, @ancestry.pedigree.tree, first, second)
+  }
+
+  claim if succeeds and result is some(reason) {
+    is_fair_refusal(@ancestry.pedigree, limit, one, other, reason)
   }
 
   limit.check()

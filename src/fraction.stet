@@ -23,6 +23,8 @@ export fn Fraction.to_double(self) -> F64 {
 pub fn Fraction.new(numerator: Int, denominator: Int = 1) -> Fraction {
   require numerator >= 0, denominator > 0
 
+  claim result.equals(numerator, denominator)
+
   Fraction.reduced(Nat.from_u64(u64(numerator)), Nat.from_u64(u64(denominator)))
 }
 
@@ -82,6 +84,21 @@ pub fn sum(fractions: [Fraction]) -> Fraction {
   var total = Fraction(0)
   for fraction in fractions { total = total.plus(fraction) }
   total
+}
+
+pub spec fn Fraction.equals(self, numerator: Int, denominator: Int) -> Bool {
+  @numerator.value() * denominator == numerator * @denominator.value()
+}
+
+pub spec fn Fraction.is_at_most(self, numerator: Int, denominator: Int) -> Bool {
+  @numerator.value() * denominator <= numerator * @denominator.value()
+}
+
+// A fraction that equals a/b compares with c/d as a/b does.
+pub proof fn Fraction.compares_as(self, a: Int, b: Int, c: Int, d: Int) {
+  require b > 0, @equals(a, b)
+
+  claim @is_at_most(c, d) == (a * d <= c * b)
 }
 
 // Whether the fractions add up to exactly `numerator / denominator`.

@@ -48,6 +48,7 @@ pub type Pedigree {
   // The tree has exactly the parents that the records list. Since it puts them before their cubs,
   // the records can't have a loop.
   claim is_tree_of(@tree, @animals, @positions)
+  claim every animal in @animals { animal.fathers.all_distinct(father => father) }
 
 spec fn is_index_of(positions: Map<Int, Size>, animals: [Animal]) -> Bool {
   (every at, animal in animals { positions.get(animal.id) is some(found) and found == at })

@@ -1,8 +1,10 @@
 // What the claims say about advice, in terms of the caller's own records. None of this runs.
 
+import ./limit { Limit }
 import ./pedigree { Animal, Pedigree }
 import ./planner { Recommendation }
 import ./policy { Policy }
+import ./screening { Refusal }
 import ./worlds { is_always_within }
 
 // Whether the two may be paired, and are within the limit for every choice of fathers.
@@ -11,6 +13,18 @@ pub spec fn is_fit_pair(pedigree: Pedigree, policy: Policy, female_id: Int, male
   male = pedigree.find(male_id) else return false
   are_eligible(policy, pedigree.animals[female], pedigree.animals[male])
     and is_always_within(policy.limit, pedigree.tree, female, male)
+}
+
+pub spec fn is_fair_refusal(
+  pedigree: Pedigree,
+  limit: Limit,
+  one_id: Int,
+  other_id: Int,
+  reason: Refusal,
+) -> Bool {
+  one = pedigree.find(one_id) else return false
+  other = pedigree.find(other_id) else return false
+  reason.is_fair(limit, pedigree, one, other)
 }
 
 pub spec fn are_eligible(policy: Policy, her: Animal, him: Animal) -> Bool {

@@ -1,12 +1,14 @@
 // Decides whether a pair is too closely related, and says why by studbook number.
 
-import ./bounds { Picks, scale }
+part proofs/screening
+
+import ./bounds { Picks, agree, scale }
 import ./family { Family }
 import ./fraction { Fraction }
 import ./pedigree { Pedigree }
 import ./limit { Limit }
-import ./search
-import ./worlds { is_always_within }
+import ./search { Evidence }
+import ./worlds { World, is_always_within, is_fully_traced, is_within, same_gene_count }
 
 pub data Paternity { cub: Int, father: Int }
 
@@ -18,14 +20,68 @@ pub data Possibility {
   least_kinship: Fraction,
 }
 
+// Whether every choice of fathers that has these gives the pair at least this kinship.
+pub spec fn Possibility.holds(self, pedigree: Pedigree, one: Size, other: Size) -> Bool {
+  opaque
+
+  every world: World {
+    if @is_part_of(world, pedigree) {
+      count = same_gene_count(pedigree.tree, world.choices, one, other, world.tosses)
+      @least_kinship.is_at_most(count, pow2(world.tosses))
+    }
+  }
+}
+
+pub spec fn Possibility.is_part_of(self, world: World, pedigree: Pedigree) -> Bool {
+  is_fully_traced(pedigree.tree, world) and every shown in @fathers {
+    pedigree.find(shown.cub) is some(cub)
+      and pedigree.animals[cub].fathers.get(world.choices[cub]) == shown.father
+  }
+}
+
+// Whether these fathers may all be the real ones, and would then put the pair over the limit.
+pub spec fn Possibility.breaks(
+  self,
+  limit: Limit,
+  pedigree: Pedigree,
+  one: Size,
+  other: Size,
+) -> Bool {
+  opaque
+
+  @holds(pedigree, one, other)
+    and not @least_kinship.is_at_most(limit.numerator, limit.denominator)
+    and any world: World { @is_part_of(world, pedigree) }
+}
+
 pub type Refusal =
   | over_limit(Possibility)
   // The pair couldn't be shown to be within the limit, or over it. Raise the limit's `max_trials`.
   | undecided
 
+// Whether this is a true reason to refuse the pair.
+pub spec fn Refusal.is_fair(
+  self,
+  limit: Limit,
+  pedigree: Pedigree,
+  one: Size,
+  other: Size,
+) -> Bool {
+  opaque
+
+  match self {
+    :over_limit(shown) => {
+      shown.breaks(limit, pedigree, one, other)
+        and not is_always_within(limit, pedigree.tree, one, other)
+    }
+    :undecided => true
+  }
+}
+
 // Returns none if the pair is within the limit for every choice of fathers.
 pub fn refusal(pedigree: Pedigree, one: Size, other: Size, limit: Limit) -> Refusal? {
   claim if result is none { is_always_within(limit, pedigree.tree, one, other) }
+  claim if result is some(reason) { reason.is_fair(limit, pedigree, one, other) }
 
   family = Family(pedigree.tree, one, other)
   (first, second) = (family.position(one), family.position(other))
@@ -35,16 +91,26 @@ pub fn refusal(pedigree: Pedigree, one: Size, other: Size, limit: Limit) -> Refu
       none
     }
     :undecided => :undecided
-    :over(evidence) => :over_limit(Possibility {
-      fathers: paternities(pedigree, family.members, evidence.picks),
-      least_kinship: Fraction(evidence.kinship, scale),
-    })
+    :over(evidence) => {
+      shown = Possibility {
+        fathers: paternities(pedigree, family.members, evidence.picks),
+        least_kinship: Fraction(evidence.kinship, scale),
+      }
+
+      proof evidence_carries_over(shown, evidence, family, pedigree, limit, first, second)
+      proof shown.is_not_within(limit, pedigree, one, other)
+      :over_limit(shown)
+    }
   }
 }
 
 fn paternities(pedigree: Pedigree, members: [Size], picks: Picks) -> List<Paternity> {
+  claim are_picked(result, picks, members, pedigree)
+
   var found = List<Paternity>()
   for at, pick in picks {
+    invariant are_picked(found, picks[..at], members, pedigree)
+
     index = pick else continue
     cub = pedigree.animals[members[at]]
     found.push(Paternity { cub: cub.id, father: cub.fathers[index] })

@@ -5,14 +5,27 @@
 
 part proofs/search
 
-import ./bounds { Bounds, Picks, Scaled, agree }
+import ./bounds { Bounds, Picks, Scaled, agree, scale }
 import ./doubts { Doubt }
 import ./limit { Limit }
 import ./tree { Tree }
-import ./worlds { World, are_possible, is_always_within, is_within }
+import ./worlds {
+  World, are_possible, is_always_within, is_fully_traced, is_within, same_gene_count,
+}
 
 // Fathers that give a pair at least this kinship, whoever the other fathers are.
 pub data Evidence { picks: Picks, kinship: Scaled }
+
+pub spec fn Evidence.holds(self, tree: Tree, one: Size, other: Size) -> Bool {
+  opaque
+
+  every world: World {
+    if is_fully_traced(tree, world) and agree(world.choices, @picks) {
+      @kinship * pow2(world.tosses)
+        <= same_gene_count(tree, world.choices, one, other, world.tosses) * scale
+    }
+  }
+}
 
 pub type Finding = within | over(Evidence) | undecided
 
@@ -20,6 +33,11 @@ pub fn search(tree: Tree, one: Size, other: Size, limit: Limit) -> Finding {
   require limit.denominator > 0
 
   claim if result is :within { is_always_within(limit, tree, one, other) }
+  claim if result is :over(evidence) {
+    evidence.picks.size == tree.parents.size
+      and evidence.holds(tree, one, other)
+      and not limit.allows(evidence.kinship)
+  }
 
   var bounds = Bounds(tree)
   var untried: List<Picks> = [bounds.picks]
@@ -57,15 +75,26 @@ pub fn search(tree: Tree, one: Size, other: Size, limit: Limit) -> Finding {
 
 // Drops the picks that the refusal doesn't rest on, so keepers see which paternity tests matter.
 fn simplify(edit bounds: Bounds, one: Size, other: Size, limit: Limit) -> Evidence {
-  var evidence = Evidence { picks: bounds.picks, kinship: bounds.between(one, other).low }
+  proved require one < bounds.picks.size and other < bounds.picks.size
+  proved require not limit.allows(bounds.between(one, other).low)
+
+  claim result.picks.size == old bounds.picks.size
+  claim result.holds(old bounds.tree, one, other) and not limit.allows(result.kinship)
+
+  var evidence = Evidence(bounds, one, other)
   for animal in 0..evidence.picks.size {
     if evidence.picks[animal] is none { continue }
     bounds.assume(with_pick(copy evidence.picks, animal, none))
-    kinship = bounds.between(one, other).low
-    if not limit.allows(kinship) { evidence = Evidence { picks: bounds.picks, kinship } }
+    if not limit.allows(bounds.between(one, other).low) { evidence = Evidence(bounds, one, other) }
   }
 
   evidence
+}
+
+fn Evidence.new(bounds: Bounds, one: Size, other: Size) -> Evidence {
+  claim result.holds(bounds.tree, one, other) by { shown_by_bound(result, bounds, one, other) }
+
+  Evidence { picks: bounds.picks, kinship: bounds.between(one, other).low }
 }
 
 // Returns a set of picks for each of the cub's possible fathers. The most closely related father is

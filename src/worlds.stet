@@ -61,3 +61,8 @@ pub spec fn is_within(limit: Limit, tree: Tree, world: World, one: Size, other: 
   count = same_gene_count(tree, world.choices, one, other, world.tosses)
   count * limit.denominator <= limit.numerator * pow2(world.tosses)
 }
+
+// Whether there are enough tosses to trace any two genes all the way back.
+pub spec fn is_fully_traced(tree: Tree, world: World) -> Bool {
+  are_possible(tree, world.choices) and world.tosses >= 2 * tree.parents.size
+}

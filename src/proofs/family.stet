@@ -23,11 +23,19 @@ spec fn are_same(inner: Parents, outer: Parents, members: [Size]) -> Bool {
 
 spec fn Family.in_whole(self, animal: Size?) -> Size? { @members.get(try animal) }
 
-spec fn Family.choices_from(self, choices: [Size]) -> [Size] {
+pub spec fn Family.choices_from(self, choices: [Size]) -> [Size] {
   @members.map(member => choices.get(member) else 0)
 }
 
-proof fn Family.counts_match(
+pub proof fn Family.is_no_larger(self, whole: Tree) {
+  require @is_part_of(whole)
+
+  claim @members.size <= whole.parents.size
+
+  pigeonhole_in_range(@members, member => member, 0, whole.parents.size)
+}
+
+pub proof fn Family.counts_match(
   self,
   whole: Tree,
   choices: [Size],

@@ -52,3 +52,19 @@ proof fn cleared_by_branches(
     prove agree(world.choices, branch) and is_clear(branch, limit, tree, one, other)
   }
 }
+
+proof fn shown_by_bound(evidence: Evidence, bounds: Bounds, one: Size, other: Size) {
+  require one < bounds.picks.size, other < bounds.picks.size
+  require evidence.picks == bounds.picks, evidence.kinship == bounds.low(one, other)
+
+  claim evidence.holds(bounds.tree, one, other)
+
+  prove every world: World {
+    if is_fully_traced(bounds.tree, world) and agree(world.choices, bounds.picks) {
+      evidence.kinship * pow2(world.tosses)
+        <= same_gene_count(bounds.tree, world.choices, one, other, world.tosses) * scale
+    }
+  } by {
+    bounds.low_is_safe(world.choices, one, other, world.tosses)
+  }
+}
