@@ -3,7 +3,7 @@
 // Each step takes whichever father suits it, so a bound may rely on two fathers for one cub. That
 // makes it safe, but not always tight. Picking fathers narrows it.
 
-part proofs/bounds
+part proofs/bounds, proofs/rounding
 
 import ./tree { Parents, Tree }
 import ./worlds { are_possible, real_father, same_gene_count }
@@ -34,6 +34,7 @@ type Row = List<Range>
 
 pub type Bounds { pub readonly tree: Tree, pub readonly picks: Picks, rows: List<Row> }
   claim @rows.size == @tree.parents.size and are_safe(@rows, @tree, @picks)
+  claim are_tight(@rows, @tree, @picks)
 
 // Begins with every father open.
 pub fn Bounds.new(take tree: Tree) -> Bounds {
@@ -67,12 +68,20 @@ pub fn Bounds.parents(self, animal: Size) -> Parents {
   narrowed(@tree.parents[animal], @picks[animal])
 }
 
+pub spec fn Bounds.fathers(self, animal: Size) -> [Size] {
+  parents = @tree.parents.get(animal) else return []
+  remaining(parents.fathers, @picks[animal])
+}
+
+pub spec fn Bounds.is_open(self, animal: Size) -> Bool { @fathers(animal).size > 1 }
+
 fn look_up(rows: [Row], one: Size, other: Size) -> Range { rows[max(one, other)][min(one, other)] }
 
 fn add_missing_rows(edit rows: List<Row>, tree: Tree, picks: Picks) {
-  proved require are_safe(rows, tree, picks)
+  proved require are_safe(rows, tree, picks), are_tight(rows, tree, picks)
 
   claim rows.size == tree.parents.size and are_safe(rows, tree, picks)
+  claim are_tight(rows, tree, picks)
 
   for animal in rows.size..tree.parents.size {
     rows.push(next_row(rows, narrowed(tree.parents[animal], picks[animal])))
@@ -90,6 +99,7 @@ fn narrowed(parents: Parents, pick: Size?) -> Parents {
 // itself, it's the mean of 1 and the kinship between its parents.
 fn next_row(rows: [Row], parents: Parents) -> Row {
   claim is_safe(result, rows, parents.mother, parents.fathers)
+  claim is_tight(result, rows, parents.mother, parents.fathers)
 
   var row = List<Range>()
   row.reserve(rows.size + 1)
@@ -97,6 +107,7 @@ fn next_row(rows: [Row], parents: Parents) -> Row {
     invariant row.size == other
     invariant every done in 0..other {
       covers_mean(row[done], rows, parents.mother, parents.fathers, done)
+        and is_tight_mean(row[done], rows, parents.mother, parents.fathers, done)
     }
 
     maternal = if parents.mother is some(mother) { look_up(rows, mother, other) } else { unrelated }
@@ -120,6 +131,7 @@ fn mean(a: Range, b: Range) -> Range {
 // Returns a range that covers each father's kinship with `other`.
 fn span(rows: [Row], fathers: [Size], other: Size) -> Range {
   claim covers(result.low, result.high, rows, fathers, other)
+  claim fathers.size > 1 or result.high - result.low == width_at(rows, fathers.get(0), other)
 
   first = fathers.first() else return unrelated
   var covered = look_up(rows, first, other)

@@ -1,7 +1,11 @@
 // Chooses which uncertain father a search should settle next. This only steers the search, so
 // floating point is safe here: a poor choice costs trials, and can't clear a pair wrongly.
 
+part proofs/doubts
+
 import ./bounds { Bounds }
+
+const least_weight = 1e-300
 
 // An animal whose father is open. For each of its possible fathers, there's an estimate of how far
 // the pair's upper bound would drop if he were picked.
@@ -9,12 +13,20 @@ pub data Doubt { cub: Size, drops: List<F64> }
 
 // Returns none if the pair's upper bound doesn't pass through any open father.
 pub fn most_telling(bounds: Bounds, one: Size, other: Size) -> Doubt? {
+  claim if result is some(doubt) { bounds.is_open(doubt.cub) } else { bounds.is_narrow(one, other) }
+
   // How much each cell of the table counts toward the pair's upper bound.
   var weights = List.filled_by(max(one, other) + 1, animal => List.filled(animal + 1, 0.0))
   add_weight(edit weights, one, other, 1.0)
 
   var doubts = List<Doubt>()
   for cub in reverse 0..weights.size {
+    invariant if doubts.is_empty() and are_narrow(weights, bounds, cub) {
+      bounds.is_narrow(one, other)
+    }
+
+    invariant every doubt in doubts { bounds.is_open(doubt.cub) }
+
     drops = pass_to_parents(edit weights, bounds, cub) else continue
     if drops.size > 1 { doubts.push(Doubt { cub, drops }) }
   }
@@ -32,11 +44,24 @@ fn Doubt.promise(self) -> F64 {
 // Moves the weight of a cub's row to the cells that its upper bounds came from. Returns the drop
 // for each father that's still possible, or none if no uncertain cell of the row has any weight.
 fn pass_to_parents(edit weights: List<List<F64>>, bounds: Bounds, cub: Size) -> List<F64>? {
+  claim if result is some(drops) { drops.size == bounds.fathers(cub).size }
+  claim if (result is none or not bounds.is_open(cub)) and are_narrow(weights, bounds, cub) {
+    are_narrow(old weights, bounds, cub + 1)
+  }
+
   parents = bounds.parents(cub)
   var drops = List.filled(parents.fathers.size, 0.0), is_used = false
-  for other in 0..=cub {
+  for other in 0..cub + 1 {
+    invariant loses_no_cell(old weights, weights)
+    invariant if not (is_used and bounds.is_open(cub)) and are_narrow(weights, bounds, cub) {
+      every done: Size {
+        if done < other and counts(old weights, cub, done) { bounds.is_narrow(cub, done) }
+      }
+    }
+
+    if weights[cub][other] == 0.0 or bounds.between(cub, other).is_exact() { continue }
+    proof bounds.inherits_narrowness(cub, other)
     weight = weights[cub][other] / 2.0
-    if weight == 0.0 or bounds.between(cub, other).is_exact() { continue }
     if other < cub and parents.mother is some(mother) {
       add_weight(edit weights, mother, other, weight)
     }
@@ -55,6 +80,10 @@ fn pass_to_parents(edit weights: List<List<F64>>, bounds: Bounds, cub: Size) -> 
   if is_used { drops } else { none }
 }
 
+// A cell that counts keeps some weight however far back it is, so no open father is overlooked.
 fn add_weight(edit weights: List<List<F64>>, one: Size, other: Size, weight: F64) {
-  weights[max(one, other)][min(one, other)] += weight
+  claim counts(weights, one, other) and loses_no_cell(old weights, weights)
+
+  edit cell = weights[max(one, other)][min(one, other)]
+  cell = max(cell + weight, least_weight)
 }

@@ -10,3 +10,9 @@ test "the father that matters is settled before a more recent one that doesn't" 
   bounds.assume([none, none, none, none, 0, none, none])
   expect most_telling(bounds, 5, 6) is none
 }
+
+test "an open father is found even if he's too far back for a float to weigh" {
+  line = List.filled_by(1_100, at => female(at + 3, at + 2))
+  bounds = Bounds(Pedigree([male(0), male(1), female(2, none, [0, 1])] + line).tree)
+  expect most_telling(bounds, 0, 1_102)?.cub == 2
+}
