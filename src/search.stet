@@ -3,9 +3,10 @@
 // There can be far too many choices to list, so this is a branch and bound. It only picks a father
 // while the pair's range straddles the limit.
 
-part proofs/search
+part proofs/search, proofs/trials
 
 import ./bounds { Bounds, Picks, Scaled, agree, scale }
+import ./difficulty { combinations, has_margin, is_well_within }
 import ./doubts { Doubt }
 import ./limit { Limit }
 import ./tree { Tree }
@@ -39,14 +40,22 @@ pub fn search(tree: Tree, one: Size, other: Size, limit: Limit) -> Finding {
       and not limit.allows(evidence.kinship)
   }
 
+  claim if result is :undecided {
+    limit.max_trials < 2 * combinations(tree, tree.parents.size) - 1
+      or not is_well_within(limit, tree.parents.size, tree, one, other)
+  }
+
   var bounds = Bounds(tree)
   var untried: List<Picks> = [bounds.picks]
   spec no_picks = bounds.picks
-  for _ in 0..limit.max_trials {
+  for trial in 0..limit.max_trials {
     // Clearing the untried picks would clear every choice of fathers.
     invariant if every left in untried { is_clear(left, limit, tree, one, other) } {
       is_clear(no_picks, limit, tree, one, other)
     }
+
+    invariant every left in untried { are_listed(left, tree) }
+    invariant trial + untried.sum(left => most_trials(tree, left)) <= most_trials(tree, no_picks)
 
     picks = untried.pop() else break
     bounds.assume(picks)
@@ -59,7 +68,11 @@ pub fn search(tree: Tree, one: Size, other: Size, limit: Limit) -> Finding {
     if not limit.allows(range.low) { return :over(simplify(edit bounds, one, other, limit)) }
 
     // With no doubt left, the kinship is too near the limit to tell after rounding.
-    doubt = doubts.most_telling(bounds, one, other) else return :undecided
+    doubt = doubts.most_telling(bounds, one, other) else {
+      proof too_near_to_tell(bounds, limit, one, other)
+      return :undecided
+    }
+
     narrower = branches(bounds, doubt)
     prove if every branch in narrower { is_clear(branch, limit, tree, one, other) } {
       is_clear(picks, limit, tree, one, other)
@@ -67,9 +80,11 @@ pub fn search(tree: Tree, one: Size, other: Size, limit: Limit) -> Finding {
       cleared_by_branches(picks, doubt.cub, limit, tree, one, other)
     }
 
+    proof branches_save_a_trial(narrower, picks, doubt.cub, tree)
     untried.append(narrower)
   }
 
+  proof all_are_open(tree, no_picks, tree.parents.size)
   if untried.is_empty() { :within } else { :undecided }
 }
 
@@ -105,6 +120,8 @@ fn branches(bounds: Bounds, doubt: Doubt) -> List<Picks> {
   claim every index in 0..bounds.tree.parents[doubt.cub].fathers.size {
     result.has(bounds.picks.with_item_at(doubt.cub, Size(index)))
   }
+
+  claim are_branches(result, bounds.picks, doubt.cub, bounds.tree)
 
   var indexes = List<Size>.filled_by(bounds.tree.parents[doubt.cub].fathers.size, index => index)
   indexes.sort_by(index => -doubt.drops[index])
