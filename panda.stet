@@ -6,7 +6,9 @@ import ./src/pedigree { Animal, Pedigree, are_same_records }
 import ./src/planner { Advice }
 import ./src/policy { Policy }
 import ./src/problem { Problem }
-import ./src/promises { is_fair_refusal, is_fit_pair, is_nobody_overbooked }
+import ./src/promises {
+  is_fair_refusal, is_fit_pair, is_nobody_overbooked, is_usable_limit, is_usable_policy,
+}
 import ./src/records { are_sound, is_found_in, is_loop }
 import ./src/screening { Refusal }
 import ./src/limit { Limit }
@@ -31,6 +33,7 @@ export fn Studbook.new(animals: [Animal]) -> Studbook fails Problem {
 
 // Returns what each of an animal's founders contributed to it.
 export fn Studbook.founders_of(self, id: Int) -> List<Contribution> fails Problem {
+  claim succeeds == @has(id)
   claim if succeeds { sum_to_one(result) }
 
   founders.of_group(@ancestry.pedigree, [@ancestry.pedigree.position(id)])
@@ -46,12 +49,15 @@ export fn Studbook.population_founders(self) -> List<Contribution> {
 
 // Returns the expected kinship of any two animals, and the ancestors that it comes from.
 export fn Studbook.relationship(self, one: Int, other: Int) -> Relationship fails Problem {
+  claim succeeds == (@has(one) and @has(other))
+
   @ancestry.relationship(@ancestry.pedigree.position(one), @ancestry.pedigree.position(other))
 }
 
 // Returns the reason to refuse a pair, or none if they're within the limit whichever of the listed
 // fathers are the real ones. It looks only at kinship, and not at sex, age or location.
 export fn Studbook.refusal(self, one: Int, other: Int, limit: Limit) -> Refusal? fails Problem {
+  claim succeeds == (is_usable_limit(limit) and @has(one) and @has(other))
   claim if succeeds and result is none {
     @ancestry.pedigree.find(one) is some(first)
       and @ancestry.pedigree.find(other) is some(second)
@@ -69,6 +75,7 @@ export fn Studbook.refusal(self, one: Int, other: Int, limit: Limit) -> Refusal?
 
 // Proposes this season's pairs. It records nothing, and the final choice is the caller's.
 export fn Studbook.recommend(self, policy: Policy) -> Advice fails Problem {
+  claim succeeds == is_usable_policy(policy)
   claim if succeeds {
     every pair in result.pairs {
       is_fit_pair(@ancestry.pedigree, policy, pair.female, pair.male)
@@ -85,4 +92,8 @@ export fn Studbook.recommend(self, policy: Policy) -> Advice fails Problem {
 
 spec fn Studbook.has_living_animals(self) -> Bool {
   any animal in @ancestry.pedigree.animals { animal.status is not :gone }
+}
+
+spec fn Studbook.has(self, id: Int) -> Bool {
+  any animal in @ancestry.pedigree.animals { animal.id == id }
 }

@@ -2,6 +2,7 @@
 
 part proofs/family
 
+import ./difficulty { combinations, family_combinations, has_margin, is_in_family, is_well_within }
 import ./limit { Limit }
 import ./tree { Parents, Tree }
 import ./worlds { World, are_possible, is_always_within, is_within, real_father, same_gene_count }
@@ -18,6 +19,7 @@ pub spec fn Family.is_part_of(self, whole: Tree) -> Bool {
 
 pub fn Family.new(whole: Tree, one: Size, other: Size) -> Family {
   claim result.is_part_of(whole)
+  claim every member in result.members { is_in_family(whole, one, other, member) }
 
   members = with_ancestors(whole, one, other)
   var parents = List<Parents>()
@@ -31,11 +33,16 @@ pub fn Family.position(self, animal: Size) -> Size { position_among(@members, an
 
 fn with_ancestors(whole: Tree, one: Size, other: Size) -> List<Size> {
   claim is_rising(result)
+  claim every member in result { is_in_family(whole, one, other, member) }
 
   var is_member = List.filled(max(one, other) + 1, false)
   is_member[one] = true
   is_member[other] = true
   for animal in reverse 0..is_member.size {
+    invariant every at in 0..is_member.size {
+      if is_member[at] { is_in_family(whole, one, other, at) }
+    }
+
     if not is_member[animal] { continue }
     if whole.parents[animal].mother is some(mother) { is_member[mother] = true }
     for father in whole.parents[animal].fathers { is_member[father] = true }

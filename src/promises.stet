@@ -48,3 +48,15 @@ pub spec fn is_nobody_overbooked(policy: Policy, pairs: [Recommendation]) -> Boo
       and pairs.count(pair => pair.male == id) <= policy.max_pairs_per_male
   }
 }
+
+pub spec fn is_usable_limit(limit: Limit) -> Bool {
+  limit.denominator > 0 and 0 <= limit.numerator <= limit.denominator and limit.max_trials >= 1
+}
+
+pub spec fn is_usable_policy(policy: Policy) -> Bool {
+  is_usable_limit(policy.limit)
+    and 0 <= policy.female_ages.youngest <= policy.female_ages.oldest
+    and 0 <= policy.male_ages.youngest <= policy.male_ages.oldest
+    and policy.max_pairs >= 0
+    and policy.max_pairs_per_male >= 1
+}

@@ -3,6 +3,7 @@
 part proofs/screening
 
 import ./bounds { Picks, agree, scale }
+import ./difficulty { is_hard_to_decide }
 import ./family { Family }
 import ./fraction { Fraction }
 import ./pedigree { Pedigree }
@@ -74,7 +75,7 @@ pub spec fn Refusal.is_fair(
       shown.breaks(limit, pedigree, one, other)
         and not is_always_within(limit, pedigree.tree, one, other)
     }
-    :undecided => true
+    :undecided => is_hard_to_decide(limit, pedigree.tree, one, other)
   }
 }
 
@@ -90,7 +91,13 @@ pub fn refusal(pedigree: Pedigree, one: Size, other: Size, limit: Limit) -> Refu
       proof family.speaks_for(pedigree.tree, limit, first, second)
       none
     }
-    :undecided => :undecided
+    :undecided => {
+      proof family.keeps_margin(pedigree.tree, limit, first, second)
+      proof family.has_no_more_combinations(
+        pedigree.tree, one, other, family.members.size, pedigree.animals.size,
+      )
+      :undecided
+    }
     :over(evidence) => {
       shown = Possibility {
         fathers: paternities(pedigree, family.members, evidence.picks),

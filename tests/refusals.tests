@@ -89,6 +89,13 @@ test "a kinship that's too small to measure still isn't cleared as zero" {
   expect Studbook(line).refusal(0, 61, at_most(0, 1)) == :undecided
 }
 
+test "a limit is exact for 30 generations on each side" {
+  lines = List.filled_by(60, at => male(at + 1, none, [max(at - 1, 0)]))
+  studbook = Studbook([male(0)] + lines)
+  expect studbook.refusal(59, 60, at_most(1, 1 << 61)) is none
+  expect studbook.refusal(59, 60, at_most(1, (1 << 61) + 1)) == over_limit(Fraction(1, 1 << 61))
+}
+
 test "a refusal names the grandfathers that it rests on, and no other fathers" {
   founders = [1, 2, 3, 4, 5].map(id => male(id))
   mothers = [female(6, none, [1, 2]), female(7, none, [3, 1])]

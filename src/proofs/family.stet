@@ -76,3 +76,66 @@ pub proof fn Family.speaks_for(self, whole: Tree, limit: Limit, one: Size, other
     @counts_match(whole, world.choices, one, other, world.tosses)
   }
 }
+
+pub proof fn Family.keeps_margin(self, whole: Tree, limit: Limit, one: Size, other: Size) {
+  require @is_part_of(whole), one < @members.size, other < @members.size, limit.denominator > 0
+
+  claim if is_well_within(limit, whole.parents.size, whole, @members[one], @members[other]) {
+    is_well_within(limit, @members.size, @tree, one, other)
+  }
+
+  @is_no_larger(whole)
+  if is_well_within(limit, whole.parents.size, whole, @members[one], @members[other]) {
+    prove every world: World {
+      if are_possible(@tree, world.choices) {
+        count = same_gene_count(@tree, world.choices, one, other, world.tosses)
+        has_margin(limit, @members.size, count, pow2(world.tosses))
+      }
+    } by {
+      outer = World { choices: @choices_for(whole, world.choices), tosses: world.tosses }
+      @choices_extend(whole, world.choices)
+      count = same_gene_count(whole, outer.choices, @members[one], @members[other], outer.tosses)
+      prove has_margin(limit, whole.parents.size, count, pow2(outer.tosses))
+      @counts_match(whole, outer.choices, one, other, world.tosses)
+    }
+  }
+}
+
+// Extends a choice of the family's fathers, by giving every other animal the first that it lists.
+pub spec fn Family.choices_for(self, whole: Tree, choices: [Size]) -> [Size] {
+  range_list(0, whole.parents.size).map(animal => @choice_for(animal, choices))
+}
+
+spec fn Family.choice_for(self, animal: Int, choices: [Size]) -> Size {
+  at = @members.find_where(member => member == animal) else return 0
+  choices.get(at) else 0
+}
+
+pub proof fn Family.choices_extend(self, whole: Tree, choices: [Size]) {
+  require @is_part_of(whole), are_possible(@tree, choices)
+
+  claim are_possible(whole, @choices_for(whole, choices))
+  claim @choices_from(@choices_for(whole, choices)) == choices
+}
+
+// The first `count` members are all before `end` in the whole tree.
+pub proof fn Family.has_no_more_combinations(
+  self,
+  whole: Tree,
+  one: Size,
+  other: Size,
+  count: Int,
+  end: Int,
+) {
+  require @is_part_of(whole), every member in @members { is_in_family(whole, one, other, member) }
+  require 0 <= count <= @members.size, 0 <= end <= whole.parents.size
+  require count == 0 or @members[count - 1] < end
+  decreases end
+
+  claim combinations(@tree, count) <= family_combinations(whole, one, other, end)
+
+  if count > 0 {
+    earlier = if @members[count - 1] == end - 1 { count - 1 } else { count }
+    @has_no_more_combinations(whole, one, other, earlier, end - 1)
+  }
+}

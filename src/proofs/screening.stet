@@ -94,18 +94,12 @@ proof fn picks_are_possible(shown: Possibility, picks: Picks, family: Family, pe
   claim any world: World { shown.is_part_of(world, pedigree) }
 
   size = pedigree.animals.size
-  choices = range_list(0, size).map(animal => pick_or_first(animal, picks, family.members))
+  choices = family.choices_for(pedigree.tree, picks.map(pick => pick else 0))
   prove every at in 0..picks.size {
     if picks[at] is some(index) { choices[family.members[at]] == index }
   }
 
   prove shown.is_part_of(World { choices, tosses: 2 * size }, pedigree)
-}
-
-spec fn pick_or_first(animal: Int, picks: [Size?], members: [Size]) -> Size {
-  at = members.find_where(member => member == animal) else return 0
-  pick = picks.get(at) else return 0
-  pick else 0
 }
 
 // A pair that's within the limit for every choice of fathers is never said to be over it.
