@@ -3,8 +3,13 @@
 
 import big { Nat }
 
+// No machine could hold a part this long. It shows that the product of two parts fits in a list, so
+// that a proof can rely on any two fractions being comparable.
+const max_limbs = 1 << 46
+
 // An exact fraction. Those that the library returns are in lowest terms.
-pub data Fraction { numerator: Nat, denominator: Nat } where not denominator.is_zero()
+pub data Fraction { numerator: Nat, denominator: Nat }
+  where not denominator.is_zero() and max(numerator.limbs.size, denominator.limbs.size) <= max_limbs
 
 pub Fraction is Shown {
   fn text(self) -> Text { @to_text() }
@@ -56,7 +61,17 @@ pub fn exact_quotient(number: Nat, divisor: Nat) -> Nat? {
 pub fn Fraction.is_zero(self) -> Bool { @numerator.is_zero() }
 
 pub fn Fraction.is_below(self, other: Fraction) -> Bool {
-  @numerator.mul(other.denominator).compare(other.numerator.mul(@denominator)) < 0
+  claim result == not other.is_no_more_than(self)
+
+  @compare(other) < 0
+}
+
+// Returns -1, 0 or 1 if this fraction is below, equal to or above the other.
+pub fn Fraction.compare(self, other: Fraction) -> Int {
+  claim (result <= 0) == @is_no_more_than(other) and (result >= 0) == other.is_no_more_than(self)
+
+  if self == other { return 0 }  // Ties are common, and this is cheaper than multiplying.
+  @numerator.mul(other.denominator).compare(other.numerator.mul(@denominator))
 }
 
 pub fn Fraction.plus(self, other: Fraction) -> Fraction {
@@ -92,6 +107,24 @@ pub spec fn Fraction.equals(self, numerator: Int, denominator: Int) -> Bool {
 
 pub spec fn Fraction.is_at_most(self, numerator: Int, denominator: Int) -> Bool {
   @numerator.value() * denominator <= numerator * @denominator.value()
+}
+
+pub spec fn Fraction.is_no_more_than(self, other: Fraction) -> Bool {
+  opaque
+
+  @is_at_most(other.numerator.value(), other.denominator.value())
+}
+
+pub proof fn order_is_transitive(a: Fraction, b: Fraction, c: Fraction) {
+  about a.is_no_more_than(b), b.is_no_more_than(c)
+
+  claim if a.is_no_more_than(b) and b.is_no_more_than(c) { a.is_no_more_than(c) }
+}
+
+pub proof fn order_is_total(a: Fraction, b: Fraction) {
+  about a.is_no_more_than(b)
+
+  claim a.is_no_more_than(b) or b.is_no_more_than(a)
 }
 
 // A fraction that equals a/b compares with c/d as a/b does.

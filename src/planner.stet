@@ -88,6 +88,8 @@ fn Season.new(ancestry: Ancestry, policy: Policy) -> Season {
 
 // Returns the best open pair that's within the limit. Any better ones move to `refused`.
 fn Season.choose(edit self, scores: Scores) -> Pair? {
+  proved require scores.mean_kinships.size == @ancestry.pedigree.animals.size
+
   claim if result is some(best) { @can_book(best) }
 
   pedigree = @ancestry.pedigree

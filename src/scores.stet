@@ -1,6 +1,8 @@
 // Scores a pair by mean kinship: how related their cub would be to the population, on average.
 // It's low for a rare line, and high for a parent who already has many descendants.
 
+part proofs/scores
+
 import ./descent { ancestor_shares }
 import ./fraction { Fraction }
 import ./kinship { Ancestry }
@@ -23,6 +25,8 @@ pub type Scores { population_shares: List<Fraction>, pub readonly mean_kinships:
 
 // An animal counts as often as the population lists it.
 pub fn Scores.new(ancestry: Ancestry, population: [Size]) -> Scores {
+  claim result.mean_kinships.size == ancestry.pedigree.animals.size
+
   shares = ancestor_shares(ancestry.pedigree.tree, population)
   var population_shares = List<Fraction>(), mean_kinships = List<Fraction>()
   for animal, parents in ancestry.pedigree.tree.parents {
@@ -44,7 +48,37 @@ pub fn Scores.new(ancestry: Ancestry, population: [Size]) -> Scores {
 }
 
 pub fn Scores.of(self, pair: Pair) -> Fraction {
+  claim @gives(pair, result)
+
   @mean_kinships[pair.female].plus(@mean_kinships[pair.male]).divided_by(2)
+}
+
+pub spec fn Scores.gives(self, pair: Pair, score: Fraction) -> Bool {
+  opaque
+
+  (above, below) = @unreduced(pair)
+  score.equals(above, below)
+}
+
+pub spec fn Scores.is_no_worse(self, one: Pair, other: Pair) -> Bool {
+  opaque
+
+  @unreduced(one).0 * @unreduced(other).1 <= @unreduced(other).0 * @unreduced(one).1
+}
+
+// The numerator and the denominator of a score, which is the mean of the two mean kinships.
+spec fn Scores.unreduced(self, pair: Pair) -> (Int, Int) {
+  opaque
+
+  claim result.1 > 0
+
+  her = @mean_kinships.get(pair.female) else return (0, 1)
+  his = @mean_kinships.get(pair.male) else return (0, 1)
+  (
+    her.numerator.value() * his.denominator.value()
+      + his.numerator.value() * her.denominator.value(),
+    2 * her.denominator.value() * his.denominator.value(),
+  )
 }
 
 // Splits a pair's score among their cub's ancestors, with the largest part first.

@@ -1,0 +1,31 @@
+// The two ways to tell which of two pairs scores better.
+
+part of scores
+
+pub proof fn Scores.order_by_score(
+  self,
+  one: Pair,
+  score: Fraction,
+  other: Pair,
+  other_score: Fraction,
+) {
+  require @gives(one, score), @gives(other, other_score)
+
+  claim @is_no_worse(one, other) == score.is_no_more_than(other_score)
+
+  (above, below) = @unreduced(one)
+  score.compares_as(above, below, other_score.numerator.value(), other_score.denominator.value())
+}
+
+pub proof fn Scores.order_by_male(self, one: Pair, other: Pair) {
+  require one.female == other.female, max(one.male, other.male) < @mean_kinships.size
+  require @mean_kinships[one.male].is_no_more_than(@mean_kinships[other.male])
+
+  claim @is_no_worse(one, other)
+}
+
+pub proof fn Scores.order_is_transitive(self, a: Pair, b: Pair, c: Pair) {
+  about @is_no_worse(a, b), @is_no_worse(b, c)
+
+  claim if @is_no_worse(a, b) and @is_no_worse(b, c) { @is_no_worse(a, c) }
+}
