@@ -7,12 +7,13 @@ import ./src/planner { Advice }
 import ./src/policy { Policy }
 import ./src/problem { Problem }
 import ./src/promises {
-  is_fair_refusal, is_fit_pair, is_nobody_overbooked, is_usable_limit, is_usable_policy,
+  is_fair_refusal, is_fit_pair, is_left, is_nobody_overbooked, is_usable_limit, is_usable_policy,
 }
 import ./src/records { are_sound, is_found_in, is_loop }
 import ./src/screening { Refusal }
 import ./src/limit { Limit }
 import ./src/worlds { is_always_within }
+import ./src/scores { Pair }
 
 // A checked copy of the caller's records. Nothing changes it, so make another when they change.
 pub type Studbook { ancestry: Ancestry }
@@ -85,6 +86,19 @@ export fn Studbook.recommend(self, policy: Policy) -> Advice fails Problem {
   claim if succeeds { result.pairs.size <= policy.max_pairs }
   claim if succeeds { is_nobody_overbooked(policy, result.pairs) }
   claim if succeeds and @has_living_animals() { sum_to_one(result.founders_after) }
+
+  claim if succeeds {
+    every pair in result.refused {
+      is_fair_refusal(@ancestry.pedigree, policy.limit, pair.female, pair.male, pair.reason)
+    }
+  }
+
+  // A plan is only short if every pair that could still be booked is listed as refused.
+  claim if succeeds and result.pairs.size < policy.max_pairs {
+    every pair: Pair {
+      not is_left(pair, @ancestry.pedigree.animals, policy, result.pairs, result.refused)
+    }
+  }
 
   policy.check()
   planner.recommend(@ancestry, policy)

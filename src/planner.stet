@@ -5,7 +5,9 @@ import ./fraction { Fraction }
 import ./kinship { Ancestry, Relationship }
 import ./pedigree { Animal }
 import ./policy { Policy }
-import ./promises { are_eligible, is_fit_pair, is_nobody_overbooked }
+import ./promises {
+  has_room, is_eligible, is_fair_refusal, is_fit_pair, is_left, is_nobody_overbooked, is_refused,
+}
 import ./ranking { Ranking }
 import ./scores { Pair, ScoredAncestor, Scores }
 import ./screening { Refusal }
@@ -42,6 +44,14 @@ pub fn recommend(ancestry: Ancestry, policy: Policy) -> Advice {
   }
 
   claim result.pairs.size <= policy.max_pairs and is_nobody_overbooked(policy, result.pairs)
+  claim every pair in result.refused {
+    is_fair_refusal(ancestry.pedigree, policy.limit, pair.female, pair.male, pair.reason)
+  }
+
+  claim result.pairs.size == policy.max_pairs or every pair: Pair {
+    not is_left(pair, ancestry.pedigree.animals, policy, result.pairs, result.refused)
+  }
+
   claim ancestry.pedigree.population().is_empty() or sum_to_one(result.founders_after)
 
   var season = Season(ancestry, policy)
@@ -77,6 +87,12 @@ type Season {
   claim is_nobody_overbooked(@policy, @pairs)
   claim every pair in @open { is_eligible(pair, @ancestry.pedigree.animals, @policy) }
   claim every pair in @open { has_room(pair, @ancestry.pedigree.animals, @policy, @pairs) }
+  claim every pair: Pair {
+    if is_left(pair, @ancestry.pedigree.animals, @policy, @pairs, @refused) { @open.has(pair) }
+  }
+  claim every pair in @refused {
+    is_fair_refusal(@ancestry.pedigree, @policy.limit, pair.female, pair.male, pair.reason)
+  }
 
 fn Season.new(ancestry: Ancestry, policy: Policy) -> Season {
   require policy.max_pairs_per_male >= 1
@@ -90,12 +106,21 @@ fn Season.new(ancestry: Ancestry, policy: Policy) -> Season {
 fn Season.choose(edit self, scores: Scores) -> Pair? {
   proved require scores.mean_kinships.size == @ancestry.pedigree.animals.size
 
-  claim if result is some(best) { @can_book(best) }
+  claim if result is some(best) { @can_book(best) } else { @open.is_empty() }
 
   pedigree = @ancestry.pedigree
   var ranking = Ranking(@ancestry, scores, @open)
   var chosen: Pair? = none, reasons = Map<Pair, Refusal>()
   while chosen is none and ranking.next() is some(index) {
+    invariant identical(ranking.scores, scores) and ranking.pairs == @open
+    invariant every pair, reason in reasons {
+      reason.is_fair(@policy.limit, pedigree, pair.female, pair.male)
+    }
+
+    invariant chosen is not none or every at: Size {
+      if at < @open.size { ranking.has(at) or reasons.has(@open[at]) }
+    }
+
     pair = @open[index]
     match screening.refusal(pedigree, pair.female, pair.male, @policy.limit) {
       some(reason) => reasons[pair] = reason
@@ -133,26 +158,20 @@ spec fn Season.can_book(self, pair: Pair) -> Bool {
     and is_always_within(@policy.limit, pedigree.tree, pair.female, pair.male)
 }
 
-spec fn is_eligible(pair: Pair, animals: [Animal], policy: Policy) -> Bool {
-  her = animals.get(pair.female) else return false
-  him = animals.get(pair.male) else return false
-  are_eligible(policy, her, him)
-}
-
-spec fn has_room(pair: Pair, animals: [Animal], policy: Policy, booked: [Recommendation]) -> Bool {
-  her = animals.get(pair.female) else return false
-  him = animals.get(pair.male) else return false
-  booked.count(other => other.female == her.id) == 0
-    and booked.count(other => other.male == him.id) < policy.max_pairs_per_male
-}
-
 fn eligible_pairs(animals: [Animal], policy: Policy) -> List<Pair> {
   claim every pair in result { is_eligible(pair, animals, policy) }
+  claim every pair: Pair {
+    if is_eligible(pair, animals, policy) { result.has(pair) }
+  }
 
   var pairs = List<Pair>()
   for female, her in animals {
+    invariant has_all_before(pairs, (female, 0), animals, policy)
+
     if her.sex is not :female or not policy.can_breed(her) { continue }
     for male, him in animals {
+      invariant has_all_before(pairs, (female, male), animals, policy)
+
       if him.sex is :male
           and policy.can_breed(him)
           and policy.connects(her.location, him.location) {
@@ -162,6 +181,13 @@ fn eligible_pairs(animals: [Animal], policy: Policy) -> List<Pair> {
   }
 
   pairs
+}
+
+spec fn has_all_before(pairs: [Pair], end: (Int, Int), animals: [Animal], policy: Policy) -> Bool {
+  every pair: Pair {
+    is_before = pair.female < end.0 or (pair.female == end.0 and pair.male < end.1)
+    if is_before and is_eligible(pair, animals, policy) { pairs.has(pair) }
+  }
 }
 
 fn describe(ancestry: Ancestry, scores: Scores, pair: Pair) -> Recommendation {

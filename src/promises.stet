@@ -2,8 +2,9 @@
 
 import ./limit { Limit }
 import ./pedigree { Animal, Pedigree }
-import ./planner { Recommendation }
+import ./planner { Recommendation, RefusedPair }
 import ./policy { Policy }
+import ./scores { Pair }
 import ./screening { Refusal }
 import ./worlds { is_always_within }
 
@@ -47,6 +48,43 @@ pub spec fn is_nobody_overbooked(policy: Policy, pairs: [Recommendation]) -> Boo
     pairs.count(pair => pair.female == id) <= 1
       and pairs.count(pair => pair.male == id) <= policy.max_pairs_per_male
   }
+}
+
+// Whether the pair could still be booked, and no reason has been given against it.
+pub spec fn is_left(
+  pair: Pair,
+  animals: [Animal],
+  policy: Policy,
+  booked: [Recommendation],
+  refused: [RefusedPair],
+) -> Bool {
+  is_eligible(pair, animals, policy)
+    and has_room(pair, animals, policy, booked)
+    and not is_refused(pair, animals, refused)
+}
+
+pub spec fn is_eligible(pair: Pair, animals: [Animal], policy: Policy) -> Bool {
+  her = animals.get(pair.female) else return false
+  him = animals.get(pair.male) else return false
+  are_eligible(policy, her, him)
+}
+
+pub spec fn has_room(
+  pair: Pair,
+  animals: [Animal],
+  policy: Policy,
+  booked: [Recommendation],
+) -> Bool {
+  her = animals.get(pair.female) else return false
+  him = animals.get(pair.male) else return false
+  booked.count(other => other.female == her.id) == 0
+    and booked.count(other => other.male == him.id) < policy.max_pairs_per_male
+}
+
+pub spec fn is_refused(pair: Pair, animals: [Animal], refused: [RefusedPair]) -> Bool {
+  her = animals.get(pair.female) else return false
+  him = animals.get(pair.male) else return false
+  any other in refused { other.female == her.id and other.male == him.id }
 }
 
 pub spec fn is_usable_limit(limit: Limit) -> Bool {
