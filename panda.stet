@@ -7,7 +7,8 @@ import ./src/planner { Advice }
 import ./src/policy { Policy }
 import ./src/problem { Problem }
 import ./src/promises {
-  is_fair_refusal, is_fit_pair, is_left, is_nobody_overbooked, is_usable_limit, is_usable_policy,
+  has_safe_pair, is_best_first, is_fair_refusal, is_fit_pair, is_left, is_nobody_overbooked,
+  is_usable_limit, is_usable_policy,
 }
 import ./src/records { are_sound, is_found_in, is_loop }
 import ./src/screening { Refusal }
@@ -93,11 +94,20 @@ export fn Studbook.recommend(self, policy: Policy) -> Advice fails Problem {
     }
   }
 
+  claim if succeeds {
+    is_best_first(@ancestry, policy, result.pairs, result.refused)
+  }
+
   // A plan is only short if every pair that could still be booked is listed as refused.
   claim if succeeds and result.pairs.size < policy.max_pairs {
     every pair: Pair {
       not is_left(pair, @ancestry.pedigree.animals, policy, result.pairs, result.refused)
     }
+  }
+
+  // The keepers never lose a season while they have a pair that's plainly safe.
+  claim if succeeds and policy.max_pairs > 0 and has_safe_pair(@ancestry.pedigree, policy) {
+    not result.pairs.is_empty()
   }
 
   policy.check()

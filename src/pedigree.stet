@@ -102,13 +102,24 @@ pub fn Pedigree.position(self, id: Int) -> Size fails Problem {
 // Returns the positions of the living population.
 pub fn Pedigree.population(self) -> List<Size> {
   claim result.size == @animals.count(animal => animal.status is not :gone)
+  claim result == @living()
 
   var members = List<Size>()
   for position, animal in @animals {
+    invariant members == @living_before(position)
+
     if animal.status is not :gone { members.push(position) }
   }
 
   members
+}
+
+pub spec fn Pedigree.living(self) -> [Size] { @living_before(@animals.size) }
+
+spec fn Pedigree.living_before(self, end: Size) -> [Size] {
+  last = @animals.get(end - 1) else return []
+  earlier = @living_before(end - 1)
+  if last.status is :gone { earlier } else { earlier + [Size(end - 1)] }
 }
 
 fn positions_by_id(animals: [Animal]) -> Map<Int, Size> fails Problem {

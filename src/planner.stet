@@ -1,12 +1,15 @@
 // Chooses pairs one at a time, scoring each as though the earlier ones had produced a cub.
 
+part proofs/planner
+
 import ./founders { Contribution, sum_to_one }
 import ./fraction { Fraction }
 import ./kinship { Ancestry, Relationship }
 import ./pedigree { Animal }
 import ./policy { Policy }
 import ./promises {
-  has_room, is_eligible, is_fair_refusal, is_fit_pair, is_left, is_nobody_overbooked, is_refused,
+  gene_pool, has_room, is_best, is_best_first, is_eligible, is_fair_refusal, is_fit_pair, is_left,
+  is_nobody_overbooked, is_refused,
 }
 import ./ranking { Ranking }
 import ./scores { Pair, ScoredAncestor, Scores }
@@ -52,17 +55,21 @@ pub fn recommend(ancestry: Ancestry, policy: Policy) -> Advice {
     not is_left(pair, ancestry.pedigree.animals, policy, result.pairs, result.refused)
   }
 
+  claim is_best_first(ancestry, policy, result.pairs, result.refused)
   claim ancestry.pedigree.population().is_empty() or sum_to_one(result.founders_after)
 
   var season = Season(ancestry, policy)
   while season.pairs.size < policy.max_pairs {
     invariant identical(season.ancestry, ancestry) and season.policy == policy
     invariant season.pairs.size <= policy.max_pairs
-    invariant season.gene_pool.size >= ancestry.pedigree.population().size
+    invariant is_best_first(ancestry, policy, season.pairs, season.refused)
 
     scores = Scores(ancestry, season.gene_pool)
-    pair = season.choose(scores) else break
-    season.book(pair, scores)
+    spec before = season
+    chosen = season.choose(scores)
+    proof stays_best_first(ancestry, policy, season.pairs, before.refused, season.refused)
+    season.book(chosen else break, scores)
+    proof adds_a_best_pair(ancestry, policy, season.pairs, season.refused, before.gene_pool, scores)
   }
 
   founders_after = founders.of_group(ancestry.pedigree, season.gene_pool)
@@ -85,6 +92,7 @@ type Season {
     is_fit_pair(@ancestry.pedigree, @policy, pair.female, pair.male)
   }
   claim is_nobody_overbooked(@policy, @pairs)
+  claim @gene_pool == gene_pool(@ancestry.pedigree, @pairs)
   claim every pair in @open { is_eligible(pair, @ancestry.pedigree.animals, @policy) }
   claim every pair in @open { has_room(pair, @ancestry.pedigree.animals, @policy, @pairs) }
   claim every pair: Pair {
@@ -107,6 +115,12 @@ fn Season.choose(edit self, scores: Scores) -> Pair? {
   proved require scores.mean_kinships.size == @ancestry.pedigree.animals.size
 
   claim if result is some(best) { @can_book(best) } else { @open.is_empty() }
+  claim if result is some(best) {
+    every pair in @open { scores.is_no_worse(best, pair) }
+  }
+
+  claim (old @refused).is_prefix_of(@refused)
+  claim identical(@ancestry, old @ancestry) and @policy == old @policy and @pairs == old @pairs
 
   pedigree = @ancestry.pedigree
   var ranking = Ranking(@ancestry, scores, @open)
@@ -117,8 +131,10 @@ fn Season.choose(edit self, scores: Scores) -> Pair? {
       reason.is_fair(@policy.limit, pedigree, pair.female, pair.male)
     }
 
-    invariant chosen is not none or every at: Size {
-      if at < @open.size { ranking.has(at) or reasons.has(@open[at]) }
+    invariant every at: Size {
+      if at < @open.size and not reasons.has(@open[at]) {
+        if chosen is some(best) { scores.is_no_worse(best, @open[at]) } else { ranking.has(at) }
+      }
     }
 
     pair = @open[index]
@@ -139,7 +155,11 @@ fn Season.choose(edit self, scores: Scores) -> Pair? {
 
 // Recommends the pair, counts their cub, and closes the pairs that this rules out.
 fn Season.book(edit self, pair: Pair, scores: Scores) {
-  proved require @can_book(pair)
+  proved require @can_book(pair), every other in @open { scores.is_no_worse(pair, other) }
+
+  claim identical(@ancestry, old @ancestry) and @policy == old @policy and @refused == old @refused
+  claim @pairs.size == old @pairs.size + 1 and @pairs[..@pairs.size - 1] == old @pairs
+  claim is_best(@pairs[@pairs.size - 1], scores, @ancestry.pedigree, @policy, old @pairs, @refused)
 
   male_id = @ancestry.pedigree.animals[pair.male].id
   @pairs.push(describe(@ancestry, scores, pair))
@@ -183,16 +203,10 @@ fn eligible_pairs(animals: [Animal], policy: Policy) -> List<Pair> {
   pairs
 }
 
-spec fn has_all_before(pairs: [Pair], end: (Int, Int), animals: [Animal], policy: Policy) -> Bool {
-  every pair: Pair {
-    is_before = pair.female < end.0 or (pair.female == end.0 and pair.male < end.1)
-    if is_before and is_eligible(pair, animals, policy) { pairs.has(pair) }
-  }
-}
-
 fn describe(ancestry: Ancestry, scores: Scores, pair: Pair) -> Recommendation {
   claim result.female == ancestry.pedigree.animals[pair.female].id
   claim result.male == ancestry.pedigree.animals[pair.male].id
+  claim scores.gives(pair, result.score)
 
   Recommendation {
     female: ancestry.pedigree.animals[pair.female].id,

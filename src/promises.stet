@@ -1,10 +1,12 @@
 // What the claims say about advice, in terms of the caller's own records. None of this runs.
 
+import ./difficulty { is_hard_to_decide }
+import ./kinship { Ancestry }
 import ./limit { Limit }
 import ./pedigree { Animal, Pedigree }
 import ./planner { Recommendation, RefusedPair }
 import ./policy { Policy }
-import ./scores { Pair }
+import ./scores { Pair, Scores }
 import ./screening { Refusal }
 import ./worlds { is_always_within }
 
@@ -28,6 +30,14 @@ pub spec fn is_fair_refusal(
   reason.is_fair(limit, pedigree, one, other)
 }
 
+pub spec fn has_safe_pair(pedigree: Pedigree, policy: Policy) -> Bool {
+  any pair: Pair {
+    is_eligible(pair, pedigree.animals, policy)
+      and is_always_within(policy.limit, pedigree.tree, pair.female, pair.male)
+      and not is_hard_to_decide(policy.limit, pedigree.tree, pair.female, pair.male)
+  }
+}
+
 pub spec fn are_eligible(policy: Policy, her: Animal, him: Animal) -> Bool {
   can_meet = her.location == him.location or any route in policy.routes {
     (route.one == her.location and route.other == him.location)
@@ -48,6 +58,55 @@ pub spec fn is_nobody_overbooked(policy: Policy, pairs: [Recommendation]) -> Boo
     pairs.count(pair => pair.female == id) <= 1
       and pairs.count(pair => pair.male == id) <= policy.max_pairs_per_male
   }
+}
+
+// Whether each pair was the best one left, once the cubs of the earlier pairs were counted.
+pub spec fn is_best_first(
+  ancestry: Ancestry,
+  policy: Policy,
+  pairs: [Recommendation],
+  refused: [RefusedPair],
+) -> Bool {
+  opaque
+
+  every at, pair in pairs {
+    any pool: List<Size> {
+      pool == gene_pool(ancestry.pedigree, pairs[..at])
+        and Scores(ancestry, pool) returns _
+        and is_best(pair, Scores(ancestry, pool), ancestry.pedigree, policy, pairs[..at], refused)
+    }
+  }
+}
+
+// Whether the pair is shown with its own score, and no pair that's left has a lower one.
+pub spec fn is_best(
+  shown: Recommendation,
+  scores: Scores,
+  pedigree: Pedigree,
+  policy: Policy,
+  booked: [Recommendation],
+  refused: [RefusedPair],
+) -> Bool {
+  opaque
+
+  pair = positions_of(shown, pedigree) else return false
+  scores.gives(pair, shown.score) and every other: Pair {
+    if is_left(other, pedigree.animals, policy, booked, refused) { scores.is_no_worse(pair, other) }
+  }
+}
+
+// Both halves of each living animal's genes, and a half from each parent of each planned cub.
+pub spec fn gene_pool(pedigree: Pedigree, booked: [Recommendation]) -> [Size] {
+  pedigree.living() + pedigree.living() + booked.flat_map(shown => parents_in(shown, pedigree))
+}
+
+spec fn parents_in(shown: Recommendation, pedigree: Pedigree) -> [Size] {
+  pair = positions_of(shown, pedigree) else return []
+  [pair.female, pair.male]
+}
+
+spec fn positions_of(shown: Recommendation, pedigree: Pedigree) -> Pair? {
+  Pair { female: try pedigree.find(shown.female), male: try pedigree.find(shown.male) }
 }
 
 // Whether the pair could still be booked, and no reason has been given against it.

@@ -1,0 +1,49 @@
+// Why a plan stays in order, with the best pair first, as pairs and refusals are added to it.
+
+part of planner
+
+spec fn has_all_before(pairs: [Pair], end: (Int, Int), animals: [Animal], policy: Policy) -> Bool {
+  every pair: Pair {
+    is_before = pair.female < end.0 or (pair.female == end.0 and pair.male < end.1)
+    if is_before and is_eligible(pair, animals, policy) { pairs.has(pair) }
+  }
+}
+
+proof fn stays_best_first(
+  ancestry: Ancestry,
+  policy: Policy,
+  pairs: [Recommendation],
+  refused: [RefusedPair],
+  more: [RefusedPair],
+) {
+  require is_best_first(ancestry, policy, pairs, refused), refused.is_prefix_of(more)
+
+  claim is_best_first(ancestry, policy, pairs, more)
+
+  animals = ancestry.pedigree.animals
+  prove every pair: Pair {
+    if is_refused(pair, animals, refused) { is_refused(pair, animals, more) }
+  }
+}
+
+proof fn adds_a_best_pair(
+  ancestry: Ancestry,
+  policy: Policy,
+  pairs: [Recommendation],
+  refused: [RefusedPair],
+  pool: List<Size>,
+  scores: Scores,
+) {
+  require not pairs.is_empty()
+
+  spec earlier = pairs[..pairs.size - 1]
+
+  require is_best_first(ancestry, policy, earlier, refused)
+  require pool == gene_pool(ancestry.pedigree, earlier)
+  require Scores(ancestry, pool) returns _ and identical(Scores(ancestry, pool), scores)
+  require is_best(pairs[earlier.size], scores, ancestry.pedigree, policy, earlier, refused)
+
+  claim is_best_first(ancestry, policy, pairs, refused)
+
+  prove every at in 0..earlier.size { pairs[..at] == earlier[..at] and pairs[at] == earlier[at] }
+}
