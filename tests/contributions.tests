@@ -54,3 +54,16 @@ test "contributions are the average over every choice of fathers" (seed: u64) {
     }
   }
 }
+
+test "each founder's share of the population is its average over the living" (seed: u64) {
+  herd = random_herd(seed, 10)
+  worlds = model.worlds(herd)
+  living = herd.filter(animal => animal.status is not :gone)
+  contributions = Studbook(herd).population_founders()
+  expect Set.of(contributions.map(found => found.founder)).size == contributions.size
+  for found in contributions {
+    total =
+      worlds.sum(world => living.sum(animal => model.contribution(world, found.founder, animal.id)))
+    expect total > 0 and found.share == Fraction(total, worlds.size * living.size * model.whole)
+  }
+}

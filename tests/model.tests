@@ -3,6 +3,7 @@
 // with parents listed first.
 
 import /src/founders { Founder }
+import /src/fraction { Fraction }
 import /src/pedigree { Animal }
 
 // This stands for 1, and can be halved as often as such a herd needs.
@@ -22,7 +23,7 @@ pub fn worlds(herd: [Animal]) -> List<World> {
   found
 }
 
-fn place(world: World, id: Int) -> Int {
+fn place(world: [Animal], id: Int) -> Int {
   world.find_where(animal => animal.id == id) else panic("the herd has no #{id}")
 }
 
@@ -57,4 +58,33 @@ pub fn kinship(world: World, one: Int, other: Int) -> Int {
   }
 
   both / 2
+}
+
+// How much of an animal's genes came through an ancestor. All of them came through itself.
+pub fn share(world: World, ancestor: Int, id: Int) -> Int {
+  if id == ancestor { return whole }
+  animal = world[place(world, id)]
+
+  var both = 0
+  if animal.mother is some(mother) { both += share(world, ancestor, mother) }
+  if animal.fathers.first() is some(father) { both += share(world, ancestor, father) }
+  both / 2
+}
+
+// The same for a group, averaged over its members and the worlds.
+pub fn mean_share(all: [World], ancestor: Int, group: [Int]) -> Fraction {
+  total = all.sum(world => group.sum(id => share(world, ancestor, id)))
+  Fraction(total, all.size * group.size * whole)
+}
+
+// What an ancestor passes on that its parents don't account for: its kinship with itself, less its
+// kinship with a littermate who lists the same parents.
+pub fn own_kinship(herd: [Animal], ancestor: Animal) -> Fraction {
+  littermate = Animal { ..ancestor, id: Int.max_value() }
+  all = worlds(herd[..place(herd, ancestor.id) + 1] + [littermate])
+  total = all.sum(world => {
+    kinship(world, ancestor.id, ancestor.id) - kinship(world, ancestor.id, littermate.id)
+  })
+
+  Fraction(total, all.size * whole)
 }

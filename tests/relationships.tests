@@ -1,5 +1,6 @@
 import /panda { Studbook }
 import /src/fraction { Fraction }
+import /src/kinship { SharedAncestor }
 import ./herds { female, male, random_herd }
 import ./model
 
@@ -42,5 +43,26 @@ test "kinship is the average over every choice of fathers" (seed: u64, one_at: u
     parts = found.shared_ancestors.map(ancestor => ancestor.part_of_kinship)
     expect fraction.sum(parts) == found.kinship
     for at in 1..parts.size { expect not parts[at - 1].is_below(parts[at]) }
+  }
+}
+
+test "each shared ancestor is named once, with its own part" (seed: u64, one_at: u8) {
+  herd = random_herd(seed, 10)
+  worlds = model.worlds(herd)
+  own_kinships = herd.map(animal => model.own_kinship(herd, animal))
+  one = herd[9 - one_at % 10].id
+  for other in herd {
+    var expected = List<SharedAncestor>()
+    for at, ancestor in herd {
+      part_of_kinship = model.mean_share(worlds, ancestor.id, [one])
+        .times(model.mean_share(worlds, ancestor.id, [other.id]))
+        .times(own_kinships[at])
+      if not part_of_kinship.is_zero() {
+        expected.push(SharedAncestor { id: ancestor.id, part_of_kinship })
+      }
+    }
+
+    found = Studbook(herd).relationship(one, other.id).shared_ancestors
+    expect found.sorted_by(shared => shared.id) == expected.sorted_by(shared => shared.id)
   }
 }
