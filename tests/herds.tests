@@ -42,3 +42,24 @@ pub fn random_herd(seed: u64, size: Size) -> List<Animal> {
 
   herd
 }
+
+// Returns five generations of 12, each descended from the two before it. Only five fathers are
+// uncertain, so that every choice of them can be listed. Parents are listed before their cubs.
+pub fn large_herd(seed: u64) -> List<Animal> {
+  var rng = random.new(seed), herd = random_herd(seed, 60)
+  doubtful = List.filled_by(5, _ => 12 + rng.below(48))
+  for at in 0..herd.size {
+    elders = herd[max(at / 12 - 2, 0) * 12..at / 12 * 12]
+    females = elders.filter(elder => elder.sex is :female).map(elder => elder.id)
+    var males = elders.filter(elder => elder.sex is :male).map(elder => elder.id)
+    rng.shuffle(edit males)
+
+    herd[at].mother = if rng.below(12) > 0 { rng.choice(females) } else { none }
+    herd[at].fathers =
+      males.first_items(if doubtful.has(at) { 2 + rng.below(2) } else { min(rng.below(12), 1) })
+    if at < 24 and rng.below(4) > 0 { herd[at].status = :gone }
+    if at >= 48 and rng.below(12) == 0 { herd[at].sex = :unknown }
+  }
+
+  herd
+}

@@ -1,6 +1,6 @@
 // A slow, plain version of the genetics, which shares no logic with the library. It spells out each
-// choice of fathers as a "world", and counts in whole numbers. It's for herds of up to 12 animals,
-// with parents listed first.
+// choice of fathers as a "world", and counts in whole numbers. It's for herds of up to 12 animals
+// or six generations, with parents listed first.
 
 import /src/founders { Founder }
 import /src/fraction { Fraction }
@@ -58,6 +58,23 @@ pub fn kinship(world: World, one: Int, other: Int) -> Int {
   }
 
   both / 2
+}
+
+// The same rule for a larger herd, as a table of every two animals by their places.
+pub fn kinship_table(world: World) -> List<List<Int>> {
+  var kinships = List.filled(world.size, List.filled(world.size, 0))
+  for cub, animal in world {
+    parents = [animal.mother, animal.fathers.first()].filter_map(id => place(world, try id))
+    for other in 0..cub {
+      kinships[cub][other] = parents.sum(parent => kinships[parent][other]) / 2
+      kinships[other][cub] = kinships[cub][other]
+    }
+
+    inbreeding = if parents is [mother, father] { kinships[mother][father] } else { 0 }
+    kinships[cub][cub] = (whole + inbreeding) / 2
+  }
+
+  kinships
 }
 
 // How much of an animal's genes came through an ancestor. All of them came through itself.
