@@ -127,13 +127,6 @@ pub proof fn order_is_total(a: Fraction, b: Fraction) {
   claim a.is_no_more_than(b) or b.is_no_more_than(a)
 }
 
-// A fraction that equals a/b compares with c/d as a/b does.
-pub proof fn Fraction.compares_as(self, a: Int, b: Int, c: Int, d: Int) {
-  require b > 0, @equals(a, b)
-
-  claim @is_at_most(c, d) == (a * d <= c * b)
-}
-
 // Whether the fractions add up to exactly `numerator / denominator`.
 pub spec fn sums_to(fractions: [Fraction], numerator: Int, denominator: Int) -> Bool {
   (above, below) = unreduced_sum(fractions)

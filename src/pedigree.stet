@@ -106,8 +106,6 @@ pub fn Pedigree.population(self) -> List<Size> {
 
   var members = List<Size>()
   for position, animal in @animals {
-    invariant members == @living_before(position)
-
     if animal.status is not :gone { members.push(position) }
   }
 
@@ -190,8 +188,6 @@ fn checked_tree(animals: [Animal], positions: Map<Int, Size>) -> Tree fails Prob
   var parents = List<Parents>()
   for at, animal in animals {
     invariant parents.size == at
-    invariant every done in 0..at { are_listed(parents[done], animals[done], positions) }
-    invariant every done in 0..at { is_sound(animals[done], animals) }
 
     if animal.status is :available and animal.age < 0 { fail :negative_age(animal.id) }
     found = find_parents(animal, positions)

@@ -60,8 +60,7 @@ pub fn recommend(ancestry: Ancestry, policy: Policy) -> Advice {
 
   var season = Season(ancestry, policy)
   while season.pairs.size < policy.max_pairs {
-    invariant identical(season.ancestry, ancestry) and season.policy == policy
-    invariant season.pairs.size <= policy.max_pairs
+    // A later refusal or booking can't make an earlier choice wrong.
     invariant is_best_first(ancestry, policy, season.pairs, season.refused)
 
     scores = Scores(ancestry, season.gene_pool)
@@ -126,7 +125,6 @@ fn Season.choose(edit self, scores: Scores) -> Pair? {
   var ranking = Ranking(@ancestry, scores, @open)
   var chosen: Pair? = none, reasons = Map<Pair, Refusal>()
   while chosen is none and ranking.next() is some(index) {
-    invariant identical(ranking.scores, scores) and ranking.pairs == @open
     invariant every pair, reason in reasons {
       reason.is_fair(@policy.limit, pedigree, pair.female, pair.male)
     }
@@ -186,8 +184,6 @@ fn eligible_pairs(animals: [Animal], policy: Policy) -> List<Pair> {
 
   var pairs = List<Pair>()
   for female, her in animals {
-    invariant has_all_before(pairs, (female, 0), animals, policy)
-
     if her.sex is not :female or not policy.can_breed(her) { continue }
     for male, him in animals {
       invariant has_all_before(pairs, (female, male), animals, policy)

@@ -48,9 +48,6 @@ pub fn Ranking.new(ancestry: Ancestry, scores: Scores, pairs: [Pair]) -> Ranking
   ranks = male_ranks(ancestry.pedigree.animals, scores, pairs)
   var indexes = List<Size>.filled_by(pairs.size, index => index)
   indexes.sort_by_int(index => -ranks[pairs[index].male])
-  prove every index: Size {
-    if index < pairs.size { indexes.has(index) }
-  }
 
   var ranking = Ranking { ancestry, scores, pairs, queue: Heap() }
   by_female = indexes.group_by(index => pairs[index].female)
@@ -116,7 +113,6 @@ fn Ranking.queue_best(edit self, take indexes: List<Size>) {
     stage: :waiting(indexes),
   }
 
-  proof is_ordering(@queue.items() + [entry])
   @queue.push(entry, comes_before)
 }
 

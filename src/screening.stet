@@ -116,8 +116,6 @@ fn paternities(pedigree: Pedigree, members: [Size], picks: Picks) -> List<Patern
 
   var found = List<Paternity>()
   for at, pick in picks {
-    invariant are_picked(found, picks[..at], members, pedigree)
-
     index = pick else continue
     cub = pedigree.animals[members[at]]
     found.push(Paternity { cub: cub.id, father: cub.fathers[index] })

@@ -70,8 +70,9 @@ pub proof fn Family.speaks_for(self, whole: Tree, limit: Limit, one: Size, other
       is_within(limit, whole, world, @members[one], @members[other])
     }
   } by {
-    // Any choice of fathers for the whole tree gives one for the family, which is within the limit.
     inner = World { choices: @choices_from(world.choices), tosses: world.tosses }
+
+    // Any choice of fathers for the whole tree gives one for the family, which is within the limit.
     prove is_within(limit, @tree, inner, one, other)
     @counts_match(whole, world.choices, one, other, world.tosses)
   }

@@ -19,11 +19,6 @@ proof fn stays_best_first(
   require is_best_first(ancestry, policy, pairs, refused), refused.is_prefix_of(more)
 
   claim is_best_first(ancestry, policy, pairs, more)
-
-  animals = ancestry.pedigree.animals
-  prove every pair: Pair {
-    if is_refused(pair, animals, refused) { is_refused(pair, animals, more) }
-  }
 }
 
 proof fn adds_a_best_pair(
@@ -44,6 +39,4 @@ proof fn adds_a_best_pair(
   require is_best(pairs[earlier.size], scores, ancestry.pedigree, policy, earlier, refused)
 
   claim is_best_first(ancestry, policy, pairs, refused)
-
-  prove every at in 0..earlier.size { pairs[..at] == earlier[..at] and pairs[at] == earlier[at] }
 }

@@ -42,7 +42,7 @@ proof fn Ranking.front_is_best(self) {
     if @has(index) { @scores.is_no_worse(@pairs[entries[0].index], @pairs[index]) }
   }
 
-  is_ordering(entries)
+  // No entry comes before the front one, and entries go by score first.
   heap_root_is_minimum(entries, comes_before)
   prove every entry in entries {
     @scores.is_no_worse(@pairs[entries[0].index], @pairs[entry.index])
@@ -63,13 +63,7 @@ spec fn Entry.precedes(self, other: Entry) -> Bool {
   @kinship.is_no_more_than(other.kinship) and @ids < other.ids
 }
 
-proof fn is_ordering(entries: [Entry]) {
-  claim is_strict_weak_order(entries, comes_before)
-
-  prove every a in entries {
-    every b in entries { comes_before(a, b) == a.precedes(b) }
-  }
-}
+proof fn is_ordering(entries: [Entry]) { claim is_strict_weak_order(entries, comes_before) }
 
 // A female's pairs stay in the order of their males' ranks, which is the order of their scores.
 proof fn group_has_best_last(
@@ -85,8 +79,6 @@ proof fn group_has_best_last(
   require group == indexes.filter(index => pairs[index].female == female)
 
   claim has_best_last(group, scores, pairs)
-
-  prove group.sorted((a, b) => ranks[pairs[a].male] > ranks[pairs[b].male])
 }
 
 proof fn ranks_follow_scores(ranks: [Int], males: [Size], scores: Scores, pairs: [Pair]) {

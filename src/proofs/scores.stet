@@ -12,9 +12,6 @@ pub proof fn Scores.order_by_score(
   require @gives(one, score), @gives(other, other_score)
 
   claim @is_no_worse(one, other) == score.is_no_more_than(other_score)
-
-  (above, below) = @unreduced(one)
-  score.compares_as(above, below, other_score.numerator.value(), other_score.denominator.value())
 }
 
 pub proof fn Scores.order_by_male(self, one: Pair, other: Pair) {

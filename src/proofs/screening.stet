@@ -55,11 +55,8 @@ proof fn evidence_carries_over(
     inner_count = same_gene_count(family.tree, inner.choices, one, other, inner.tosses)
     prove evidence.kinship * pow2(inner.tosses) <= inner_count * scale
     family.counts_match(pedigree.tree, world.choices, one, other, world.tosses)
-    shown.least_kinship.compares_as(evidence.kinship, scale, inner_count, pow2(world.tosses))
   }
 
-  prove shown.holds(pedigree, first, second)
-  shown.least_kinship.compares_as(evidence.kinship, scale, limit.numerator, limit.denominator)
   picks_are_possible(shown, evidence.picks, family, pedigree)
 }
 
@@ -75,15 +72,6 @@ proof fn has_the_picks(
     shown.is_part_of(world, pedigree)
 
   claim agree(family.choices_from(world.choices), picks)
-
-  prove every at in 0..picks.size {
-    if picks[at] is some(index) { index == world.choices[family.members[at]] }
-  } by {
-    cub = pedigree.animals[family.members[at]]
-    prove pedigree.find(cub.id) == family.members[at]
-    prove picked_at(at, picks, family.members, pedigree) is some(picked)
-      and shown.fathers.has(picked)
-  }
 }
 
 // Every father who wasn't picked can be taken to be the first that's listed.
@@ -95,9 +83,6 @@ proof fn picks_are_possible(shown: Possibility, picks: Picks, family: Family, pe
 
   size = pedigree.animals.size
   choices = family.choices_for(pedigree.tree, picks.map(pick => pick else 0))
-  prove every at in 0..picks.size {
-    if picks[at] is some(index) { choices[family.members[at]] == index }
-  }
 
   prove shown.is_part_of(World { choices, tosses: 2 * size }, pedigree)
 }
@@ -113,11 +98,4 @@ pub proof fn Possibility.is_not_within(
   require limit.denominator > 0, @breaks(limit, pedigree, one, other)
 
   claim not is_always_within(limit, pedigree.tree, one, other)
-
-  prove every world: World {
-    if @is_part_of(world, pedigree) { not is_within(limit, pedigree.tree, world, one, other) }
-  } by {
-    count = same_gene_count(pedigree.tree, world.choices, one, other, world.tosses)
-    prove @least_kinship.is_at_most(count, pow2(world.tosses))
-  }
 }

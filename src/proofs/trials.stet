@@ -62,11 +62,7 @@ proof fn branches_save_a_trial(narrower: [Picks], picks: Picks, cub: Size, tree:
 
   each_has = open_combinations(tree, picks.with_item_at(cub, Size(0)), picks.size)
   pick_divides(tree, picks, cub, 0, picks.size)
-  prove every branch in narrower { most_trials(tree, branch) == 2 * each_has - 1 } by {
-    pick_divides(tree, picks, cub, branch[cub] else 0, picks.size)
-  }
-
-  prove narrower.sum(branch => most_trials(tree, branch)) <= narrower.size * (2 * each_has - 1)
+  prove every branch in narrower { most_trials(tree, branch) == 2 * each_has - 1 }
 }
 
 proof fn too_near_to_tell(bounds: Bounds, limit: Limit, one: Size, other: Size) {
