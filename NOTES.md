@@ -14,7 +14,9 @@
 4. A pedigree that makes a panda its own ancestor is rejected, and we're shown the loop.
 5. Each pair is the best one for rare family lines that hasn't been refused, once the cubs of the earlier pairs are counted.
 6. Each pair is a female and a male who are available, are of breeding age and can meet, and nobody is booked more often than we allow.
-7. The ancestors that are listed behind a score account for all of it.
+7. The ancestors that are listed behind a score account for all of it, each with its own part.
+8. When a better pair is passed over, or a plan ends early, we're told each pair that was refused, and why.
+9. Good records are accepted, and a problem that we're shown is really in our records.
 
 ## Other rules
 - Pairs with the same score go by lower kinship, then by the female's studbook number, and then by the male's.

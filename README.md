@@ -43,23 +43,42 @@ Wrong records or a wrong policy come back as a `panda_Problem`. An enum value th
 This gives the best pair at each step, which may not give the most pairs in all.
 
 ## What's proved
-These hold for every call that returns. src/worlds.stet says what they mean by kinship.
+These hold for studbooks of any size, in every call that returns. The claims are in panda.stet, and src/worlds.stet says what they mean by kinship.
+
+**Records**
+- An accepted studbook has every record, with exactly the parents that it lists. No number is repeated, each mother is a recorded female, each father is a recorded male who's listed once, and no available animal has a negative age.
+- Records are only rejected for a problem that they really have, in the animals that it names. For a loop, that rests on a check at run time.
+- A question is rejected just if it names an animal with no record, or its limit or policy makes no sense.
+- Founder contributions add up to exactly one, for each animal and for a population that isn't empty. Who has which share is only tested.
+
+**The limit**
 - A pair that's recommended, or that `refusal` clears, is within the limit whichever of the listed fathers are the real ones.
+- A pair that's said to be over the limit really is, with the fathers that are shown. Those fathers can all be the real ones, and they give at least the kinship that's shown, whoever the others are.
+- A pair that's within the limit for every choice of fathers is cleared, with two exceptions, where it may be undecided:
+  - `max_trials` is less than 2c − 1, where c is the number of ways to choose the fathers of the pair and their ancestors.
+  - Some choice puts it within rounding of the limit, which is n/2^60 for n records.
+
+**The plan**
 - Each recommended pair meets the rules in step 1, and there are no more pairs than were asked for.
-- Founder contributions add up to exactly one, for each animal and for a population that isn't empty.
-- An accepted studbook has every record, with exactly the parents that it lists.
+- Each has the lowest score of all the pairs that could be booked at its turn, apart from those that the advice lists as refused. The scores count the living population and a cub for each earlier pair. The proof takes each animal's mean kinship with them as the library works it out, and that value is only tested.
+- A plan is only short if every pair that could still be booked is listed as refused. What's proved about the limit holds for each of those refusals.
 
 ## What's checked at run time
-- Each new studbook is checked to have every parent before its cubs, so none with a loop is accepted.
-- Some indexes and sums are guarded and not proved, so a bug there would stop the call.
+- Each new studbook is checked to have every parent before its cubs. It's proved from this that records with a loop are never accepted.
+- A loop is found by a library that proves nothing about it, so it's checked against your records each time before it's shown. The check is proved to pass only a real loop.
+- Some indexes and sums are guarded and not proved.
+
+If a bug made one of these fail, it would stop the call. It isn't proved that every call returns.
 
 ## What's only tested
-- That good records are accepted, and that the loop that's shown is a real one.
-- The values of contributions, kinships and scores, and that the ancestors' parts add up to them.
-- That a pair that's said to be over the limit really is, with the fathers that are shown.
-- That each pair is the best one left, and that a plan doesn't end while a pair is left.
+Most of these are compared with a plain model that lists every choice of fathers.
+- On generated herds of 9 or 10: the values of contributions and kinships, that each ancestor behind a kinship or a score is named once with its own shares and part, and that the parts add up, with the largest first.
+- On generated herds of 60: the values of scores, how ties are broken, that `refused` has just the pairs that came up as the best choice, once each and in order, and that the order of the records doesn't change the advice.
+- That a pair that's over the limit is said to be, and isn't left undecided, when there are enough trials.
+- That a refusal leaves out the fathers that weren't needed to show it.
+- That fractions are in lowest terms, and how fractions and problems are displayed.
 
-The last three are compared with a plain model that lists every choice of fathers, on generated herds of up to 12. The callers in hosts/c/ test the built library, on up to 2,000 records.
+The callers in hosts/c/ test the built library, on up to 2,000 records.
 
 ## How long it takes
 These are for the made-up studbooks of [hosts/c/large.c](hosts/c/large.c), with eight full generations, a quarter of the fathers uncertain, and `panda_usual_max_trials`.
