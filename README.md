@@ -56,7 +56,7 @@ These hold for studbooks of any size, in every call that returns. The claims are
 - A pair that's said to be over the limit really is, with the fathers that are shown. Those fathers can all be the real ones, and they give at least the kinship that's shown, whoever the others are.
 - A pair that's within the limit for every choice of fathers is cleared, with two exceptions, where it may be undecided:
   - `max_trials` is less than 2c − 1, where c is the number of ways to choose the fathers of the pair and their ancestors.
-  - Some choice puts it within rounding of the limit, which is n/2^60 for n records.
+  - Some choice puts it within rounding of the limit, which is n/2^60 for n records. That includes a pair that's exactly at the limit, such as an unrelated one at a limit of 0.
 
 **The plan**
 - Each recommended pair meets the rules in step 1, and there are no more pairs than were asked for.
@@ -74,7 +74,7 @@ If a bug made one of these fail, it would stop the call. It isn't proved that ev
 Most of these are compared with a plain model that lists every choice of fathers.
 - On generated herds of 9 or 10: the values of contributions and kinships, that each ancestor behind a kinship or a score is named once with its own shares and part, and that the parts add up, with the largest first.
 - On generated herds of 60: the values of scores, how ties are broken, that `refused` has just the pairs that came up as the best choice, once each and in order, and that the order of the records doesn't change the advice.
-- That a pair that's over the limit is said to be, and isn't left undecided, when there are enough trials.
+- That with enough trials, a pair that's exactly at the limit is cleared, and one that's over it is said to be and isn't left undecided.
 - That a refusal leaves out the fathers that weren't needed to show it.
 - That fractions are in lowest terms, and how fractions and problems are displayed.
 
