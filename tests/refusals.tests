@@ -103,3 +103,7 @@ test "a refusal names the grandfathers that it rests on, and no other fathers" {
   grandfathers = [6, 7].map(cub => Paternity { cub, father: 1 })
   expect studbook.refusal(8, 9, at_most(1, 64)) == over_limit(Fraction(1, 32), grandfathers)
 }
+
+test "a refusal names no father if the pair is over the limit with either" {
+  expect related_either_way().refusal(3, 6, at_most(1, 32)) == over_limit(Fraction(1, 16))
+}
