@@ -77,6 +77,25 @@ test "the worst choice of fathers decides" (seed: u64, one_at: u8) {
   }
 }
 
+test "without any one of a refusal's fathers, the pair could be within the limit" (seed: u64) {
+  herd = random_herd(seed, 14)
+  studbook = Studbook(herd)
+  worlds = model.worlds(herd)
+  tables = worlds.map(world => model.kinship_table(world))
+  for other in 0..13 {
+    for allowed in Set.of(tables.map(kinships => max(kinships[13][other] - 1, 0))) {
+      limit = Limit { numerator: allowed, denominator: model.whole, max_trials: 2 * worlds.size }
+      some(:over_limit(shown)) = studbook.refusal(herd[13].id, herd[other].id, limit) else continue
+      for named in shown.fathers {
+        rest = shown.fathers.filter(father => father != named)
+        expect any at, world in worlds {
+          tables[at][13][other] <= allowed and has_fathers(world, rest)
+        }
+      }
+    }
+  }
+}
+
 fn has_fathers(world: model.World, fathers: [Paternity]) -> Bool {
   fathers.all(
     shown => world.any(animal => animal.id == shown.cub and animal.fathers == [shown.father])
