@@ -6,6 +6,7 @@
 3. **Is an unrecorded parent related to anyone?** We assume not, as studbooks do for wild animals. So an empty list of fathers means a wild father, and not "any male". If he may have been in the studbook, the candidates have to be listed.
 4. **Can a mother be uncertain?** The spec only gives rules for fathers, so a mother is either known or unrecorded.
 5. **May a pair be refused without being shown to be over the limit?** Dozens of uncertain ancestors can give too many combinations to settle. When the caller's `max_trials` run out, we take the safer course, and refuse the pair as undecided.
+6. **Is it worth a slower season to name fewer fathers in a refusal?** We only make sure that each one is needed if the pair and their ancestors have at most 2,000 combinations of fathers. Doing it for larger families too dropped up to 30% of the names in made-up studbooks of 700 to 2,000 records, but made their refusals up to 30 times slower.
 
 ## What must always hold
 1. We're never advised to pair two pandas who'd be over our relatedness limit, whichever of the listed fathers are the real ones.

@@ -37,7 +37,7 @@ Wrong records or a wrong policy come back as a `panda_Problem`. An enum value th
 ## How it chooses
 1. **Who can be paired.** A female and a male who are available, are within the policy's ages, and are at one location or at the two ends of a route. A female is in one pair at most, and the policy says how many a male may be in.
 2. **The score** is their cub's mean kinship with the living population. It's low for rare founder lines, and high for parents who already have many descendants. The lowest comes first. Each possible father counts equally.
-3. **The limit** is on the pair's kinship, which is 1/4 for siblings and 1/16 for first cousins. Nothing is averaged here. The pair is refused if any combination of listed fathers, in any generation, puts it over. It's also refused, as `undecided`, if `max_trials` aren't enough to tell.
+3. **The limit** is on the pair's kinship, which is 1/4 for siblings and 1/16 for first cousins. Nothing is averaged here. The pair is refused if any combination of listed fathers, in any generation, puts it over. It's also refused, as `undecided`, if `max_trials` aren't enough to tell. A refusal shows one set of fathers that puts the pair over. There may be others, so if a paternity test rules that one out, correct the records and ask again.
 4. **A cub is counted** for the chosen pair, and all the scores are worked out again for the next.
 
 This gives the best pair at each step, which may not give the most pairs in all.
@@ -75,7 +75,7 @@ Most of these are compared with a plain model that lists every choice of fathers
 - On generated herds of 9 or 10: the values of contributions and kinships, that each ancestor behind a kinship or a score is named once with its own shares and part, and that the parts add up, with the largest first.
 - On generated herds of 60: the values of scores, how ties are broken, that `refused` has just the pairs that came up as the best choice, once each and in order, and that the order of the records doesn't change the advice.
 - That with enough trials, a pair that's exactly at the limit is cleared, and one that's over it is said to be and isn't left undecided.
-- That a refusal leaves out the fathers that weren't needed to show it.
+- On generated herds of 14: that a refusal names no father that it could do without. It may name some if the pair and their ancestors have more than 2,000 combinations of fathers.
 - That fractions are in lowest terms, and how fractions and problems are displayed.
 
 The callers in hosts/c/ test the built library, on up to 2,000 records.

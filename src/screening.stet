@@ -15,7 +15,9 @@ pub data Paternity { cub: Int, father: Int }
 
 // A listed possibility that puts a pair over the limit.
 pub data Possibility {
-  // The uncertain fathers that it rests on. If there are none, any choice of fathers would do.
+  // Uncertain fathers who are enough to put it over. If there are none, any choice would do.
+  // Some may be needless, if the pair and their ancestors have over 2,000 combinations of fathers.
+  // Other fathers may put it over too, so ask again once one of these has been ruled out.
   fathers: List<Paternity>,
   // With those fathers, the kinship is at least this, whoever the others are.
   least_kinship: Fraction,

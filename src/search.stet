@@ -96,14 +96,71 @@ fn simplify(edit bounds: Bounds, one: Size, other: Size, limit: Limit) -> Eviden
   claim result.picks.size == old bounds.picks.size
   claim result.holds(old bounds.tree, one, other) and not limit.allows(result.kinship)
 
+  may_branch = has_few_combinations(bounds.tree)
   var evidence = Evidence(bounds, one, other)
   for animal in 0..evidence.picks.size {
     if evidence.picks[animal] is none { continue }
-    bounds.assume(with_pick(copy evidence.picks, animal, none))
-    if not limit.allows(bounds.between(one, other).low) { evidence = Evidence(bounds, one, other) }
+    fewer = with_pick(copy evidence.picks, animal, none)
+    evidence = as_evidence(edit bounds, fewer, one, other, limit, may_branch) else continue
   }
 
   evidence
+}
+
+// To be sure that a pick isn't needed can take every combination of the other fathers, and a season
+// may have thousands of refusals. So a family with more than this only goes by its bounds. It isn't
+// `max_trials`, since a caller who raises that wants pairs decided, and not slower refusals.
+const few_combinations = 2_000
+
+fn has_few_combinations(tree: Tree) -> Bool {
+  var room = few_combinations
+  for parents in tree.parents { room /= max(parents.fathers.size, 1) }
+  room >= 1
+}
+
+// Returns none unless the picks are shown to put the pair over the limit, whoever the other fathers
+// are.
+fn as_evidence(
+  edit bounds: Bounds,
+  picks: Picks,
+  one: Size,
+  other: Size,
+  limit: Limit,
+  may_branch: Bool,
+) -> Evidence? {
+  require picks.size == bounds.picks.size, one < picks.size, other < picks.size
+
+  claim bounds.tree == old bounds.tree
+  claim if result is some(evidence) {
+    evidence.picks == picks
+      and evidence.holds(bounds.tree, one, other)
+      and not limit.allows(evidence.kinship)
+  }
+
+  bounds.assume(picks)
+  range = bounds.between(one, other)
+  if not limit.allows(range.low) { return Evidence(bounds, one, other) }
+  if limit.allows(range.high) or not may_branch { return none }
+
+  // Each of a cub's fathers may put the pair over the limit, by a line of his own. The least
+  // related is tried first, since he's the likeliest not to.
+  doubt = try doubts.most_telling(bounds, one, other)
+  narrower = branches(bounds, doubt).reversed()
+  var kinship: Scaled = scale
+  for at, branch in narrower {
+    invariant bounds.tree == old bounds.tree
+    invariant if at == 0 { kinship == scale } else { not limit.allows(kinship) }
+    invariant every done in narrower[..at] {
+      Evidence { picks: done, kinship }.holds(bounds.tree, one, other)
+    }
+
+    // allow(may-not-terminate): each call picks an open father, and there are at most 10.
+    found = try as_evidence(edit bounds, branch, one, other, limit, may_branch)
+    kinship = min(kinship, found.kinship)
+  }
+
+  proof shown_by_branches(Evidence { picks, kinship }, doubt.cub, bounds.tree, one, other)
+  Evidence { picks, kinship }
 }
 
 fn Evidence.new(bounds: Bounds, one: Size, other: Size) -> Evidence {

@@ -81,6 +81,8 @@ test "without any one of a refusal's fathers, the pair could be within the limit
   herd = random_herd(seed, 14)
   studbook = Studbook(herd)
   worlds = model.worlds(herd)
+  if worlds.size > 2_000 { return }  // Beyond this, a needless father is allowed.
+
   tables = worlds.map(world => model.kinship_table(world))
   for other in 0..13 {
     for allowed in Set.of(tables.map(kinships => max(kinships[13][other] - 1, 0))) {
@@ -125,4 +127,25 @@ test "a refusal names the grandfathers that it rests on, and no other fathers" {
 
 test "a refusal names no father if the pair is over the limit with either" {
   expect related_either_way().refusal(3, 6, at_most(1, 32)) == over_limit(Fraction(1, 16))
+}
+
+test "needless fathers are left out for up to 2,000 combinations, whatever the trials" {
+  limit = Limit { ..at_most(1, 32), max_trials: each(2, Int.max_value()) }
+  expect related_either_way_with_doubts(10).refusal(3, 6, limit) == over_limit(Fraction(1, 16))
+  expect related_either_way_with_doubts(11).refusal(3, 6, limit)
+    == over_limit(Fraction(1, 16), [Paternity { cub: 3, father: 2 }])
+}
+
+// The same pair, with 200 * `count` combinations of fathers. Only #3's father bears on the kinship.
+fn related_either_way_with_doubts(count: Size) -> Studbook {
+  strangers = List.filled_by(11, at => 100 + at)
+  founders = ([1, 2] + strangers).map(id => male(id))
+  mothers = [
+    female(7, none, strangers[..count]),
+    female(8, 7, strangers[..10]),
+    female(9, 8, strangers[..10]),
+  ]
+
+  relatives = [female(3, 9, [1, 2]), female(4, none, [1]), male(5, none, [2]), male(6, 4, [5])]
+  Studbook(founders + mothers + relatives)
 }

@@ -68,3 +68,25 @@ proof fn shown_by_bound(evidence: Evidence, bounds: Bounds, one: Size, other: Si
     bounds.low_is_safe(world.choices, one, other, world.tosses)
   }
 }
+
+proof fn shown_by_branches(evidence: Evidence, cub: Size, tree: Tree, one: Size, other: Size) {
+  require cub < tree.parents.size, cub < evidence.picks.size
+  require not tree.parents[cub].fathers.is_empty()
+  require every index in 0..tree.parents[cub].fathers.size {
+    Evidence { ..evidence, picks: evidence.picks.with_item_at(cub, Size(index)) }.holds(
+      tree, one, other,
+    )
+  }
+
+  claim evidence.holds(tree, one, other)
+
+  prove every world: World {
+    if is_fully_traced(tree, world) and agree(world.choices, evidence.picks) {
+      evidence.kinship * pow2(world.tosses)
+        <= same_gene_count(tree, world.choices, one, other, world.tosses) * scale
+    }
+  } by {
+    branch = Evidence { ..evidence, picks: evidence.picks.with_item_at(cub, world.choices[cub]) }
+    prove agree(world.choices, branch.picks) and branch.holds(tree, one, other)
+  }
+}
