@@ -148,7 +148,6 @@ fn as_evidence(
   narrower = branches(bounds, doubt).reversed()
   var kinship: Scaled = scale
   for at, branch in narrower {
-    invariant bounds.tree == old bounds.tree
     invariant if at == 0 { kinship == scale } else { not limit.allows(kinship) }
     invariant every done in narrower[..at] {
       Evidence { picks: done, kinship }.holds(bounds.tree, one, other)
