@@ -3,10 +3,11 @@
 ## Open questions for the owner
 1. **Which measure is the relatedness limit in?** We use kinship, which is the inbreeding that the pair's cub would have: 1/4 for siblings, 1/8 for half siblings and 1/16 for first cousins. The "coefficient of relationship" is about twice that, so a limit that's meant in those terms has to be halved. A pair that's exactly at the limit isn't over it.
 2. **Are the listed fathers equally likely?** We assume so in scores and founder contributions. Refusals don't depend on it.
-3. **Is an unrecorded parent related to anyone?** We assume not, as studbooks do for wild animals. So an empty list of fathers means a wild father, and not "any male". If he may have been in the studbook, the candidates have to be listed.
+3. **Is an unrecorded parent related to anyone?** We assume not, as studbooks do for wild animals. So an empty list of fathers means a wild father, and not "any male". If he may have been in the studbook, the candidates have to be listed. Twins with no listed father count as half siblings, and so are cleared at a limit of 1/8, unless he's given a record.
 4. **Can a mother be uncertain?** The spec only gives rules for fathers, so a mother is either known or unrecorded.
-5. **May a pair be refused without being shown to be over the limit?** Dozens of uncertain ancestors can give too many combinations to settle. When the caller's `max_trials` run out, we take the safer course, and refuse the pair as undecided.
+5. **May a pair be refused without being shown to be over the limit?** Dozens of uncertain ancestors can give too many combinations to settle. When the caller's `max_trials` run out, we take the safer course, and refuse the pair as undecided. That can be common: in a made-up studbook of 2,000 records with 60% of the fathers uncertain, a fifth of the pairs were undecided at 1/16. Fifty times the trials showed about half of a sample of those to be safe.
 6. **Is it worth a slower season to name fewer fathers in a refusal?** We only make sure that each one is needed if the pair and their ancestors have at most 2,000 combinations of fathers. Doing it for larger families too dropped up to 30% of the names in made-up studbooks of 700 to 2,000 records, but made their refusals up to 30 times slower.
+7. **May the best pair use up another female's only possible male?** We choose one pair at a time, as the spec says, and never go back. So a plan can have one pair where two were possible, and the female who's left out isn't in `refused`.
 
 ## What must always hold
 1. We're never advised to pair two pandas who'd be over our relatedness limit, whichever of the listed fathers are the real ones.
@@ -25,6 +26,7 @@
 - Every living animal counts equally in the population, whatever its age or location.
 - A route costs nothing, so a pair at one location isn't preferred to a pair that has to travel.
 - A loop is rejected even if it runs through only one of several possible fathers. Of several loops, one is shown.
+- Only one problem is shown at a time, and a repeated number or a parent with no record comes before a loop.
 - Records are also rejected for a repeated number, a parent who has no record, a parent whose sex is wrong or unknown, a father who's listed twice, or an available animal with a negative age. Parents' ages aren't compared with their cubs'.
 - An animal of unknown sex is never paired.
 - Whether a pair is over the limit is worked out exactly for 30 generations on each side. Beyond that, a pair that's within rounding of the limit is refused as undecided, however many trials are allowed.

@@ -42,6 +42,8 @@ Wrong records or a wrong policy come back as a `panda_Problem`. An enum value th
 
 This gives the best pair at each step, which may not give the most pairs in all.
 
+An unrecorded parent is taken to be related to nobody, so twins with no listed father count as half siblings. If cubs share a wild father, give him a record with the status `gone`, and list him.
+
 ## What's proved
 These hold for studbooks of any size, in every call that returns. The claims are in panda.stet, and src/worlds.stet says what they mean by kinship.
 
@@ -90,3 +92,5 @@ These are for the made-up studbooks of [hosts/c/large.c](hosts/c/large.c), with 
 | 8,000 | 1/16 | 1,000 | 12 | 0 | 67 s | 350 MB |
 
 The slow pairs are those that are near the limit and have many uncertain ancestors. With every father uncertain, the first row takes over six minutes. A lower `max_trials` bounds that work, but leaves more pairs undecided.
+
+A herd with few founders and a few popular fathers is harder than these, since many of its pairs are near the limit. One such studbook of 2,000 records took 3 s at 1/16 with a quarter of the fathers uncertain. With 60% uncertain, it took 8 minutes to plan every pair, and left about 3,700 undecided. Many undecided pairs are safe, so look at `refused`, and ask `refusal` about any that you want, with more trials.

@@ -3,8 +3,8 @@
 import ./bounds { Scaled, scale }
 import ./problem { Problem }
 
-// A value for `max_trials`. Most pairs need fewer than 20, but one that's very near the limit and
-// has dozens of uncertain ancestors may need millions.
+// A value for `max_trials`. A pair with few uncertain ancestors needs few trials, but one that's
+// near the limit and has dozens of them may need millions.
 export const usual_max_trials = 2_000
 
 // The highest kinship that a pair may have, as a fraction from 0 to 1.
