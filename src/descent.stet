@@ -7,13 +7,17 @@ import ./tree { Parents, Tree }
 // A share of the genes that were traced, and the position of the animal that it belongs to.
 pub data Share { animal: Size, fraction: Fraction }
 
-// Returns the share of a group's genes that came through each ancestor, by position. The members
-// count as ancestors too, and each counts as often as it's listed.
-pub fn ancestor_shares(tree: Tree, group: [Size]) -> Map<Size, Fraction> {
-  var shares = Map<Size, Fraction>()
-  if group.is_empty() { return shares }
+// A cub that's expected, by its parents' positions. Each father is as likely as the others.
+pub data Cub { mother: Size, fathers: List<Size> } where not fathers.is_empty()
 
-  var genes = Genes(group)
+// Returns the share of a group's genes that came through each ancestor, by position. The members
+// count as ancestors too, and each counts as often as it's listed. The cubs are members who aren't
+// born yet.
+pub fn ancestor_shares(tree: Tree, group: [Size], cubs: [Cub] = []) -> Map<Size, Fraction> {
+  var shares = Map<Size, Fraction>()
+  if group.is_empty() and cubs.is_empty() { return shares }
+
+  var genes = Genes.with_cubs(tree, group, cubs)
   for animal in reverse 0..genes.held.size {
     if genes.held[animal].is_zero() { continue }
     shares[animal] = genes.share_of(animal)
@@ -25,12 +29,12 @@ pub fn ancestor_shares(tree: Tree, group: [Size]) -> Map<Size, Fraction> {
 
 // Returns the share of a group's genes that can't be traced beyond each animal, for lack of one or
 // both of its parents.
-pub fn founder_shares(tree: Tree, group: [Size]) -> List<Share> {
-  require not group.is_empty()
+pub fn founder_shares(tree: Tree, group: [Size], cubs: [Cub]) -> List<Share> {
+  require not (group.is_empty() and cubs.is_empty())
 
   claim sums_to(result.map(share => share.fraction), 1, 1)
 
-  var genes = Genes(group)
+  var genes = Genes.with_cubs(tree, group, cubs)
   for animal in reverse 0..genes.held.size {
     if not genes.held[animal].is_zero() { genes.pass_to_parents(animal, tree.parents[animal]) }
   }
@@ -69,6 +73,17 @@ fn Genes.new(group: [Size]) -> Genes {
   }
 
   Genes { held, whole: Nat.from_u64(u64(group.size)) }
+}
+
+// The cubs take the positions after the tree's, and pass all that they hold to their parents.
+fn Genes.with_cubs(tree: Tree, group: [Size], cubs: [Cub]) -> Genes {
+  first = tree.parents.size
+  var genes = Genes(group + List<Size>.filled_by(cubs.size, at => first + at))
+  for at, cub in cubs {
+    genes.pass_to_parents(first + at, Parents { mother: cub.mother, fathers: cub.fathers })
+  }
+
+  genes
 }
 
 fn Genes.share_of(self, animal: Size) -> Fraction { Fraction.reduced(@held[animal], @whole) }

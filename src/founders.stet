@@ -1,6 +1,6 @@
 // Founder contributions, by studbook number.
 
-import ./descent
+import ./descent { Cub }
 import ./fraction { Fraction, sums_to }
 import ./pedigree { Animal, Pedigree }
 
@@ -19,12 +19,13 @@ pub spec fn sum_to_one(contributions: [Contribution]) -> Bool {
   sums_to(contributions.map(contribution => contribution.share), 1, 1)
 }
 
-// Returns the contribution of each founder of a group. An empty group has none.
-pub fn of_group(pedigree: Pedigree, group: [Size]) -> List<Contribution> {
+// Returns the contribution of each founder of a group and its expected cubs. An empty group has
+// none.
+pub fn of_group(pedigree: Pedigree, group: [Size], cubs: [Cub] = []) -> List<Contribution> {
   claim group.is_empty() or sum_to_one(result)
 
-  if group.is_empty() { return [] }
-  descent.founder_shares(pedigree.tree, group).map(share => {
+  if group.is_empty() and cubs.is_empty() { return [] }
+  descent.founder_shares(pedigree.tree, group, cubs).map(share => {
     Contribution { founder: founder_behind(pedigree.animals[share.animal]), share: share.fraction }
   })
 }

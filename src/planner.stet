@@ -2,14 +2,15 @@
 
 part proofs/planner
 
+import ./descent { Cub }
 import ./founders { Contribution, sum_to_one }
 import ./fraction { Fraction }
 import ./kinship { Ancestry, Relationship }
 import ./pedigree { Animal }
 import ./policy { Policy }
 import ./promises {
-  gene_pool, has_room, is_best, is_best_first, is_eligible, is_fair_refusal, is_fit_pair, is_left,
-  is_nobody_overbooked, is_refused,
+  has_room, is_best, is_best_first, is_eligible, is_fair_refusal, is_fit_pair, is_gene_pool,
+  is_left, is_nobody_overbooked, is_refused,
 }
 import ./ranking { Ranking }
 import ./scores { Pair, ScoredAncestor, Scores }
@@ -63,7 +64,7 @@ pub fn recommend(ancestry: Ancestry, policy: Policy) -> Advice {
     // A later refusal or booking can't make an earlier choice wrong.
     invariant is_best_first(ancestry, policy, season.pairs, season.refused)
 
-    scores = Scores(ancestry, season.gene_pool)
+    scores = season.gene_pool.scores(ancestry)
     spec before = season
     chosen = season.choose(scores)
     proof stays_best_first(ancestry, policy, season.pairs, before.refused, season.refused)
@@ -71,17 +72,21 @@ pub fn recommend(ancestry: Ancestry, policy: Policy) -> Advice {
     proof adds_a_best_pair(ancestry, policy, season.pairs, season.refused, before.gene_pool, scores)
   }
 
-  founders_after = founders.of_group(ancestry.pedigree, season.gene_pool)
+  founders_after =
+    founders.of_group(ancestry.pedigree, season.gene_pool.living, season.gene_pool.cubs)
   Advice { pairs: season.pairs, refused: season.refused, founders_after }
 }
+
+// Those who count in scores and founder contributions.
+pub data GenePool { living: List<Size>, cubs: List<Cub> }
+
+pub fn GenePool.scores(self, ancestry: Ancestry) -> Scores { Scores(ancestry, @living, @cubs) }
 
 // A plan in the making.
 type Season {
   ancestry: read Ancestry,
   policy: read Policy,
-  // Each item is half of an animal's genes. So a living animal is listed twice, and a planned cub
-  // lists each of its parents once.
-  gene_pool: List<Size>,
+  gene_pool: GenePool,
   // The pairs that could still be booked, if they're within the limit.
   open: List<Pair>,
   pairs: List<Recommendation> = [],
@@ -91,7 +96,7 @@ type Season {
     is_fit_pair(@ancestry.pedigree, @policy, pair.female, pair.male)
   }
   claim is_nobody_overbooked(@policy, @pairs)
-  claim @gene_pool == gene_pool(@ancestry.pedigree, @pairs)
+  claim is_gene_pool(@gene_pool, @ancestry.pedigree, @pairs)
   claim every pair in @open { is_eligible(pair, @ancestry.pedigree.animals, @policy) }
   claim every pair in @open { has_room(pair, @ancestry.pedigree.animals, @policy, @pairs) }
   claim every pair: Pair {
@@ -104,9 +109,9 @@ type Season {
 fn Season.new(ancestry: Ancestry, policy: Policy) -> Season {
   require policy.max_pairs_per_male >= 1
 
-  population = ancestry.pedigree.population()
+  gene_pool = GenePool { living: ancestry.pedigree.population(), cubs: [] }
   open = eligible_pairs(ancestry.pedigree.animals, policy)
-  Season { ancestry, policy, gene_pool: population + population, open }
+  Season { ancestry, policy, gene_pool, open }
 }
 
 // Returns the best open pair that's within the limit. Any better ones move to `refused`.
@@ -161,7 +166,7 @@ fn Season.book(edit self, pair: Pair, scores: Scores) {
 
   male_id = @ancestry.pedigree.animals[pair.male].id
   @pairs.push(describe(@ancestry, scores, pair))
-  @gene_pool.extend([pair.female, pair.male])
+  @gene_pool.cubs.push(Cub { mother: pair.female, fathers: [pair.male] })
 
   is_male_full = @pairs.count(booked => booked.male == male_id) >= @policy.max_pairs_per_male
   @open.retain(

@@ -1,10 +1,11 @@
 // What the claims say about advice, in terms of the caller's own records. None of this runs.
 
+import ./descent { Cub }
 import ./difficulty { is_hard_to_decide }
 import ./kinship { Ancestry }
 import ./limit { Limit }
 import ./pedigree { Animal, Pedigree }
-import ./planner { Recommendation, RefusedPair }
+import ./planner { GenePool, Recommendation, RefusedPair }
 import ./policy { Policy }
 import ./scores { Pair, Scores }
 import ./screening { Refusal }
@@ -70,10 +71,10 @@ pub spec fn is_best_first(
   opaque
 
   every at, pair in pairs {
-    any pool: List<Size> {
-      pool == gene_pool(ancestry.pedigree, pairs[..at])
-        and Scores(ancestry, pool) returns _
-        and is_best(pair, Scores(ancestry, pool), ancestry.pedigree, policy, pairs[..at], refused)
+    any pool: GenePool {
+      is_gene_pool(pool, ancestry.pedigree, pairs[..at])
+        and pool.scores(ancestry) returns _
+        and is_best(pair, pool.scores(ancestry), ancestry.pedigree, policy, pairs[..at], refused)
     }
   }
 }
@@ -95,14 +96,17 @@ pub spec fn is_best(
   }
 }
 
-// Both halves of each living animal's genes, and a half from each parent of each planned cub.
-pub spec fn gene_pool(pedigree: Pedigree, booked: [Recommendation]) -> [Size] {
-  pedigree.living() + pedigree.living() + booked.flat_map(shown => parents_in(shown, pedigree))
+// Whether the pool has just the living animals, and a cub for each pair.
+pub spec fn is_gene_pool(pool: GenePool, pedigree: Pedigree, booked: [Recommendation]) -> Bool {
+  pool.living == pedigree.living()
+    and pool.cubs.size == booked.size
+    and every at, pair in booked { is_cub_of(pool.cubs[at], pedigree, pair.female, [pair.male]) }
 }
 
-spec fn parents_in(shown: Recommendation, pedigree: Pedigree) -> [Size] {
-  pair = positions_of(shown, pedigree) else return []
-  [pair.female, pair.male]
+spec fn is_cub_of(cub: Cub, pedigree: Pedigree, female: Int, males: [Int]) -> Bool {
+  pedigree.find(female) == cub.mother
+    and cub.fathers.size == males.size
+    and every at, male in males { pedigree.find(male) == cub.fathers[at] }
 }
 
 spec fn positions_of(shown: Recommendation, pedigree: Pedigree) -> Pair? {

@@ -3,7 +3,7 @@
 
 part proofs/scores
 
-import ./descent { ancestor_shares }
+import ./descent { Cub, ancestor_shares }
 import ./fraction { Fraction }
 import ./kinship { Ancestry }
 
@@ -23,11 +23,11 @@ pub data ScoredAncestor {
 // How every animal stands in one population.
 pub type Scores { population_shares: List<Fraction>, pub readonly mean_kinships: List<Fraction> }
 
-// An animal counts as often as the population lists it.
-pub fn Scores.new(ancestry: Ancestry, population: [Size]) -> Scores {
+// An animal counts as often as the population lists it, and each expected cub counts once.
+pub fn Scores.new(ancestry: Ancestry, population: [Size], cubs: [Cub] = []) -> Scores {
   claim result.mean_kinships.size == ancestry.pedigree.animals.size
 
-  shares = ancestor_shares(ancestry.pedigree.tree, population)
+  shares = ancestor_shares(ancestry.pedigree.tree, population, cubs)
   var population_shares = List<Fraction>(), mean_kinships = List<Fraction>()
   for animal, parents in ancestry.pedigree.tree.parents {
     share = shares.get(animal) else Fraction(0)

@@ -1,6 +1,6 @@
 import /tests/herds { female, male, random_herd }
 import /tests/model
-import ./pedigree { Pedigree }
+import ./pedigree { Animal, Pedigree }
 
 test "a father of many is most of his pair's score" {
   ancestry = Ancestry(Pedigree([female(0), male(1), male(2, none, [1]), male(3, none, [1])]))
@@ -33,4 +33,26 @@ test "a score is the cub's mean kinship, and its ancestors add up to it" (seed: 
   expect scores.of(pair) == Fraction(total, worlds.size * population.size * model.whole)
   parts = scores.explain(ancestry, pair).map(ancestor => ancestor.part_of_score)
   expect fraction.sum(parts) == scores.of(pair)
+}
+
+test "an expected cub counts as it would with a record, whoever may be its father" (seed: u64) {
+  herd = random_herd(seed, 12)
+  males = herd.filter(animal => animal.sex is :male).map(animal => animal.id)
+  if males.is_empty() { return }
+
+  pedigree = Pedigree(herd)
+  var cubs = List<Cub>(), records = List<Animal>()
+  for at, mother in herd.filter(animal => animal.sex is :female) {
+    fathers = males.first_items(at + 1)
+    records.push(female(100 + at, mother.id, fathers))
+    cubs.push(Cub {
+      mother: pedigree.position(mother.id),
+      fathers: fathers.map(id => pedigree.position(id)),
+    })
+  }
+
+  later = Pedigree(herd + records)
+  expected = Scores(Ancestry(pedigree), pedigree.population(), cubs).mean_kinships
+  born = Scores(Ancestry(later), later.population()).mean_kinships
+  for at, animal in pedigree.animals { expect expected[at] == born[later.position(animal.id)] }
 }

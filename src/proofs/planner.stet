@@ -26,7 +26,7 @@ proof fn adds_a_best_pair(
   policy: Policy,
   pairs: [Recommendation],
   refused: [RefusedPair],
-  pool: List<Size>,
+  pool: GenePool,
   scores: Scores,
 ) {
   require not pairs.is_empty()
@@ -34,8 +34,8 @@ proof fn adds_a_best_pair(
   spec earlier = pairs[..pairs.size - 1]
 
   require is_best_first(ancestry, policy, earlier, refused)
-  require pool == gene_pool(ancestry.pedigree, earlier)
-  require Scores(ancestry, pool) returns _ and identical(Scores(ancestry, pool), scores)
+  require is_gene_pool(pool, ancestry.pedigree, earlier)
+  require pool.scores(ancestry) returns _ and identical(pool.scores(ancestry), scores)
   require is_best(pairs[earlier.size], scores, ancestry.pedigree, policy, earlier, refused)
 
   claim is_best_first(ancestry, policy, pairs, refused)
