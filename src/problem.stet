@@ -17,6 +17,14 @@ pub type Problem =
   | bad_limit
   | bad_ages
   | bad_pair_count
+  // The animal's sex is wrong for its place in a mating, a bar or a request, or is unknown.
+  | not_female(Int)
+  | not_male(Int)
+  // This names the mating's female.
+  | mating_without_male(Int)
+  | repeated_male(Int)
+  | mated_female_gone(Int)
+  | repeated_mating(Int)
 
 pub Problem is Shown {
   fn text(self) -> Text { @message() }
@@ -38,5 +46,11 @@ export fn Problem.message(self) -> Text {
     :bad_limit => "the limit has to be a fraction from 0 to 1, with max_trials of at least 1"
     :bad_ages => "breeding ages can't be negative, and the youngest can't be above the oldest"
     :bad_pair_count => "max_pairs can't be negative, and max_pairs_per_male has to be at least 1"
+    :not_female(id) => "#{id} is listed as a female, but isn't recorded as one"
+    :not_male(id) => "#{id} is listed as a male, but isn't recorded as one"
+    :mating_without_male(id) => "#{id} has a mating with no male"
+    :repeated_male(id) => "#{id} is listed more than once in one mating"
+    :mated_female_gone(id) => "#{id} has a mating, but is gone"
+    :repeated_mating(id) => "#{id} has more than one mating"
   }
 }

@@ -45,6 +45,8 @@ pub spec fn is_found_in(problem: Problem, records: [Animal]) -> Bool {
       }
     }
     :unknown_animal(_) | :bad_limit | :bad_ages | :bad_pair_count => false
+    :not_female(_) | :not_male(_) | :mating_without_male(_) | :repeated_male(_) => false
+    :mated_female_gone(_) | :repeated_mating(_) => false
   }
 }
 

@@ -1,6 +1,7 @@
 // Records for the tests, both written by hand and generated.
 
 import random
+import /src/decisions { Couple, Mating }
 import /src/pedigree { Animal, Status }
 import /src/limit { Limit, usual_max_trials }
 
@@ -15,6 +16,10 @@ pub fn female(id: Int, mother: Int? = none, take fathers: List<Int> = []) -> Ani
 pub fn male(id: Int, mother: Int? = none, take fathers: List<Int> = []) -> Animal {
   Animal { ..female(id, mother, fathers), sex: :male }
 }
+
+pub fn couple(her: Int, him: Int) -> Couple { Couple { female: her, male: him } }
+
+pub fn mating(her: Int, take males: List<Int>) -> Mating { Mating { female: her, males } }
 
 // Returns a small, inbred herd with many uncertain fathers and some unrecorded parents. Parents are
 // listed before their cubs, but the ids are in no order.
