@@ -1,8 +1,10 @@
 // Breeding advice from a panda studbook, for a caller in C.
 
+import ./src/decisions { Decisions }
 import ./src/founders { Contribution, sum_to_one }
 import ./src/kinship { Ancestry, Relationship }
 import ./src/pedigree { Animal, Pedigree, are_same_records }
+import ./src/plan { Plan }
 import ./src/planner { Advice }
 import ./src/policy { Policy }
 import ./src/problem { Problem }
@@ -85,7 +87,7 @@ export fn Studbook.recommend(self, policy: Policy) -> Advice fails Problem {
   }
 
   claim if succeeds { result.pairs.size <= policy.max_pairs }
-  claim if succeeds { is_nobody_overbooked(policy, result.pairs) }
+  claim if succeeds { is_nobody_overbooked(policy, [], result.pairs) }
   claim if succeeds and @has_living_animals() { sum_to_one(result.founders_after) }
 
   claim if succeeds {
@@ -95,13 +97,20 @@ export fn Studbook.recommend(self, policy: Policy) -> Advice fails Problem {
   }
 
   claim if succeeds {
-    is_best_first(@ancestry, policy, result.pairs, result.refused)
+    is_best_first(@ancestry, policy, Decisions {}, result.pairs, result.refused)
   }
 
   // A plan is only short if every pair that could still be booked is listed as refused.
   claim if succeeds and result.pairs.size < policy.max_pairs {
     every pair: Pair {
-      not is_left(pair, @ancestry.pedigree.animals, policy, result.pairs, result.refused)
+      not is_left(
+        pair,
+        @ancestry.pedigree.animals,
+        policy,
+        Decisions {},
+        result.pairs,
+        result.refused,
+      )
     }
   }
 
@@ -111,7 +120,15 @@ export fn Studbook.recommend(self, policy: Policy) -> Advice fails Problem {
   }
 
   policy.check()
-  planner.recommend(@ancestry, policy)
+  planner.recommend(@ancestry, policy, Decisions {})
+}
+
+// Proposes the rest of a season's pairs, around what the keepers have decided. It records nothing,
+// so pass in all of the season's decisions each time.
+export fn Studbook.plan(self, policy: Policy, decisions: Decisions) -> Plan fails Problem {
+  policy.check()
+  decisions.check(@ancestry.pedigree)
+  Plan(@ancestry, policy, decisions)
 }
 
 spec fn Studbook.has_living_animals(self) -> Bool {

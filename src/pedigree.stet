@@ -99,6 +99,11 @@ pub fn Pedigree.position(self, id: Int) -> Size fails Problem {
   @find(id) else fail :unknown_animal(id)
 }
 
+// For a number that has already been checked.
+pub fn Pedigree.known_position(self, id: Int) -> Size {
+  @find(id) else panic("a number that was checked has a record")
+}
+
 // Returns the positions of the living population.
 pub fn Pedigree.population(self) -> List<Size> {
   claim result.size == @animals.count(animal => animal.status is not :gone)

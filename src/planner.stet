@@ -2,17 +2,19 @@
 
 part proofs/planner
 
+import ./decisions { Couple, Decisions, Mating }
 import ./descent { Cub }
 import ./founders { Contribution, sum_to_one }
 import ./fraction { Fraction }
 import ./kinship { Ancestry, Relationship }
-import ./pedigree { Animal }
+import ./pedigree { Animal, Pedigree }
 import ./policy { Policy }
 import ./promises {
-  has_room, is_best, is_best_first, is_eligible, is_fair_refusal, is_fit_pair, is_gene_pool,
-  is_left, is_nobody_overbooked, is_refused,
+  has_room, is_allowed, is_barred, is_best, is_best_first, is_cub_of, is_eligible, is_fair_refusal,
+  is_fit_pair, is_gene_pool, is_left, is_nobody_overbooked, is_refused,
 }
 import ./ranking { Ranking }
+import ./room
 import ./scores { Pair, ScoredAncestor, Scores }
 import ./screening { Refusal }
 import ./worlds { is_always_within }
@@ -40,36 +42,41 @@ pub data Advice {
   founders_after: List<Contribution>,
 }
 
-pub fn recommend(ancestry: Ancestry, policy: Policy) -> Advice {
-  require policy.max_pairs >= 0
-
+pub fn recommend(ancestry: Ancestry, policy: Policy, decisions: Decisions) -> Advice {
   claim every pair in result.pairs {
     is_fit_pair(ancestry.pedigree, policy, pair.female, pair.male)
+      and not is_barred(decisions, pair.female, pair.male)
   }
 
-  claim result.pairs.size <= policy.max_pairs and is_nobody_overbooked(policy, result.pairs)
+  claim result.pairs.is_empty() or decisions.matings.size + result.pairs.size <= policy.max_pairs
+  claim is_nobody_overbooked(policy, decisions.matings, result.pairs)
   claim every pair in result.refused {
     is_fair_refusal(ancestry.pedigree, policy.limit, pair.female, pair.male, pair.reason)
+      and not is_barred(decisions, pair.female, pair.male)
   }
 
-  claim result.pairs.size == policy.max_pairs or every pair: Pair {
-    not is_left(pair, ancestry.pedigree.animals, policy, result.pairs, result.refused)
+  claim decisions.matings.size + result.pairs.size >= policy.max_pairs or every pair: Pair {
+    not is_left(pair, ancestry.pedigree.animals, policy, decisions, result.pairs, result.refused)
   }
 
-  claim is_best_first(ancestry, policy, result.pairs, result.refused)
+  claim is_best_first(ancestry, policy, decisions, result.pairs, result.refused)
   claim ancestry.pedigree.population().is_empty() or sum_to_one(result.founders_after)
 
-  var season = Season(ancestry, policy)
-  while season.pairs.size < policy.max_pairs {
+  var season = Season(ancestry, policy, decisions)
+  while not room.is_season_full(policy, decisions.matings, season.pairs) {
     // A later refusal or booking can't make an earlier choice wrong.
-    invariant is_best_first(ancestry, policy, season.pairs, season.refused)
+    invariant is_best_first(ancestry, policy, decisions, season.pairs, season.refused)
 
     scores = season.gene_pool.scores(ancestry)
     spec before = season
     chosen = season.choose(scores)
-    proof stays_best_first(ancestry, policy, season.pairs, before.refused, season.refused)
+    proof stays_best_first(
+      ancestry, policy, decisions, season.pairs, before.refused, season.refused,
+    )
     season.book(chosen else break, scores)
-    proof adds_a_best_pair(ancestry, policy, season.pairs, season.refused, before.gene_pool, scores)
+    proof adds_a_best_pair(
+      ancestry, policy, decisions, season.pairs, season.refused, before.gene_pool, scores,
+    )
   }
 
   founders_after =
@@ -86,6 +93,7 @@ pub fn GenePool.scores(self, ancestry: Ancestry) -> Scores { Scores(ancestry, @l
 type Season {
   ancestry: read Ancestry,
   policy: read Policy,
+  decisions: read Decisions,
   gene_pool: GenePool,
   // The pairs that could still be booked, if they're within the limit.
   open: List<Pair>,
@@ -94,24 +102,32 @@ type Season {
 }
   claim every pair in @pairs {
     is_fit_pair(@ancestry.pedigree, @policy, pair.female, pair.male)
+      and not is_barred(@decisions, pair.female, pair.male)
   }
-  claim is_nobody_overbooked(@policy, @pairs)
-  claim is_gene_pool(@gene_pool, @ancestry.pedigree, @pairs)
-  claim every pair in @open { is_eligible(pair, @ancestry.pedigree.animals, @policy) }
-  claim every pair in @open { has_room(pair, @ancestry.pedigree.animals, @policy, @pairs) }
+  claim is_nobody_overbooked(@policy, @decisions.matings, @pairs)
+  claim is_gene_pool(@gene_pool, @ancestry.pedigree, @decisions.matings, @pairs)
+  claim every pair in @open {
+    is_allowed(pair, @ancestry.pedigree.animals, @policy, @decisions)
+  }
+  claim every pair in @open {
+    has_room(pair, @ancestry.pedigree.animals, @policy, @decisions.matings, @pairs)
+  }
   claim every pair: Pair {
-    if is_left(pair, @ancestry.pedigree.animals, @policy, @pairs, @refused) { @open.has(pair) }
+    if is_left(pair, @ancestry.pedigree.animals, @policy, @decisions, @pairs, @refused) {
+      @open.has(pair)
+    }
   }
   claim every pair in @refused {
     is_fair_refusal(@ancestry.pedigree, @policy.limit, pair.female, pair.male, pair.reason)
+      and not is_barred(@decisions, pair.female, pair.male)
   }
 
-fn Season.new(ancestry: Ancestry, policy: Policy) -> Season {
-  require policy.max_pairs_per_male >= 1
-
-  gene_pool = GenePool { living: ancestry.pedigree.population(), cubs: [] }
-  open = eligible_pairs(ancestry.pedigree.animals, policy)
-  Season { ancestry, policy, gene_pool, open }
+fn Season.new(ancestry: Ancestry, policy: Policy, decisions: Decisions) -> Season {
+  pedigree = ancestry.pedigree
+  cubs = decisions.matings.map(mating => cub_of(mating, pedigree))
+  gene_pool = GenePool { living: pedigree.population(), cubs }
+  open = open_pairs(pedigree.animals, policy, decisions)
+  Season { ancestry, policy, decisions, gene_pool, open }
 }
 
 // Returns the best open pair that's within the limit. Any better ones move to `refused`.
@@ -124,7 +140,8 @@ fn Season.choose(edit self, scores: Scores) -> Pair? {
   }
 
   claim (old @refused).is_prefix_of(@refused)
-  claim identical(@ancestry, old @ancestry) and @policy == old @policy and @pairs == old @pairs
+  claim identical(@ancestry, old @ancestry) and @policy == old @policy
+  claim @decisions == old @decisions and @pairs == old @pairs
 
   pedigree = @ancestry.pedigree
   var ranking = Ranking(@ancestry, scores, @open)
@@ -160,15 +177,24 @@ fn Season.choose(edit self, scores: Scores) -> Pair? {
 fn Season.book(edit self, pair: Pair, scores: Scores) {
   proved require @can_book(pair), every other in @open { scores.is_no_worse(pair, other) }
 
-  claim identical(@ancestry, old @ancestry) and @policy == old @policy and @refused == old @refused
+  claim identical(@ancestry, old @ancestry) and @policy == old @policy
+  claim @decisions == old @decisions and @refused == old @refused
   claim @pairs.size == old @pairs.size + 1 and @pairs[..@pairs.size - 1] == old @pairs
-  claim is_best(@pairs[@pairs.size - 1], scores, @ancestry.pedigree, @policy, old @pairs, @refused)
+  claim is_best(
+    @pairs[@pairs.size - 1],
+    scores,
+    @ancestry.pedigree,
+    @policy,
+    @decisions,
+    old @pairs,
+    @refused,
+  )
 
   male_id = @ancestry.pedigree.animals[pair.male].id
   @pairs.push(describe(@ancestry, scores, pair))
   @gene_pool.cubs.push(Cub { mother: pair.female, fathers: [pair.male] })
 
-  is_male_full = @pairs.count(booked => booked.male == male_id) >= @policy.max_pairs_per_male
+  is_male_full = room.is_male_full(male_id, @policy, @decisions.matings, @pairs)
   @open.retain(
     other => other.female != pair.female and not (is_male_full and other.male == pair.male)
   )
@@ -176,9 +202,37 @@ fn Season.book(edit self, pair: Pair, scores: Scores) {
 
 spec fn Season.can_book(self, pair: Pair) -> Bool {
   pedigree = @ancestry.pedigree
-  is_eligible(pair, pedigree.animals, @policy)
-    and has_room(pair, pedigree.animals, @policy, @pairs)
+  is_allowed(pair, pedigree.animals, @policy, @decisions)
+    and has_room(pair, pedigree.animals, @policy, @decisions.matings, @pairs)
     and is_always_within(@policy.limit, pedigree.tree, pair.female, pair.male)
+}
+
+fn cub_of(mating: Mating, pedigree: Pedigree) -> Cub {
+  claim is_cub_of(result, pedigree, mating.female, mating.males)
+
+  Cub {
+    mother: pedigree.known_position(mating.female),
+    fathers: mating.males.map(male => pedigree.known_position(male)),
+  }
+}
+
+// Returns the eligible pairs that aren't barred, and that the matings have left room for.
+fn open_pairs(animals: [Animal], policy: Policy, decisions: Decisions) -> List<Pair> {
+  claim every pair: Pair {
+    result.has(pair) == is_left(pair, animals, policy, decisions, [], [])
+  }
+
+  bars = Set.of(decisions.bars)
+  is_taken = animals.map(her => room.is_female_taken(her.id, decisions.matings, []))
+  is_full = animals.map(him => room.is_male_full(him.id, policy, decisions.matings, []))
+
+  var pairs = eligible_pairs(animals, policy)
+  pairs.retain(pair => {
+    couple = Couple { female: animals[pair.female].id, male: animals[pair.male].id }
+    not (is_taken[pair.female] or is_full[pair.male] or bars.has(couple))
+  })
+
+  pairs
 }
 
 fn eligible_pairs(animals: [Animal], policy: Policy) -> List<Pair> {

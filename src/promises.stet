@@ -1,5 +1,6 @@
 // What the claims say about advice, in terms of the caller's own records. None of this runs.
 
+import ./decisions { Couple, Decisions, Mating }
 import ./descent { Cub }
 import ./difficulty { is_hard_to_decide }
 import ./kinship { Ancestry }
@@ -54,27 +55,48 @@ pub spec fn are_eligible(policy: Policy, her: Animal, him: Animal) -> Bool {
     and policy.male_ages.youngest <= him.age <= policy.male_ages.oldest
 }
 
-pub spec fn is_nobody_overbooked(policy: Policy, pairs: [Recommendation]) -> Bool {
+// Matings may exceed an animal's allowance, but then it's in no pair.
+pub spec fn is_nobody_overbooked(
+  policy: Policy,
+  matings: [Mating],
+  pairs: [Recommendation],
+) -> Bool {
   every id: Int {
-    pairs.count(pair => pair.female == id) <= 1
-      and pairs.count(pair => pair.male == id) <= policy.max_pairs_per_male
+    (pairs.count(pair => pair.female == id) == 0 or uses_of_female(id, matings, pairs) <= 1)
+      and (pairs.count(pair => pair.male == id) == 0
+        or uses_of_male(id, matings, pairs) <= policy.max_pairs_per_male)
   }
 }
 
-// Whether each pair was the best one left, once the cubs of the earlier pairs were counted.
+pub spec fn uses_of_female(id: Int, matings: [Mating], pairs: [Recommendation]) -> Int {
+  matings.count(mating => mating.female == id) + pairs.count(pair => pair.female == id)
+}
+
+pub spec fn uses_of_male(id: Int, matings: [Mating], pairs: [Recommendation]) -> Int {
+  matings.count(mating => mating.males.has(id)) + pairs.count(pair => pair.male == id)
+}
+
+pub spec fn is_barred(decisions: Decisions, female: Int, male: Int) -> Bool {
+  any bar in decisions.bars { bar.female == female and bar.male == male }
+}
+
+// Whether each pair was the best one left, once the cubs of the matings and the earlier pairs were
+// counted.
 pub spec fn is_best_first(
   ancestry: Ancestry,
   policy: Policy,
+  decisions: Decisions,
   pairs: [Recommendation],
   refused: [RefusedPair],
 ) -> Bool {
   opaque
 
+  pedigree = ancestry.pedigree
   every at, pair in pairs {
     any pool: GenePool {
-      is_gene_pool(pool, ancestry.pedigree, pairs[..at])
+      is_gene_pool(pool, pedigree, decisions.matings, pairs[..at])
         and pool.scores(ancestry) returns _
-        and is_best(pair, pool.scores(ancestry), ancestry.pedigree, policy, pairs[..at], refused)
+        and is_best(pair, pool.scores(ancestry), pedigree, policy, decisions, pairs[..at], refused)
     }
   }
 }
@@ -85,6 +107,7 @@ pub spec fn is_best(
   scores: Scores,
   pedigree: Pedigree,
   policy: Policy,
+  decisions: Decisions,
   booked: [Recommendation],
   refused: [RefusedPair],
 ) -> Bool {
@@ -92,18 +115,30 @@ pub spec fn is_best(
 
   pair = positions_of(shown, pedigree) else return false
   scores.gives(pair, shown.score) and every other: Pair {
-    if is_left(other, pedigree.animals, policy, booked, refused) { scores.is_no_worse(pair, other) }
+    if is_left(other, pedigree.animals, policy, decisions, booked, refused) {
+      scores.is_no_worse(pair, other)
+    }
   }
 }
 
-// Whether the pool has just the living animals, and a cub for each pair.
-pub spec fn is_gene_pool(pool: GenePool, pedigree: Pedigree, booked: [Recommendation]) -> Bool {
+// Whether the pool has just the living animals, and a cub for each mating and each pair.
+pub spec fn is_gene_pool(
+  pool: GenePool,
+  pedigree: Pedigree,
+  matings: [Mating],
+  booked: [Recommendation],
+) -> Bool {
   pool.living == pedigree.living()
-    and pool.cubs.size == booked.size
-    and every at, pair in booked { is_cub_of(pool.cubs[at], pedigree, pair.female, [pair.male]) }
+    and pool.cubs.size == matings.size + booked.size
+    and (every at, mating in matings {
+      is_cub_of(pool.cubs[at], pedigree, mating.female, mating.males)
+    })
+    and every at, pair in booked {
+      is_cub_of(pool.cubs[matings.size + at], pedigree, pair.female, [pair.male])
+    }
 }
 
-spec fn is_cub_of(cub: Cub, pedigree: Pedigree, female: Int, males: [Int]) -> Bool {
+pub spec fn is_cub_of(cub: Cub, pedigree: Pedigree, female: Int, males: [Int]) -> Bool {
   pedigree.find(female) == cub.mother
     and cub.fathers.size == males.size
     and every at, male in males { pedigree.find(male) == cub.fathers[at] }
@@ -118,12 +153,23 @@ pub spec fn is_left(
   pair: Pair,
   animals: [Animal],
   policy: Policy,
+  decisions: Decisions,
   booked: [Recommendation],
   refused: [RefusedPair],
 ) -> Bool {
-  is_eligible(pair, animals, policy)
-    and has_room(pair, animals, policy, booked)
+  is_allowed(pair, animals, policy, decisions)
+    and has_room(pair, animals, policy, decisions.matings, booked)
     and not is_refused(pair, animals, refused)
+}
+
+pub spec fn is_allowed(
+  pair: Pair,
+  animals: [Animal],
+  policy: Policy,
+  decisions: Decisions,
+) -> Bool {
+  is_eligible(pair, animals, policy)
+    and not is_barred(decisions, animals[pair.female].id, animals[pair.male].id)
 }
 
 pub spec fn is_eligible(pair: Pair, animals: [Animal], policy: Policy) -> Bool {
@@ -136,12 +182,13 @@ pub spec fn has_room(
   pair: Pair,
   animals: [Animal],
   policy: Policy,
+  matings: [Mating],
   booked: [Recommendation],
 ) -> Bool {
   her = animals.get(pair.female) else return false
   him = animals.get(pair.male) else return false
-  booked.count(other => other.female == her.id) == 0
-    and booked.count(other => other.male == him.id) < policy.max_pairs_per_male
+  uses_of_female(her.id, matings, booked) == 0
+    and uses_of_male(him.id, matings, booked) < policy.max_pairs_per_male
 }
 
 pub spec fn is_refused(pair: Pair, animals: [Animal], refused: [RefusedPair]) -> Bool {

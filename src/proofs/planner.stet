@@ -12,18 +12,20 @@ spec fn has_all_before(pairs: [Pair], end: (Int, Int), animals: [Animal], policy
 proof fn stays_best_first(
   ancestry: Ancestry,
   policy: Policy,
+  decisions: Decisions,
   pairs: [Recommendation],
   refused: [RefusedPair],
   more: [RefusedPair],
 ) {
-  require is_best_first(ancestry, policy, pairs, refused), refused.is_prefix_of(more)
+  require is_best_first(ancestry, policy, decisions, pairs, refused), refused.is_prefix_of(more)
 
-  claim is_best_first(ancestry, policy, pairs, more)
+  claim is_best_first(ancestry, policy, decisions, pairs, more)
 }
 
 proof fn adds_a_best_pair(
   ancestry: Ancestry,
   policy: Policy,
+  decisions: Decisions,
   pairs: [Recommendation],
   refused: [RefusedPair],
   pool: GenePool,
@@ -33,10 +35,18 @@ proof fn adds_a_best_pair(
 
   spec earlier = pairs[..pairs.size - 1]
 
-  require is_best_first(ancestry, policy, earlier, refused)
-  require is_gene_pool(pool, ancestry.pedigree, earlier)
+  require is_best_first(ancestry, policy, decisions, earlier, refused)
+  require is_gene_pool(pool, ancestry.pedigree, decisions.matings, earlier)
   require pool.scores(ancestry) returns _ and identical(pool.scores(ancestry), scores)
-  require is_best(pairs[earlier.size], scores, ancestry.pedigree, policy, earlier, refused)
+  require is_best(
+    pairs[earlier.size],
+    scores,
+    ancestry.pedigree,
+    policy,
+    decisions,
+    earlier,
+    refused,
+  )
 
-  claim is_best_first(ancestry, policy, pairs, refused)
+  claim is_best_first(ancestry, policy, decisions, pairs, refused)
 }

@@ -1,0 +1,106 @@
+// Plans around the keepers' decisions, on herds that are small enough to work out by hand.
+
+import /panda { Studbook }
+import /src/decisions { Decisions }
+import /src/fraction { Fraction }
+import /src/pedigree { Animal }
+import /src/plan { Plan }
+import /src/planner { RefusedPair }
+import /src/policy { Ages, Policy }
+import /src/problem { Problem }
+import ./herds { at_most, couple, female, male, mating }
+
+const usual = Policy {
+  limit: at_most(1, 16),
+  female_ages: Ages { youngest: 5, oldest: 20 },
+  male_ages: Ages { youngest: 5, oldest: 20 },
+  routes: [],
+  max_pairs: 9,
+  max_pairs_per_male: 1,
+}
+
+const reserve: List<Animal> = [
+  female(1),
+  female(2),
+  Animal { ..female(3, 1, [4, 5]), age: 5 },
+  male(4),
+  male(5),
+  male(6),
+  Animal { ..male(7), status: :gone },
+]
+
+fn plan_for(decisions: Decisions, policy: Policy = usual, herd: [Animal] = reserve) -> Plan {
+  Studbook(herd).plan(policy, decisions)
+}
+
+fn pairs(plan: Plan) -> List<Text> {
+  plan.pairs.map(pair => "#{pair.female} #{pair.male} {pair.score}")
+}
+
+fn ids(refused: [RefusedPair]) -> List<(Int, Int)> { refused.map(pair => (pair.female, pair.male)) }
+
+fn shares(plan: Plan) -> List<Text> {
+  plan.founders_after.map(contribution => "{contribution.founder} {contribution.share}").sorted()
+}
+
+test "with no decisions, the plan has the usual advice" {
+  plan = plan_for(Decisions {})
+  expect pairs(plan) == ["#2 #6 1/12", "#1 #4 11/112"]
+  expect ids(plan.refused) == [(3, 5)]
+}
+
+test "a mating's cub is shared among its males, and uses a pair of each" {
+  policy = Policy { ..usual, max_pairs_per_male: 2 }
+  plan = plan_for(Decisions { matings: [mating(2, [4, 6, 7])] }, policy)
+  expect pairs(plan) == ["#1 #6 2/21"]
+  expect ids(plan.refused) == [(3, 5), (3, 4)]
+  expect shares(plan) == [
+    "animal(1) 1/4", "animal(2) 3/16", "animal(4) 17/96", "animal(5) 5/32", "animal(6) 5/24",
+    "animal(7) 1/48",
+  ]
+}
+
+test "a mating that's over the limit still counts" {
+  plan = plan_for(Decisions { matings: [mating(3, [4, 6])] })
+  expect pairs(plan) == ["#2 #5 19/224"]
+}
+
+test "a barred pair is neither booked nor refused" {
+  plan = plan_for(Decisions { bars: [couple(2, 4), couple(2, 5), couple(2, 6), couple(3, 6)] })
+  expect pairs(plan) == ["#1 #6 5/48"]
+  expect ids(plan.refused) == [(3, 4), (3, 5)]
+  expect plan_for(Decisions { bars: [couple(3, 5), couple(3, 5)] }).refused.is_empty()
+}
+
+test "matings may take more room than there is" {
+  decisions = Decisions { matings: [mating(1, [4]), mating(2, [4])], requests: [couple(3, 6)] }
+  plan = plan_for(decisions, Policy { ..usual, max_pairs: 1 })
+  expect plan.pairs.is_empty()
+  expect shares(plan).has("animal(4) 9/32")
+}
+
+test "shares are exact when the numbers of males have no common multiple in 64 bits" {
+  counts = [2, 3, 5, 7, 11, 13, 17, 19, 23, 29, 31, 37, 41, 43, 47, 53, 59]
+  males = List.filled_by(59, at => 100 + at)
+  herd = counts.map(id => female(id)) + males.map(id => Animal { ..male(id), status: :gone })
+  matings = counts.map(count => mating(count, males.first_items(count)))
+  plan = plan_for(Decisions { matings }, usual, herd)
+
+  // There are 17 females and 17 cubs, and #100 may be the father of every cub.
+  first = fraction.sum(counts.map(count => Fraction(1, 2 * 34 * count)))
+  expect shares(plan).has("animal(100) {first}")
+  expect shares(plan).has("animal(158) 1/{2 * 34 * 59}")
+}
+
+test "wrong decisions are rejected, once the policy has passed" {
+  (decisions, problem) = each(
+    (Decisions { bars: [couple(1, 99)] }, Problem.unknown_animal(99)),
+    (Decisions { requests: [couple(1, 2)] }, Problem.not_male(2)),
+    (Decisions { matings: [mating(1, [])] }, Problem.mating_without_male(1)),
+    (Decisions { matings: [mating(1, [4, 4])] }, Problem.repeated_male(4)),
+    (Decisions { matings: [mating(2, [4]), mating(2, [5])] }, Problem.repeated_mating(2)),
+  )
+
+  expect plan_for(decisions) fails found and found == problem
+  expect plan_for(decisions, Policy { ..usual, max_pairs: -1 }) fails :bad_pair_count
+}
