@@ -1,10 +1,13 @@
 // The advice for the rest of a season, with what became of the keepers' decisions.
 
-import ./decisions { Decisions }
+import ./decisions { Decisions, Mating }
 import ./founders { Contribution }
 import ./kinship { Ancestry }
+import ./limit { Limit }
+import ./pedigree { Pedigree }
 import ./planner { Recommendation, RefusedPair }
 import ./policy { Policy }
+import ./screening
 
 pub data Plan {
   // In the order that they were chosen. The matings aren't among them.
@@ -13,9 +16,30 @@ pub data Plan {
   refused: List<RefusedPair>,
   // The population's founder contributions, if every mating and every pair has one cub.
   founders_after: List<Contribution>,
+  // Each female and male in a mating whom the limit would refuse, by her number and then his.
+  warnings: List<RefusedPair>,
 }
 
 pub fn Plan.new(ancestry: Ancestry, policy: Policy, decisions: Decisions) -> Plan {
   advice = planner.recommend(ancestry, policy, decisions)
-  Plan { pairs: advice.pairs, refused: advice.refused, founders_after: advice.founders_after }
+  Plan {
+    pairs: advice.pairs,
+    refused: advice.refused,
+    founders_after: advice.founders_after,
+    warnings: warnings(ancestry.pedigree, policy.limit, decisions.matings),
+  }
+}
+
+fn warnings(pedigree: Pedigree, limit: Limit, matings: [Mating]) -> List<RefusedPair> {
+  var found = List<RefusedPair>()
+  for mating in matings {
+    her = pedigree.known_position(mating.female)
+    for male in mating.males {
+      reason = screening.refusal(pedigree, her, pedigree.known_position(male), limit) else continue
+      found.push(RefusedPair { female: mating.female, male, reason })
+    }
+  }
+
+  found.sort_by(pair => (pair.female, pair.male))
+  found
 }

@@ -8,6 +8,7 @@ import /src/plan { Plan }
 import /src/planner { RefusedPair }
 import /src/policy { Ages, Policy }
 import /src/problem { Problem }
+import /src/screening { Paternity, Possibility, Refusal }
 import ./herds { at_most, couple, female, male, mating }
 
 const usual = Policy {
@@ -43,6 +44,11 @@ fn shares(plan: Plan) -> List<Text> {
   plan.founders_after.map(contribution => "{contribution.founder} {contribution.share}").sorted()
 }
 
+fn if_4_is_her_father() -> Refusal {
+  fathers: List<Paternity> = [Paternity { cub: 3, father: 4 }]
+  :over_limit(Possibility { fathers, least_kinship: Fraction(1, 4) })
+}
+
 test "with no decisions, the plan has the usual advice" {
   plan = plan_for(Decisions {})
   expect pairs(plan) == ["#2 #6 1/12", "#1 #4 11/112"]
@@ -54,15 +60,23 @@ test "a mating's cub is shared among its males, and uses a pair of each" {
   plan = plan_for(Decisions { matings: [mating(2, [4, 6, 7])] }, policy)
   expect pairs(plan) == ["#1 #6 2/21"]
   expect ids(plan.refused) == [(3, 5), (3, 4)]
+  expect plan.warnings.is_empty()
   expect shares(plan) == [
     "animal(1) 1/4", "animal(2) 3/16", "animal(4) 17/96", "animal(5) 5/32", "animal(6) 5/24",
     "animal(7) 1/48",
   ]
 }
 
-test "a mating that's over the limit still counts" {
+test "a mating that's over the limit still counts, and gets a warning" {
   plan = plan_for(Decisions { matings: [mating(3, [4, 6])] })
   expect pairs(plan) == ["#2 #5 19/224"]
+  expect plan.warnings == [RefusedPair { female: 3, male: 4, reason: if_4_is_her_father() }]
+}
+
+test "warnings go by her number and then his, and a bar doesn't hide one" {
+  herd = reserve + [female(0, 3, [5])]
+  decisions = Decisions { matings: [mating(3, [5, 4]), mating(0, [6, 5, 4])], bars: [couple(3, 4)] }
+  expect ids(plan_for(decisions, usual, herd).warnings) == [(0, 4), (0, 5), (3, 4), (3, 5)]
 }
 
 test "a barred pair is neither booked nor refused" {
