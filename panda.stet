@@ -97,7 +97,7 @@ export fn Studbook.recommend(self, policy: Policy) -> Advice fails Problem {
   }
 
   claim if succeeds {
-    is_best_first(@ancestry, policy, Decisions {}, result.pairs, result.refused)
+    is_best_first(@ancestry, policy, Decisions {}, 0, result.pairs, result.refused)
   }
 
   // A plan is only short if every pair that could still be booked is listed as refused.
@@ -120,7 +120,7 @@ export fn Studbook.recommend(self, policy: Policy) -> Advice fails Problem {
   }
 
   policy.check()
-  planner.recommend(@ancestry, policy, Decisions {})
+  planner.recommend(@ancestry, policy, Decisions {}).advice
 }
 
 // Proposes the rest of a season's pairs, around what the keepers have decided. It records nothing,

@@ -5,28 +5,37 @@ import ./founders { Contribution }
 import ./kinship { Ancestry }
 import ./limit { Limit }
 import ./pedigree { Pedigree }
-import ./planner { Recommendation, RefusedPair }
+import ./planner { Outcome, Recommendation, RefusedPair }
 import ./policy { Policy }
+import ./requests { DeclinedRequest }
 import ./screening
 
+pub data PlannedPair { pair: Recommendation, is_requested: Bool }
+
 pub data Plan {
-  // In the order that they were chosen. The matings aren't among them.
-  pairs: List<Recommendation>,
+  // The granted requests and then the library's choices, in order. The matings aren't among them.
+  pairs: List<PlannedPair>,
   // The pairs that came up as the library's best choice, but were refused for their kinship.
   refused: List<RefusedPair>,
   // The population's founder contributions, if every mating and every pair has one cub.
   founders_after: List<Contribution>,
   // Each female and male in a mating whom the limit would refuse, by her number and then his.
   warnings: List<RefusedPair>,
+  // In the order that they were requested.
+  declined: List<DeclinedRequest>,
 }
 
 pub fn Plan.new(ancestry: Ancestry, policy: Policy, decisions: Decisions) -> Plan {
-  advice = planner.recommend(ancestry, policy, decisions)
+  Outcome { advice, granted, declined } = planner.recommend(ancestry, policy, decisions)
+  var pairs = List<PlannedPair>()
+  for at, pair in advice.pairs { pairs.push(PlannedPair { pair, is_requested: at < granted }) }
+
   Plan {
-    pairs: advice.pairs,
+    pairs,
     refused: advice.refused,
     founders_after: advice.founders_after,
     warnings: warnings(ancestry.pedigree, policy.limit, decisions.matings),
+    declined,
   }
 }
 

@@ -11,9 +11,10 @@ import ./pedigree { Animal, Pedigree }
 import ./policy { Policy }
 import ./promises {
   has_room, is_allowed, is_barred, is_best, is_best_first, is_cub_of, is_eligible, is_fair_refusal,
-  is_fit_pair, is_gene_pool, is_left, is_nobody_overbooked, is_refused,
+  is_fit_pair, is_gene_pool, is_left, is_nobody_overbooked, is_refused, shows,
 }
 import ./ranking { Ranking }
+import ./requests { DeclinedRequest }
 import ./room
 import ./scores { Pair, ScoredAncestor, Scores }
 import ./screening { Refusal }
@@ -42,46 +43,61 @@ pub data Advice {
   founders_after: List<Contribution>,
 }
 
-pub fn recommend(ancestry: Ancestry, policy: Policy, decisions: Decisions) -> Advice {
-  claim every pair in result.pairs {
+// The first `granted` of the advice's pairs are the requests that weren't declined.
+pub data Outcome { advice: Advice, granted: Size, declined: List<DeclinedRequest> }
+
+pub fn recommend(ancestry: Ancestry, policy: Policy, decisions: Decisions) -> Outcome {
+  claim every pair in result.advice.pairs {
     is_fit_pair(ancestry.pedigree, policy, pair.female, pair.male)
       and not is_barred(decisions, pair.female, pair.male)
   }
 
-  claim result.pairs.is_empty() or decisions.matings.size + result.pairs.size <= policy.max_pairs
-  claim is_nobody_overbooked(policy, decisions.matings, result.pairs)
-  claim every pair in result.refused {
+  claim result.advice.pairs.is_empty()
+    or decisions.matings.size + result.advice.pairs.size <= policy.max_pairs
+  claim is_nobody_overbooked(policy, decisions.matings, result.advice.pairs)
+  claim every pair in result.advice.refused {
     is_fair_refusal(ancestry.pedigree, policy.limit, pair.female, pair.male, pair.reason)
       and not is_barred(decisions, pair.female, pair.male)
   }
 
-  claim decisions.matings.size + result.pairs.size >= policy.max_pairs or every pair: Pair {
-    not is_left(pair, ancestry.pedigree.animals, policy, decisions, result.pairs, result.refused)
+  claim decisions.matings.size + result.advice.pairs.size >= policy.max_pairs or every pair: Pair {
+    not is_left(
+      pair, ancestry.pedigree.animals, policy, decisions, result.advice.pairs,
+      result.advice.refused,
+    )
   }
 
-  claim is_best_first(ancestry, policy, decisions, result.pairs, result.refused)
-  claim ancestry.pedigree.population().is_empty() or sum_to_one(result.founders_after)
+  claim is_best_first(
+    ancestry, policy, decisions, result.granted, result.advice.pairs, result.advice.refused,
+  )
+  claim ancestry.pedigree.population().is_empty() or sum_to_one(result.advice.founders_after)
 
   var season = Season(ancestry, policy, decisions)
+  declined = season.take_requests()
+  granted = season.pairs.size
+
   while not room.is_season_full(policy, decisions.matings, season.pairs) {
     // A later refusal or booking can't make an earlier choice wrong.
-    invariant is_best_first(ancestry, policy, decisions, season.pairs, season.refused)
+    invariant is_best_first(ancestry, policy, decisions, granted, season.pairs, season.refused)
 
     scores = season.gene_pool.scores(ancestry)
     spec before = season
     chosen = season.choose(scores)
     proof stays_best_first(
-      ancestry, policy, decisions, season.pairs, before.refused, season.refused,
+      ancestry, policy, decisions, granted, season.pairs, before.refused, season.refused,
     )
-    season.book(chosen else break, scores)
+    best = chosen else break
+    season.book(best, scores)
     proof adds_a_best_pair(
-      ancestry, policy, decisions, season.pairs, season.refused, before.gene_pool, scores,
+      ancestry, policy, decisions, granted, season.pairs, season.refused, before.gene_pool, scores,
+      best,
     )
   }
 
   founders_after =
     founders.of_group(ancestry.pedigree, season.gene_pool.living, season.gene_pool.cubs)
-  Advice { pairs: season.pairs, refused: season.refused, founders_after }
+  advice = Advice { pairs: season.pairs, refused: season.refused, founders_after }
+  Outcome { advice, granted, declined }
 }
 
 // Those who count in scores and founder contributions.
@@ -130,6 +146,26 @@ fn Season.new(ancestry: Ancestry, policy: Policy, decisions: Decisions) -> Seaso
   Season { ancestry, policy, decisions, gene_pool, open }
 }
 
+// Books each request that can be granted, and returns the others. One that the limit refuses stays
+// open, so that it's only listed as refused if it would have been anyway.
+fn Season.take_requests(edit self) -> List<DeclinedRequest> {
+  bars = Set.of(@decisions.bars)
+  var declined = List<DeclinedRequest>()
+  for request in @decisions.requests {
+    pedigree = @ancestry.pedigree
+    Couple { female, male } = request
+    match requests.objection(request, pedigree, @policy, bars, @decisions.matings, @pairs) {
+      some(reason) => declined.push(DeclinedRequest { female, male, reason })
+      none => {
+        pair = Pair { female: pedigree.known_position(female), male: pedigree.known_position(male) }
+        @book(pair, @gene_pool.scores(@ancestry))
+      }
+    }
+  }
+
+  declined
+}
+
 // Returns the best open pair that's within the limit. Any better ones move to `refused`.
 fn Season.choose(edit self, scores: Scores) -> Pair? {
   proved require scores.mean_kinships.size == @ancestry.pedigree.animals.size
@@ -175,20 +211,12 @@ fn Season.choose(edit self, scores: Scores) -> Pair? {
 
 // Recommends the pair, counts their cub, and closes the pairs that this rules out.
 fn Season.book(edit self, pair: Pair, scores: Scores) {
-  proved require @can_book(pair), every other in @open { scores.is_no_worse(pair, other) }
+  proved require @can_book(pair)
 
   claim identical(@ancestry, old @ancestry) and @policy == old @policy
   claim @decisions == old @decisions and @refused == old @refused
   claim @pairs.size == old @pairs.size + 1 and @pairs[..@pairs.size - 1] == old @pairs
-  claim is_best(
-    @pairs[@pairs.size - 1],
-    scores,
-    @ancestry.pedigree,
-    @policy,
-    @decisions,
-    old @pairs,
-    @refused,
-  )
+  claim shows(@pairs[@pairs.size - 1], pair, scores, @ancestry.pedigree)
 
   male_id = @ancestry.pedigree.animals[pair.male].id
   @pairs.push(describe(@ancestry, scores, pair))

@@ -80,30 +80,47 @@ pub spec fn is_barred(decisions: Decisions, female: Int, male: Int) -> Bool {
   any bar in decisions.bars { bar.female == female and bar.male == male }
 }
 
-// Whether each pair was the best one left, once the cubs of the matings and the earlier pairs were
-// counted.
+// Whether each pair's score counts the cubs of the matings and the earlier pairs, and each one
+// after the granted requests was the best one left.
 pub spec fn is_best_first(
   ancestry: Ancestry,
   policy: Policy,
   decisions: Decisions,
+  granted: Int,
   pairs: [Recommendation],
   refused: [RefusedPair],
 ) -> Bool {
   opaque
 
   pedigree = ancestry.pedigree
-  every at, pair in pairs {
+  every at, shown in pairs {
     any pool: GenePool {
       is_gene_pool(pool, pedigree, decisions.matings, pairs[..at])
         and pool.scores(ancestry) returns _
-        and is_best(pair, pool.scores(ancestry), pedigree, policy, decisions, pairs[..at], refused)
+        and positions_of(shown, pedigree) is some(pair)
+        and pool.scores(ancestry).gives(pair, shown.score)
+        and (at < granted
+          or is_best(
+            pair,
+            pool.scores(ancestry),
+            pedigree,
+            policy,
+            decisions,
+            pairs[..at],
+            refused,
+          ))
     }
   }
 }
 
-// Whether the pair is shown with its own score, and no pair that's left has a lower one.
+// Whether this is the pair that's shown, with its own score.
+pub spec fn shows(shown: Recommendation, pair: Pair, scores: Scores, pedigree: Pedigree) -> Bool {
+  positions_of(shown, pedigree) == pair and scores.gives(pair, shown.score)
+}
+
+// Whether no pair that's left has a lower score.
 pub spec fn is_best(
-  shown: Recommendation,
+  pair: Pair,
   scores: Scores,
   pedigree: Pedigree,
   policy: Policy,
@@ -113,8 +130,7 @@ pub spec fn is_best(
 ) -> Bool {
   opaque
 
-  pair = positions_of(shown, pedigree) else return false
-  scores.gives(pair, shown.score) and every other: Pair {
+  every other: Pair {
     if is_left(other, pedigree.animals, policy, decisions, booked, refused) {
       scores.is_no_worse(pair, other)
     }

@@ -8,6 +8,7 @@ import /src/plan { Plan }
 import /src/planner { RefusedPair }
 import /src/policy { Ages, Policy }
 import /src/problem { Problem }
+import /src/requests { Objection }
 import /src/screening { Paternity, Possibility, Refusal }
 import ./herds { at_most, couple, female, male, mating }
 
@@ -35,7 +36,14 @@ fn plan_for(decisions: Decisions, policy: Policy = usual, herd: [Animal] = reser
 }
 
 fn pairs(plan: Plan) -> List<Text> {
-  plan.pairs.map(pair => "#{pair.female} #{pair.male} {pair.score}")
+  plan.pairs.map(planned => {
+    mark = if planned.is_requested { " requested" } else { "" }
+    "#{planned.pair.female} #{planned.pair.male} {planned.pair.score}{mark}"
+  })
+}
+
+fn declined(plan: Plan) -> List<(Int, Int, Objection)> {
+  plan.declined.map(request => (request.female, request.male, request.reason))
 }
 
 fn ids(refused: [RefusedPair]) -> List<(Int, Int)> { refused.map(pair => (pair.female, pair.male)) }
@@ -53,6 +61,37 @@ test "with no decisions, the plan has the usual advice" {
   plan = plan_for(Decisions {})
   expect pairs(plan) == ["#2 #6 1/12", "#1 #4 11/112"]
   expect ids(plan.refused) == [(3, 5)]
+}
+
+test "a request that's over the limit is declined, and changes nothing else" {
+  plan = plan_for(Decisions { requests: [couple(3, 4)] })
+  expect declined(plan) == [(3, 4, :refused(if_4_is_her_father()))]
+  expect Plan { ..plan, declined: [] } == plan_for(Decisions {})
+  expect ids(plan_for(Decisions { requests: [couple(3, 5)] }).refused) == [(3, 5)]
+}
+
+test "a granted request comes first, and its cub is counted" {
+  plan = plan_for(Decisions { requests: [couple(3, 6)] })
+  expect pairs(plan) == ["#3 #6 1/8 requested", "#2 #4 19/224", "#1 #5 25/256"]
+  expect plan.refused.is_empty() and plan.declined.is_empty()
+}
+
+test "each declined request has the first reason that applies at its turn" {
+  herd = reserve.map(animal => Animal { ..animal, location: if animal.id == 2 { 1 } else { 0 } })
+  decisions = Decisions {
+    bars: [couple(1, 4)],
+    requests: [couple(1, 4), couple(1, 7), couple(2, 5), couple(1, 6), couple(1, 5), couple(3, 6)],
+  }
+
+  plan = plan_for(decisions, usual, herd)
+  expect pairs(plan) == ["#1 #6 5/48 requested"]
+  expect declined(plan) == [
+    (1, 4, :barred),
+    (1, 7, :unavailable),
+    (2, 5, :cannot_meet),
+    (1, 5, :female_taken),
+    (3, 6, :male_full),
+  ]
 }
 
 test "a mating's cub is shared among its males, and uses a pair of each" {
@@ -90,6 +129,7 @@ test "matings may take more room than there is" {
   decisions = Decisions { matings: [mating(1, [4]), mating(2, [4])], requests: [couple(3, 6)] }
   plan = plan_for(decisions, Policy { ..usual, max_pairs: 1 })
   expect plan.pairs.is_empty()
+  expect declined(plan) == [(3, 6, :season_full)]
   expect shares(plan).has("animal(4) 9/32")
 }
 

@@ -13,40 +13,38 @@ proof fn stays_best_first(
   ancestry: Ancestry,
   policy: Policy,
   decisions: Decisions,
+  granted: Int,
   pairs: [Recommendation],
   refused: [RefusedPair],
   more: [RefusedPair],
 ) {
-  require is_best_first(ancestry, policy, decisions, pairs, refused), refused.is_prefix_of(more)
+  require is_best_first(ancestry, policy, decisions, granted, pairs, refused),
+    refused.is_prefix_of(more)
 
-  claim is_best_first(ancestry, policy, decisions, pairs, more)
+  claim is_best_first(ancestry, policy, decisions, granted, pairs, more)
 }
 
 proof fn adds_a_best_pair(
   ancestry: Ancestry,
   policy: Policy,
   decisions: Decisions,
+  granted: Int,
   pairs: [Recommendation],
   refused: [RefusedPair],
   pool: GenePool,
   scores: Scores,
+  pair: Pair,
 ) {
   require not pairs.is_empty()
 
   spec earlier = pairs[..pairs.size - 1]
 
-  require is_best_first(ancestry, policy, decisions, earlier, refused)
+  require is_best_first(ancestry, policy, decisions, granted, earlier, refused)
   require is_gene_pool(pool, ancestry.pedigree, decisions.matings, earlier)
   require pool.scores(ancestry) returns _ and identical(pool.scores(ancestry), scores)
-  require is_best(
-    pairs[earlier.size],
-    scores,
-    ancestry.pedigree,
-    policy,
-    decisions,
-    earlier,
-    refused,
-  )
+  require shows(pairs[earlier.size], pair, scores, ancestry.pedigree)
+  require earlier.size < granted
+    or is_best(pair, scores, ancestry.pedigree, policy, decisions, earlier, refused)
 
-  claim is_best_first(ancestry, policy, decisions, pairs, refused)
+  claim is_best_first(ancestry, policy, decisions, granted, pairs, refused)
 }
