@@ -3,6 +3,7 @@
 import ./decisions { Decisions, Mating }
 import ./founders { Contribution }
 import ./kinship { Ancestry }
+import ./left_out { LeftOut }
 import ./limit { Limit }
 import ./pedigree { Pedigree }
 import ./planner { Outcome, Recommendation, RefusedPair }
@@ -23,6 +24,8 @@ pub data Plan {
   warnings: List<RefusedPair>,
   // In the order that they were requested.
   declined: List<DeclinedRequest>,
+  // Each available female of breeding age who has no mating or pair, by number.
+  left_out: List<LeftOut>,
 }
 
 pub fn Plan.new(ancestry: Ancestry, policy: Policy, decisions: Decisions) -> Plan {
@@ -36,6 +39,7 @@ pub fn Plan.new(ancestry: Ancestry, policy: Policy, decisions: Decisions) -> Pla
     founders_after: advice.founders_after,
     warnings: warnings(ancestry.pedigree, policy.limit, decisions.matings),
     declined,
+    left_out: left_out.females(ancestry.pedigree, policy, decisions, advice),
   }
 }
 

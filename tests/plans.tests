@@ -3,6 +3,7 @@
 import /panda { Studbook }
 import /src/decisions { Decisions }
 import /src/fraction { Fraction }
+import /src/left_out { Obstacle }
 import /src/pedigree { Animal }
 import /src/plan { Plan }
 import /src/planner { RefusedPair }
@@ -46,6 +47,10 @@ fn declined(plan: Plan) -> List<(Int, Int, Objection)> {
   plan.declined.map(request => (request.female, request.male, request.reason))
 }
 
+fn left_out(plan: Plan) -> List<(Int, Obstacle)> {
+  plan.left_out.map(her => (her.female, her.reason))
+}
+
 fn ids(refused: [RefusedPair]) -> List<(Int, Int)> { refused.map(pair => (pair.female, pair.male)) }
 
 fn shares(plan: Plan) -> List<Text> {
@@ -61,6 +66,7 @@ test "with no decisions, the plan has the usual advice" {
   plan = plan_for(Decisions {})
   expect pairs(plan) == ["#2 #6 1/12", "#1 #4 11/112"]
   expect ids(plan.refused) == [(3, 5)]
+  expect left_out(plan) == [(3, :males_full([6]))]
 }
 
 test "a request that's over the limit is declined, and changes nothing else" {
@@ -74,6 +80,7 @@ test "a granted request comes first, and its cub is counted" {
   plan = plan_for(Decisions { requests: [couple(3, 6)] })
   expect pairs(plan) == ["#3 #6 1/8 requested", "#2 #4 19/224", "#1 #5 25/256"]
   expect plan.refused.is_empty() and plan.declined.is_empty()
+  expect plan.left_out.is_empty()
 }
 
 test "each declined request has the first reason that applies at its turn" {
@@ -92,6 +99,7 @@ test "each declined request has the first reason that applies at its turn" {
     (1, 5, :female_taken),
     (3, 6, :male_full),
   ]
+  expect left_out(plan) == [(2, :no_male), (3, :males_full([6]))]
 }
 
 test "a mating's cub is shared among its males, and uses a pair of each" {
@@ -100,6 +108,7 @@ test "a mating's cub is shared among its males, and uses a pair of each" {
   expect pairs(plan) == ["#1 #6 2/21"]
   expect ids(plan.refused) == [(3, 5), (3, 4)]
   expect plan.warnings.is_empty()
+  expect left_out(plan) == [(3, :males_full([6]))]
   expect shares(plan) == [
     "animal(1) 1/4", "animal(2) 3/16", "animal(4) 17/96", "animal(5) 5/32", "animal(6) 5/24",
     "animal(7) 1/48",
@@ -110,6 +119,7 @@ test "a mating that's over the limit still counts, and gets a warning" {
   plan = plan_for(Decisions { matings: [mating(3, [4, 6])] })
   expect pairs(plan) == ["#2 #5 19/224"]
   expect plan.warnings == [RefusedPair { female: 3, male: 4, reason: if_4_is_her_father() }]
+  expect left_out(plan) == [(1, :males_full([4, 5, 6]))]
 }
 
 test "warnings go by her number and then his, and a bar doesn't hide one" {
@@ -122,6 +132,7 @@ test "a barred pair is neither booked nor refused" {
   plan = plan_for(Decisions { bars: [couple(2, 4), couple(2, 5), couple(2, 6), couple(3, 6)] })
   expect pairs(plan) == ["#1 #6 5/48"]
   expect ids(plan.refused) == [(3, 4), (3, 5)]
+  expect left_out(plan) == [(2, :all_barred), (3, :all_refused)]
   expect plan_for(Decisions { bars: [couple(3, 5), couple(3, 5)] }).refused.is_empty()
 }
 
@@ -130,7 +141,18 @@ test "matings may take more room than there is" {
   plan = plan_for(decisions, Policy { ..usual, max_pairs: 1 })
   expect plan.pairs.is_empty()
   expect declined(plan) == [(3, 6, :season_full)]
+  expect left_out(plan) == [(3, :season_full)]
   expect shares(plan).has("animal(4) 9/32")
+}
+
+test "a full season is only the reason if she has a cleared male with room" {
+  no_room = Policy { ..usual, max_pairs: 0 }
+  plan = plan_for(Decisions { bars: [couple(3, 6)] }, no_room)
+  expect left_out(plan) == [(1, :season_full), (2, :season_full), (3, :all_refused)]
+  expect plan.refused.is_empty()
+
+  mated = plan_for(Decisions { matings: [mating(2, [6])] }, no_room)
+  expect left_out(mated) == [(1, :season_full), (3, :males_full([6]))]
 }
 
 test "shares are exact when the numbers of males have no common multiple in 64 bits" {
