@@ -22,3 +22,7 @@ compile large
 test "$(dist/large 8 250 25 16)" = "250 pairs, 6 refused, 0 undecided"
 test "$(dist/large 100 6 25 1)" = "6 pairs, 0 refused, 0 undecided"
 test "$(dist/large 100 6 25 2)" = "0 pairs, 36 refused, 0 undecided"
+
+# The same two studbooks, planned around matings, bars and requests.
+test "$(dist/large 8 250 25 16 80 200)" = "120 pairs, 6 warnings, 34 declined, 50 left out"
+test "$(dist/large 100 6 25 1 2 5)" = "3 pairs, 0 warnings, 1 declined, 1 left out"

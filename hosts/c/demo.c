@@ -1,4 +1,5 @@
 // A small studbook program: it passes in a reserve's records, and prints the season's advice.
+// Then it asks again, later in the spring, with what the keepers have decided.
 #include "panda.h"
 
 #include <inttypes.h>
@@ -58,8 +59,9 @@ static void print_fraction(const char *before, const panda_Fraction *fraction, c
   panda_drop_Text(&text);
 }
 
-static void print_pair(const panda_Recommendation *pair) {
+static void print_pair(const panda_Recommendation *pair, bool is_requested) {
   printf("Pair %s with %s", records[pair->female].name, records[pair->male].name);
+  if (is_requested) printf(", as requested");
   print_fraction(": score ", &pair->score, "");
   print_fraction(", kinship ", &pair->relationship.kinship, "\n");
 
@@ -72,14 +74,13 @@ static void print_pair(const panda_Recommendation *pair) {
   }
 }
 
-static void print_refusal(const panda_RefusedPair *pair) {
-  printf("Refused %s with %s", records[pair->female].name, records[pair->male].name);
-  if (pair->reason.kind == panda_Refusal_undecided) {
+static void print_refusal(const panda_Refusal *refusal) {
+  if (refusal->kind == panda_Refusal_undecided) {
     puts(": couldn't be shown to be within the limit");
     return;
   }
 
-  const panda_Possibility *possibility = &pair->reason.over_limit;
+  const panda_Possibility *possibility = &refusal->over_limit;
   print_fraction(": kinship of at least ", &possibility->least_kinship, "");
   for (size_t at = 0; at < possibility->fathers.size; at++) {
     panda_Paternity paternity = possibility->fathers.data[at];
@@ -87,6 +88,44 @@ static void print_refusal(const panda_RefusedPair *pair) {
            records[paternity.cub].name);
   }
   putchar('\n');
+}
+
+static void print_refused(const char *title, const panda_RefusedPairList *pairs) {
+  for (size_t at = 0; at < pairs->size; at++) {
+    const panda_RefusedPair *pair = &pairs->data[at];
+    printf("%s %s with %s", title, records[pair->female].name, records[pair->male].name);
+    print_refusal(&pair->reason);
+  }
+}
+
+static void print_declined(const panda_DeclinedRequest *request) {
+  printf("Declined %s with %s", records[request->female].name, records[request->male].name);
+  switch (request->reason.kind) {
+    case panda_Objection_barred: puts(": they're barred"); break;
+    case panda_Objection_unavailable: puts(": one is unavailable, or outside the ages"); break;
+    case panda_Objection_cannot_meet: puts(": they can't meet"); break;
+    case panda_Objection_female_taken: puts(": she already has a mating or a pair"); break;
+    case panda_Objection_male_full: puts(": he's full"); break;
+    case panda_Objection_season_full: puts(": the season is full"); break;
+    case panda_Objection_refused: print_refusal(&request->reason.refused); break;
+  }
+}
+
+static void print_left_out(const panda_LeftOut *her) {
+  printf("Left out %s: ", records[her->female].name);
+  switch (her->reason.kind) {
+    case panda_Obstacle_no_male: puts("no male can meet her"); break;
+    case panda_Obstacle_all_barred: puts("all her males are barred"); break;
+    case panda_Obstacle_all_refused: puts("the limit refuses all who aren't barred"); break;
+    case panda_Obstacle_males_full:
+      printf("her safe males are full");
+      for (size_t at = 0; at < her->reason.males_full.size; at++) {
+        printf("%s %s", at == 0 ? ":" : ",", records[her->reason.males_full.data[at]].name);
+      }
+      putchar('\n');
+      break;
+    case panda_Obstacle_season_full: puts("the season is full"); break;
+  }
 }
 
 static void print_founders(const char *title, const panda_ContributionList *contributions) {
@@ -102,22 +141,23 @@ static void print_founders(const char *title, const panda_ContributionList *cont
   }
 }
 
+static panda_Route routes[] = {{.one = valley, .other = ridge}};
+static const panda_Policy policy = {
+    .limit = {.numerator = 1, .denominator = 16, .max_trials = panda_usual_max_trials},
+    .female_ages = {.youngest = 5, .oldest = 20},
+    .male_ages = {.youngest = 6, .oldest = 22},
+    .routes = {.data = routes, .size = COUNT(routes)},
+    .max_pairs = 5,
+    .max_pairs_per_male = 1,
+};
+
 static int print_advice(const panda_Studbook *studbook) {
-  panda_Route routes[] = {{.one = valley, .other = ridge}};
-  panda_Policy policy = {
-      .limit = {.numerator = 1, .denominator = 16, .max_trials = panda_usual_max_trials},
-      .female_ages = {.youngest = 5, .oldest = 20},
-      .male_ages = {.youngest = 6, .oldest = 22},
-      .routes = {.data = routes, .size = COUNT(routes)},
-      .max_pairs = 5,
-      .max_pairs_per_male = 1,
-  };
   panda_AdviceOrProblem result = panda_Studbook_recommend(studbook, &policy);
   if (result.kind == panda_AdviceOrProblem_failed) return report(&result.failed);
 
   panda_Advice *advice = &result.ok;
-  for (size_t at = 0; at < advice->pairs.size; at++) print_pair(&advice->pairs.data[at]);
-  for (size_t at = 0; at < advice->refused.size; at++) print_refusal(&advice->refused.data[at]);
+  for (size_t at = 0; at < advice->pairs.size; at++) print_pair(&advice->pairs.data[at], false);
+  print_refused("Refused", &advice->refused);
 
   panda_ContributionList founders = panda_Studbook_population_founders(studbook);
   print_founders("Founders now", &founders);
@@ -128,11 +168,42 @@ static int print_advice(const panda_Studbook *studbook) {
   return 0;
 }
 
+static int print_later_plan(const panda_Studbook *studbook) {
+  puts("\nLater, Yue has mated with Shan and had Lei's frozen semen, and Xue has fought with Shan.");
+  enum { shan = 2, yue = 5, tao = 6, song = 8, xue = 9, lei = 10 };
+  int64_t males[] = {shan, lei};
+  panda_Mating matings[] = {{.female = yue, .males = {.data = males, .size = COUNT(males)}}};
+  panda_Couple bars[] = {{.female = xue, .male = shan}};
+  panda_Couple requests[] = {
+      {.female = xue, .male = shan}, {.female = xue, .male = song}, {.female = xue, .male = tao}};
+  panda_Decisions decisions = {
+      .matings = {.data = matings, .size = COUNT(matings)},
+      .bars = {.data = bars, .size = COUNT(bars)},
+      .requests = {.data = requests, .size = COUNT(requests)},
+  };
+  panda_PlanOrProblem result = panda_Studbook_plan(studbook, &policy, &decisions);
+  if (result.kind == panda_PlanOrProblem_failed) return report(&result.failed);
+
+  panda_Plan *plan = &result.ok;
+  print_refused("Warning for the mating of", &plan->warnings);
+  for (size_t at = 0; at < plan->declined.size; at++) print_declined(&plan->declined.data[at]);
+  for (size_t at = 0; at < plan->pairs.size; at++) {
+    print_pair(&plan->pairs.data[at].pair, plan->pairs.data[at].is_requested);
+  }
+  print_refused("Refused", &plan->refused);
+  for (size_t at = 0; at < plan->left_out.size; at++) print_left_out(&plan->left_out.data[at]);
+  print_founders("With the cubs", &plan->founders_after);
+
+  panda_drop_Plan(plan);
+  return 0;
+}
+
 int main(void) {
   panda_StudbookOrProblem studbook = open_studbook();
   if (studbook.kind == panda_StudbookOrProblem_failed) return report(&studbook.failed);
 
   int status = print_advice(&studbook.ok);
+  if (status == 0) status = print_later_plan(&studbook.ok);
   panda_drop_Studbook(&studbook.ok);
   return status;
 }

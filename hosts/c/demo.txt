@@ -15,3 +15,16 @@ Pair Yue with Song: score 71/512, kinship 0
 Refused Xue with Song: kinship of at least 1/8 if Feng is Song's father
 Founders now: Lan 1/7, Shan 5/14, Mei 2/7, Feng 3/28, Lei 1/28, Xue's mother 1/14
 With the cubs: Lan 1/6, Shan 1/3, Mei 1/4, Feng 1/8, Lei 1/24, Xue's mother 1/12
+
+Later, Yue has mated with Shan and had Lei's frozen semen, and Xue has fought with Shan.
+Warning for the mating of Yue with Shan: kinship of at least 1/4
+Declined Xue with Shan: they're barred
+Declined Xue with Song: kinship of at least 1/8 if Feng is Song's father
+Pair Xue with Tao, as requested: score 15/128, kinship 0
+  3/64 from Shan (25% of the cub, 38% of the population)
+  3/128 from Xue (50% of the cub, 12% of the population)
+  5/256 from Lan (25% of the cub, 16% of the population)
+  1/64 from Tao (50% of the cub, 12% of the population)
+  3/256 from Feng (25% of the cub, 9% of the population)
+Left out Hua: no male can meet her
+With the cubs: Lan 1/6, Shan 13/36, Mei 2/9, Feng 1/9, Lei 1/18, Xue's mother 1/12

@@ -14,6 +14,11 @@ static int random_below(int bound) {
   return (int)((state >> 33) % (uint64_t)bound);
 }
 
+static panda_Couple random_couple(int first, int width) {
+  int female = first + 2 * random_below(width), male = first + 2 * random_below(width) + 1;
+  return (panda_Couple){.female = female, .male = male};
+}
+
 // Ids count up from 0, and the even ones are female. The last three generations are alive, and the
 // last two are of breeding age.
 static panda_Studbook make_studbook(int generations, int width, int percent_uncertain) {
@@ -61,30 +66,11 @@ static void check_pair(const panda_Recommendation *pair, double limit) {
 
 static double seconds(void) { return (double)clock() / CLOCKS_PER_SEC; }
 
-int main(int argc, char **argv) {
-  if (argc != 5 || atoi(argv[1]) < 1 || atoi(argv[2]) < 2 * max_fathers || atoi(argv[2]) % 2) {
-    fputs("usage: large GENERATIONS WIDTH PERCENT_UNCERTAIN LIMIT_DENOMINATOR\n"
-          "WIDTH is the size of a generation, which is even and at least 6.\n", stderr);
-    return 2;
-  }
-
-  int width = atoi(argv[2]);
-  panda_Studbook studbook = make_studbook(atoi(argv[1]), width, atoi(argv[3]));
-  double opened_at = seconds();
-
-  panda_Policy policy = {
-      .limit = {.numerator = 1, .denominator = atoi(argv[4]), .max_trials = panda_usual_max_trials},
-      .female_ages = {.youngest = 5, .oldest = 20},
-      .male_ages = {.youngest = 6, .oldest = 22},
-      .max_pairs = width,
-      .max_pairs_per_male = pairs_per_male,
-  };
-  panda_AdviceOrProblem advice = panda_Studbook_recommend(&studbook, &policy);
+static void recommend(const panda_Studbook *studbook, const panda_Policy *policy) {
+  panda_AdviceOrProblem advice = panda_Studbook_recommend(studbook, policy);
   assert(advice.kind == panda_AdviceOrProblem_ok);
-  fprintf(stderr, "opened in %.2f s, planned in %.2f s\n", opened_at, seconds() - opened_at);
-
   for (size_t at = 0; at < advice.ok.pairs.size; at++) {
-    check_pair(&advice.ok.pairs.data[at], 1.0 / policy.limit.denominator);
+    check_pair(&advice.ok.pairs.data[at], 1.0 / policy->limit.denominator);
   }
 
   size_t undecided = 0;
@@ -93,7 +79,73 @@ int main(int argc, char **argv) {
   }
   printf("%zu pairs, %zu refused, %zu undecided\n", advice.ok.pairs.size, advice.ok.refused.size,
          undecided);
-
   panda_drop_Advice(&advice.ok);
+}
+
+// There are `width` females of breeding age, and as many males, with ids from `first`. Each of the
+// first `count` females has mated with up to three males, and there are as many bars and requests.
+static void plan(const panda_Studbook *studbook, const panda_Policy *policy, int first, int width,
+                 int count) {
+  int64_t males[count][max_fathers];
+  panda_Mating matings[count];
+  panda_Couple bars[count], requests[count];
+  for (int at = 0; at < count; at++) {
+    int male = random_below(width);
+    for (int next = 0; next < max_fathers; next++) {
+      males[at][next] = first + 2 * ((male + next) % width) + 1;
+    }
+    matings[at] = (panda_Mating){.female = first + 2 * at,
+                                 .males = {.data = males[at], .size = 1 + at % max_fathers}};
+    bars[at] = random_couple(first, width);
+    requests[at] = random_couple(first, width);
+  }
+
+  panda_Decisions decisions = {
+      .matings = {.data = matings, .size = count},
+      .bars = {.data = bars, .size = count},
+      .requests = {.data = requests, .size = count},
+  };
+  panda_PlanOrProblem plan = panda_Studbook_plan(studbook, policy, &decisions);
+  assert(plan.kind == panda_PlanOrProblem_ok);
+  assert(count + plan.ok.pairs.size + plan.ok.left_out.size == (size_t)width);
+  for (size_t at = 0; at < plan.ok.pairs.size; at++) {
+    check_pair(&plan.ok.pairs.data[at].pair, 1.0 / policy->limit.denominator);
+  }
+
+  printf("%zu pairs, %zu warnings, %zu declined, %zu left out\n", plan.ok.pairs.size,
+         plan.ok.warnings.size, plan.ok.declined.size, plan.ok.left_out.size);
+  panda_drop_Plan(&plan.ok);
+}
+
+static int usage(void) {
+  fputs("usage: large GENERATIONS WIDTH PERCENT_UNCERTAIN LIMIT_DENOMINATOR [MATINGS MAX_PAIRS]\n"
+        "WIDTH is the size of a generation, which is even and at least 6.\n"
+        "MATINGS is from 1 to WIDTH, and needs two generations.\n", stderr);
+  return 2;
+}
+
+int main(int argc, char **argv) {
+  if (argc != 5 && argc != 7) return usage();
+  int generations = atoi(argv[1]), width = atoi(argv[2]), matings = argc == 7 ? atoi(argv[5]) : 0;
+  if (generations < 1 || width < 2 * max_fathers || width % 2) return usage();
+  if (argc == 7 && (generations < 2 || matings < 1 || matings > width)) return usage();
+
+  panda_Studbook studbook = make_studbook(generations, width, atoi(argv[3]));
+  double opened_at = seconds();
+
+  panda_Policy policy = {
+      .limit = {.numerator = 1, .denominator = atoi(argv[4]), .max_trials = panda_usual_max_trials},
+      .female_ages = {.youngest = 5, .oldest = 20},
+      .male_ages = {.youngest = 6, .oldest = 22},
+      .max_pairs = matings ? atoi(argv[6]) : width,
+      .max_pairs_per_male = pairs_per_male,
+  };
+  if (matings) {
+    plan(&studbook, &policy, (generations - 2) * width, width, matings);
+  } else {
+    recommend(&studbook, &policy);
+  }
+
+  fprintf(stderr, "opened in %.2f s, planned in %.2f s\n", opened_at, seconds() - opened_at);
   panda_drop_Studbook(&studbook);
 }

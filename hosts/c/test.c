@@ -90,14 +90,15 @@ static void test_refusal(const panda_Studbook *studbook) {
   assert(found.kind == panda_RefusalOrNoneOrProblem_ok && !found.ok.is_some);
 }
 
+static const panda_Policy policy = {
+    .limit = {.numerator = 1, .denominator = 16, .max_trials = panda_usual_max_trials},
+    .female_ages = {.youngest = 5, .oldest = 20},
+    .male_ages = {.youngest = 6, .oldest = 22},
+    .max_pairs = 10,
+    .max_pairs_per_male = 1,
+};
+
 static void test_recommend(const panda_Studbook *studbook) {
-  panda_Policy policy = {
-      .limit = {.numerator = 1, .denominator = 16, .max_trials = panda_usual_max_trials},
-      .female_ages = {.youngest = 5, .oldest = 20},
-      .male_ages = {.youngest = 6, .oldest = 22},
-      .max_pairs = 10,
-      .max_pairs_per_male = 1,
-  };
   panda_AdviceOrProblem advice = panda_Studbook_recommend(studbook, &policy);
   assert(advice.kind == panda_AdviceOrProblem_ok && advice.ok.pairs.size == 2);
 
@@ -113,6 +114,39 @@ static void test_recommend(const panda_Studbook *studbook) {
   panda_drop_Problem(&advice.failed);
 }
 
+static void test_plan(const panda_Studbook *studbook) {
+  panda_PlanOrProblem plan = panda_Studbook_plan(studbook, &policy, &(panda_Decisions){0});
+  assert(plan.kind == panda_PlanOrProblem_ok && plan.ok.pairs.size == 2);
+  assert(plan.ok.pairs.data[0].pair.female == 1 && !plan.ok.pairs.data[0].is_requested);
+  panda_drop_Plan(&plan.ok);
+
+  panda_Mating mating = {.female = 5, .males = {.data = (int64_t[]){6, 4}, .size = 2}};
+  panda_Couple requests[] = {{.female = 1, .male = 4}, {.female = 2, .male = 3}};
+  panda_Decisions decisions = {
+      .matings = {.data = &mating, .size = 1},
+      .bars = {.data = &(panda_Couple){.female = 1, .male = 3}, .size = 1},
+      .requests = {.data = requests, .size = COUNT(requests)},
+  };
+  plan = panda_Studbook_plan(studbook, &policy, &decisions);
+  assert(plan.kind == panda_PlanOrProblem_ok && plan.ok.pairs.size == 1);
+  assert(plan.ok.pairs.data[0].pair.female == 2 && plan.ok.pairs.data[0].is_requested);
+  assert(plan.ok.warnings.size == 1 && plan.ok.warnings.data[0].male == 6);
+  assert(plan.ok.declined.size == 1);
+  assert(plan.ok.declined.data[0].reason.kind == panda_Objection_male_full);
+
+  assert(plan.ok.left_out.size == 1 && plan.ok.left_out.data[0].female == 1);
+  const panda_Obstacle *reason = &plan.ok.left_out.data[0].reason;
+  assert(reason->kind == panda_Obstacle_males_full && reason->males_full.size == 2);
+  assert(reason->males_full.data[0] == 4 && reason->males_full.data[1] == 6);
+  panda_drop_Plan(&plan.ok);
+
+  mating.males.size = 0;
+  plan = panda_Studbook_plan(studbook, &policy, &decisions);
+  assert(plan.kind == panda_PlanOrProblem_failed);
+  assert(text_is(panda_Problem_message(&plan.failed), "#5 has a mating with no male"));
+  panda_drop_Problem(&plan.failed);
+}
+
 int main(void) {
   test_loop_is_shown();
 
@@ -121,5 +155,6 @@ int main(void) {
   test_relationship(&studbook);
   test_refusal(&studbook);
   test_recommend(&studbook);
+  test_plan(&studbook);
   panda_drop_Studbook(&studbook);
 }
