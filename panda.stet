@@ -126,6 +126,13 @@ export fn Studbook.recommend(self, policy: Policy) -> Advice fails Problem {
 // Proposes the rest of a season's pairs, around what the keepers have decided. It records nothing,
 // so pass in all of the season's decisions each time.
 export fn Studbook.plan(self, policy: Policy, decisions: Decisions) -> Plan fails Problem {
+  spec pedigree = @ancestry.pedigree
+
+  claim succeeds == (is_usable_policy(policy) and decisions.are_sound(pedigree))
+  claim if fails problem {
+    is_usable_policy(policy) == decisions.have(problem, pedigree)
+  }
+
   policy.check()
   decisions.check(@ancestry.pedigree)
   Plan(@ancestry, policy, decisions)

@@ -29,6 +29,8 @@ pub data Plan {
 }
 
 pub fn Plan.new(ancestry: Ancestry, policy: Policy, decisions: Decisions) -> Plan {
+  proved require decisions.are_sound(ancestry.pedigree)
+
   Outcome { advice, granted, declined } = planner.recommend(ancestry, policy, decisions)
   var pairs = List<PlannedPair>()
   for at, pair in advice.pairs { pairs.push(PlannedPair { pair, is_requested: at < granted }) }

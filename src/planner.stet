@@ -47,6 +47,8 @@ pub data Advice {
 pub data Outcome { advice: Advice, granted: Size, declined: List<DeclinedRequest> }
 
 pub fn recommend(ancestry: Ancestry, policy: Policy, decisions: Decisions) -> Outcome {
+  proved require decisions.requests.all(request => request.is_sound(ancestry.pedigree))
+
   claim every pair in result.advice.pairs {
     is_fit_pair(ancestry.pedigree, policy, pair.female, pair.male)
       and not is_barred(decisions, pair.female, pair.male)
@@ -54,6 +56,7 @@ pub fn recommend(ancestry: Ancestry, policy: Policy, decisions: Decisions) -> Ou
 
   claim result.advice.pairs.is_empty()
     or decisions.matings.size + result.advice.pairs.size <= policy.max_pairs
+  claim result.granted + result.declined.size == decisions.requests.size
   claim is_nobody_overbooked(policy, decisions.matings, result.advice.pairs)
   claim every pair in result.advice.refused {
     is_fair_refusal(ancestry.pedigree, policy.limit, pair.female, pair.male, pair.reason)
@@ -87,6 +90,7 @@ pub fn recommend(ancestry: Ancestry, policy: Policy, decisions: Decisions) -> Ou
       ancestry, policy, decisions, granted, season.pairs, before.refused, season.refused,
     )
     best = chosen else break
+    prove is_best(best, scores, ancestry.pedigree, policy, decisions, season.pairs, season.refused)
     season.book(best, scores)
     proof adds_a_best_pair(
       ancestry, policy, decisions, granted, season.pairs, season.refused, before.gene_pool, scores,
@@ -149,16 +153,37 @@ fn Season.new(ancestry: Ancestry, policy: Policy, decisions: Decisions) -> Seaso
 // Books each request that can be granted, and returns the others. One that the limit refuses stays
 // open, so that it's only listed as refused if it would have been anyway.
 fn Season.take_requests(edit self) -> List<DeclinedRequest> {
+  proved require @pairs.is_empty()
+  proved require @decisions.requests.all(request => request.is_sound(@ancestry.pedigree))
+
+  claim identical(@ancestry, old @ancestry) and @policy == old @policy
+  claim @decisions == old @decisions
+  claim @pairs.is_empty() or @decisions.matings.size + @pairs.size <= @policy.max_pairs
+  claim @pairs.size + result.size == @decisions.requests.size
+  claim is_best_first(@ancestry, @policy, @decisions, @pairs.size, @pairs, @refused)
+
   bars = Set.of(@decisions.bars)
   var declined = List<DeclinedRequest>()
-  for request in @decisions.requests {
+  for at, request in @decisions.requests {
+    invariant @pairs.size + declined.size == at
+    invariant identical(@ancestry, old @ancestry) and @policy == old @policy
+    invariant @decisions == old @decisions
+    invariant @pairs.is_empty() or @decisions.matings.size + @pairs.size <= @policy.max_pairs
+    invariant is_best_first(@ancestry, @policy, @decisions, @pairs.size, @pairs, @refused)
+
     pedigree = @ancestry.pedigree
     Couple { female, male } = request
     match requests.objection(request, pedigree, @policy, bars, @decisions.matings, @pairs) {
       some(reason) => declined.push(DeclinedRequest { female, male, reason })
       none => {
         pair = Pair { female: pedigree.known_position(female), male: pedigree.known_position(male) }
-        @book(pair, @gene_pool.scores(@ancestry))
+        scores = @gene_pool.scores(@ancestry)
+        spec pool = @gene_pool
+        proof may_grant_one_more(@ancestry, @policy, @decisions, @pairs, @refused)
+        @book(pair, scores)
+        proof adds_a_best_pair(
+          @ancestry, @policy, @decisions, @pairs.size, @pairs, @refused, pool, scores, pair,
+        )
       }
     }
   }
@@ -185,6 +210,7 @@ fn Season.choose(edit self, scores: Scores) -> Pair? {
   while chosen is none and ranking.next() is some(index) {
     invariant every pair, reason in reasons {
       reason.is_fair(@policy.limit, pedigree, pair.female, pair.male)
+        and is_allowed(pair, pedigree.animals, @policy, @decisions)
     }
 
     invariant every at: Size {

@@ -24,6 +24,18 @@ proof fn stays_best_first(
   claim is_best_first(ancestry, policy, decisions, granted, pairs, more)
 }
 
+proof fn may_grant_one_more(
+  ancestry: Ancestry,
+  policy: Policy,
+  decisions: Decisions,
+  pairs: [Recommendation],
+  refused: [RefusedPair],
+) {
+  require is_best_first(ancestry, policy, decisions, pairs.size, pairs, refused)
+
+  claim is_best_first(ancestry, policy, decisions, pairs.size + 1, pairs, refused)
+}
+
 proof fn adds_a_best_pair(
   ancestry: Ancestry,
   policy: Policy,
