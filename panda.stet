@@ -4,15 +4,16 @@ import ./src/decisions { Decisions }
 import ./src/founders { Contribution, sum_to_one }
 import ./src/kinship { Ancestry, Relationship }
 import ./src/pedigree { Animal, Pedigree, are_same_records }
-import ./src/plan { Plan }
+import ./src/plan { Plan, are_right_warnings }
 import ./src/planner { Advice }
 import ./src/policy { Policy }
 import ./src/problem { Problem }
 import ./src/promises {
-  has_safe_pair, is_best_first, is_fair_refusal, is_fit_pair, is_left, is_nobody_overbooked,
-  is_usable_limit, is_usable_policy,
+  has_safe_pair, is_barred, is_best_first, is_fair_refusal, is_fit_pair, is_left,
+  is_nobody_overbooked, is_usable_limit, is_usable_policy,
 }
 import ./src/records { are_sound, is_found_in, is_loop }
+import ./src/requests { are_answered }
 import ./src/screening { Refusal }
 import ./src/limit { Limit }
 import ./src/worlds { is_always_within }
@@ -131,6 +132,56 @@ export fn Studbook.plan(self, policy: Policy, decisions: Decisions) -> Plan fail
   claim succeeds == (is_usable_policy(policy) and decisions.are_sound(pedigree))
   claim if fails problem {
     is_usable_policy(policy) == decisions.have(problem, pedigree)
+  }
+
+  // No request can get a pair that's unfit or barred, or that there's no room for.
+  claim if succeeds {
+    every pair in result.booked() {
+      is_fit_pair(pedigree, policy, pair.female, pair.male)
+        and not is_barred(decisions, pair.female, pair.male)
+    }
+  }
+
+  claim if succeeds {
+    is_nobody_overbooked(policy, decisions.matings, result.booked())
+  }
+
+  claim if succeeds and not result.pairs.is_empty() {
+    decisions.matings.size + result.pairs.size <= policy.max_pairs
+  }
+
+  // The granted requests come first, and each of the other pairs is the best one left.
+  claim if succeeds {
+    every at, planned in result.pairs { planned.is_requested == (at < result.granted()) }
+  }
+
+  claim if succeeds {
+    is_best_first(@ancestry, policy, decisions, result.granted(), result.booked(), result.refused)
+  }
+
+  claim if succeeds and decisions.matings.size + result.pairs.size < policy.max_pairs {
+    every pair: Pair {
+      not is_left(pair, pedigree.animals, policy, decisions, result.booked(), result.refused)
+    }
+  }
+
+  claim if succeeds and @has_living_animals() { sum_to_one(result.founders_after) }
+
+  // Every reason that's given is true.
+  claim if succeeds {
+    every pair in result.refused {
+      is_fair_refusal(pedigree, policy.limit, pair.female, pair.male, pair.reason)
+        and not is_barred(decisions, pair.female, pair.male)
+    }
+  }
+
+  claim if succeeds {
+    are_right_warnings(result.warnings, pedigree, policy.limit, decisions.matings)
+  }
+
+  claim if succeeds {
+    granted = result.booked()[..result.granted()]
+    are_answered(decisions.requests, granted, result.declined, pedigree, policy, decisions)
   }
 
   policy.check()

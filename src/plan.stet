@@ -8,8 +8,10 @@ import ./limit { Limit }
 import ./pedigree { Pedigree }
 import ./planner { Outcome, Recommendation, RefusedPair }
 import ./policy { Policy }
+import ./promises { is_fair_refusal }
 import ./requests { DeclinedRequest }
 import ./screening
+import ./worlds { is_always_within }
 
 pub data PlannedPair { pair: Recommendation, is_requested: Bool }
 
@@ -28,12 +30,23 @@ pub data Plan {
   left_out: List<LeftOut>,
 }
 
+// The pairs, without their marks.
+pub spec fn Plan.booked(self) -> [Recommendation] { @pairs.map(planned => planned.pair) }
+
+pub spec fn Plan.granted(self) -> Int { @pairs.count(planned => planned.is_requested) }
+
 pub fn Plan.new(ancestry: Ancestry, policy: Policy, decisions: Decisions) -> Plan {
   proved require decisions.are_sound(ancestry.pedigree)
 
   Outcome { advice, granted, declined } = planner.recommend(ancestry, policy, decisions)
   var pairs = List<PlannedPair>()
-  for at, pair in advice.pairs { pairs.push(PlannedPair { pair, is_requested: at < granted }) }
+  for at, pair in advice.pairs {
+    invariant pairs.map(planned => planned.pair) == advice.pairs[..at]
+    invariant pairs.count(planned => planned.is_requested) == min(at, granted)
+    invariant every index, planned in pairs { planned.is_requested == (index < granted) }
+
+    pairs.push(PlannedPair { pair, is_requested: at < granted })
+  }
 
   Plan {
     pairs,
@@ -46,10 +59,26 @@ pub fn Plan.new(ancestry: Ancestry, policy: Policy, decisions: Decisions) -> Pla
 }
 
 fn warnings(pedigree: Pedigree, limit: Limit, matings: [Mating]) -> List<RefusedPair> {
+  claim are_right_warnings(result, pedigree, limit, matings)
+
   var found = List<RefusedPair>()
-  for mating in matings {
+  for at, mating in matings {
+    invariant found.all(pair => is_true_warning(pair, pedigree, limit, matings))
+    invariant every earlier in matings[..at] {
+      earlier.males.all(male => is_warned_or_safe(found, pedigree, limit, earlier.female, male))
+    }
+
     her = pedigree.known_position(mating.female)
-    for male in mating.males {
+    for done, male in mating.males {
+      invariant found.all(pair => is_true_warning(pair, pedigree, limit, matings))
+      invariant every earlier in matings[..at] {
+        earlier.males.all(id => is_warned_or_safe(found, pedigree, limit, earlier.female, id))
+      }
+
+      invariant mating.males[..done].all(
+        id => is_warned_or_safe(found, pedigree, limit, mating.female, id)
+      )
+
       reason = screening.refusal(pedigree, her, pedigree.known_position(male), limit) else continue
       found.push(RefusedPair { female: mating.female, male, reason })
     }
@@ -57,4 +86,43 @@ fn warnings(pedigree: Pedigree, limit: Limit, matings: [Mating]) -> List<Refused
 
   found.sort_by(pair => (pair.female, pair.male))
   found
+}
+
+// Whether each warning is true of a mating, and each mated pair that has none is within the limit.
+pub spec fn are_right_warnings(
+  shown: [RefusedPair],
+  pedigree: Pedigree,
+  limit: Limit,
+  matings: [Mating],
+) -> Bool {
+  opaque
+
+  shown.all(pair => is_true_warning(pair, pedigree, limit, matings)) and every mating in matings {
+    every male in mating.males {
+      is_warned_or_safe(shown, pedigree, limit, mating.female, male)
+    }
+  }
+}
+
+spec fn is_true_warning(
+  pair: RefusedPair,
+  pedigree: Pedigree,
+  limit: Limit,
+  matings: [Mating],
+) -> Bool {
+  is_fair_refusal(pedigree, limit, pair.female, pair.male, pair.reason)
+    and matings.any(mating => mating.female == pair.female and mating.males.has(pair.male))
+}
+
+spec fn is_warned_or_safe(
+  shown: [RefusedPair],
+  pedigree: Pedigree,
+  limit: Limit,
+  female: Int,
+  male: Int,
+) -> Bool {
+  her = pedigree.find(female) else return false
+  him = pedigree.find(male) else return false
+  shown.any(pair => pair.female == female and pair.male == male)
+    or is_always_within(limit, pedigree.tree, her, him)
 }

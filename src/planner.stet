@@ -14,7 +14,7 @@ import ./promises {
   is_fit_pair, is_gene_pool, is_left, is_nobody_overbooked, is_refused, shows,
 }
 import ./ranking { Ranking }
-import ./requests { DeclinedRequest }
+import ./requests { DeclinedRequest, are_answered }
 import ./room
 import ./scores { Pair, ScoredAncestor, Scores }
 import ./screening { Refusal }
@@ -56,7 +56,6 @@ pub fn recommend(ancestry: Ancestry, policy: Policy, decisions: Decisions) -> Ou
 
   claim result.advice.pairs.is_empty()
     or decisions.matings.size + result.advice.pairs.size <= policy.max_pairs
-  claim result.granted + result.declined.size == decisions.requests.size
   claim is_nobody_overbooked(policy, decisions.matings, result.advice.pairs)
   claim every pair in result.advice.refused {
     is_fair_refusal(ancestry.pedigree, policy.limit, pair.female, pair.male, pair.reason)
@@ -75,11 +74,24 @@ pub fn recommend(ancestry: Ancestry, policy: Policy, decisions: Decisions) -> Ou
   )
   claim ancestry.pedigree.population().is_empty() or sum_to_one(result.advice.founders_after)
 
+  claim result.granted <= min(result.advice.pairs.size, decisions.requests.size)
+  claim are_answered(
+    decisions.requests,
+    result.advice.pairs[..result.granted],
+    result.declined,
+    ancestry.pedigree,
+    policy,
+    decisions,
+  )
+
   var season = Season(ancestry, policy, decisions)
   declined = season.take_requests()
   granted = season.pairs.size
+  spec requested = season.pairs
 
   while not room.is_season_full(policy, decisions.matings, season.pairs) {
+    invariant granted <= season.pairs.size and season.pairs[..granted] == requested
+
     // A later refusal or booking can't make an earlier choice wrong.
     invariant is_best_first(ancestry, policy, decisions, granted, season.pairs, season.refused)
 
@@ -160,12 +172,21 @@ fn Season.take_requests(edit self) -> List<DeclinedRequest> {
   claim @decisions == old @decisions
   claim @pairs.is_empty() or @decisions.matings.size + @pairs.size <= @policy.max_pairs
   claim @pairs.size + result.size == @decisions.requests.size
+  claim are_answered(@decisions.requests, @pairs, result, @ancestry.pedigree, @policy, @decisions)
   claim is_best_first(@ancestry, @policy, @decisions, @pairs.size, @pairs, @refused)
 
   bars = Set.of(@decisions.bars)
   var declined = List<DeclinedRequest>()
   for at, request in @decisions.requests {
     invariant @pairs.size + declined.size == at
+    invariant are_answered(
+      @decisions.requests[..at],
+      @pairs,
+      declined,
+      @ancestry.pedigree,
+      @policy,
+      @decisions,
+    )
     invariant identical(@ancestry, old @ancestry) and @policy == old @policy
     invariant @decisions == old @decisions
     invariant @pairs.is_empty() or @decisions.matings.size + @pairs.size <= @policy.max_pairs
@@ -173,7 +194,7 @@ fn Season.take_requests(edit self) -> List<DeclinedRequest> {
 
     pedigree = @ancestry.pedigree
     Couple { female, male } = request
-    match requests.objection(request, pedigree, @policy, bars, @decisions.matings, @pairs) {
+    match requests.objection(request, pedigree, @policy, @decisions, bars, @pairs) {
       some(reason) => declined.push(DeclinedRequest { female, male, reason })
       none => {
         pair = Pair { female: pedigree.known_position(female), male: pedigree.known_position(male) }

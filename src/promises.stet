@@ -41,18 +41,26 @@ pub spec fn has_safe_pair(pedigree: Pedigree, policy: Policy) -> Bool {
 }
 
 pub spec fn are_eligible(policy: Policy, her: Animal, him: Animal) -> Bool {
-  can_meet = her.location == him.location or any route in policy.routes {
+  is_breeding_female(policy, her) and is_breeding_male(policy, him) and can_meet(policy, her, him)
+}
+
+pub spec fn is_breeding_female(policy: Policy, her: Animal) -> Bool {
+  her.sex is :female
+    and her.status is :available
+    and policy.female_ages.youngest <= her.age <= policy.female_ages.oldest
+}
+
+pub spec fn is_breeding_male(policy: Policy, him: Animal) -> Bool {
+  him.sex is :male
+    and him.status is :available
+    and policy.male_ages.youngest <= him.age <= policy.male_ages.oldest
+}
+
+pub spec fn can_meet(policy: Policy, her: Animal, him: Animal) -> Bool {
+  her.location == him.location or any route in policy.routes {
     (route.one == her.location and route.other == him.location)
       or (route.one == him.location and route.other == her.location)
   }
-
-  can_meet
-    and her.sex is :female
-    and him.sex is :male
-    and her.status is :available
-    and him.status is :available
-    and policy.female_ages.youngest <= her.age <= policy.female_ages.oldest
-    and policy.male_ages.youngest <= him.age <= policy.male_ages.oldest
 }
 
 // Matings may exceed an animal's allowance, but then it's in no pair.

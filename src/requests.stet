@@ -1,9 +1,12 @@
 // Decides whether a pair that the keepers want can be booked.
 
-import ./decisions { Couple, Mating }
+import ./decisions { Couple, Decisions }
 import ./pedigree { Pedigree }
 import ./planner { Recommendation }
 import ./policy { Policy }
+import ./promises {
+  can_meet, is_barred, is_breeding_female, is_breeding_male, uses_of_female, uses_of_male,
+}
 import ./room
 import ./screening { Refusal }
 
@@ -21,15 +24,23 @@ pub type Objection =
 
 pub data DeclinedRequest { female: Int, male: Int, reason: Objection }
 
-// Returns none if the request can be granted.
+// Returns none if the request can be granted. `bars` has the decisions' bars, for a quick lookup.
 pub fn objection(
   request: Couple,
   pedigree: Pedigree,
   policy: Policy,
+  decisions: Decisions,
   bars: Set<Couple>,
-  matings: [Mating],
   booked: [Recommendation],
 ) -> Objection? {
+  proved require request.is_sound(pedigree)
+  proved require bars.has(request) == is_barred(decisions, request.female, request.male)
+
+  claim if result is some(reason) {
+    reason.is_first(request, pedigree, policy, decisions, booked)
+  }
+
+  matings = decisions.matings
   (female, male) = (pedigree.known_position(request.female), pedigree.known_position(request.male))
   (her, him) = (pedigree.animals[female], pedigree.animals[male])
 
@@ -40,4 +51,54 @@ pub fn objection(
   if room.is_male_full(him.id, policy, matings, booked) { return :male_full }
   if room.is_season_full(policy, matings, booked) { return :season_full }
   :refused(try screening.refusal(pedigree, female, male, policy.limit))
+}
+
+// Whether each request, in order, is either the next granted pair or the next one declined.
+pub spec fn are_answered(
+  asked: [Couple],
+  granted: [Recommendation],
+  declined: [DeclinedRequest],
+  pedigree: Pedigree,
+  policy: Policy,
+  decisions: Decisions,
+) -> Bool {
+  last = asked.last() else return granted.is_empty() and declined.is_empty()
+  earlier = asked[..asked.size - 1]
+
+  was_granted = granted.last() is some(pair)
+    and (pair.female, pair.male) == (last.female, last.male)
+    and are_answered(earlier, granted[..granted.size - 1], declined, pedigree, policy, decisions)
+  was_declined = declined.last() is some(request)
+    and (request.female, request.male) == (last.female, last.male)
+    and request.reason.is_first(last, pedigree, policy, decisions, granted)
+    and are_answered(earlier, granted, declined[..declined.size - 1], pedigree, policy, decisions)
+  was_granted or was_declined
+}
+
+// Whether this is true of the request, and no earlier objection is.
+pub spec fn Objection.is_first(
+  self,
+  request: Couple,
+  pedigree: Pedigree,
+  policy: Policy,
+  decisions: Decisions,
+  booked: [Recommendation],
+) -> Bool {
+  opaque
+
+  female = pedigree.find(request.female) else return false
+  male = pedigree.find(request.male) else return false
+  (her, him, matings) = (pedigree.animals[female], pedigree.animals[male], decisions.matings)
+
+  if is_barred(decisions, request.female, request.male) { return self is :barred }
+  if not is_breeding_female(policy, her) { return self is :unavailable }
+  if not is_breeding_male(policy, him) { return self is :unavailable }
+  if not can_meet(policy, her, him) { return self is :cannot_meet }
+  if uses_of_female(request.female, matings, booked) > 0 { return self is :female_taken }
+  if uses_of_male(request.male, matings, booked) >= policy.max_pairs_per_male {
+    return self is :male_full
+  }
+
+  if matings.size + booked.size >= policy.max_pairs { return self is :season_full }
+  self is :refused(refusal) and refusal.is_fair(policy.limit, pedigree, female, male)
 }
