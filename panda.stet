@@ -1,6 +1,6 @@
 // Breeding advice from a panda studbook, for a caller in C.
 
-import ./src/decisions { Decisions }
+import ./src/decisions { Decisions, is_mated_once }
 import ./src/founders { Contribution, sum_to_one }
 import ./src/kinship { Ancestry, Relationship }
 import ./src/pedigree { Animal, Pedigree, are_same_records }
@@ -9,8 +9,8 @@ import ./src/planner { Advice }
 import ./src/policy { Policy }
 import ./src/problem { Problem }
 import ./src/promises {
-  has_safe_pair, is_barred, is_best_first, is_fair_refusal, is_fit_pair, is_left,
-  is_nobody_overbooked, is_usable_limit, is_usable_policy,
+  has_safe_pair, is_barred, is_best_first, is_breeding_female, is_fair_refusal, is_fit_pair,
+  is_left, is_nobody_overbooked, is_usable_limit, is_usable_policy, uses_of_female,
 }
 import ./src/records { are_sound, is_found_in, is_loop }
 import ./src/requests { are_answered }
@@ -184,8 +184,27 @@ export fn Studbook.plan(self, policy: Policy, decisions: Decisions) -> Plan fail
     are_answered(decisions.requests, granted, result.declined, pedigree, policy, decisions)
   }
 
+  claim if succeeds {
+    every her in result.left_out {
+      her.has_true_reason(pedigree, policy, decisions, result.booked())
+    }
+  }
+
+  // A female who could breed is mated, paired or left out, just once. Nobody else is left out.
+  claim if succeeds {
+    every her in pedigree.animals {
+      listed = result.left_out.count(entry => entry.female == her.id)
+      used = uses_of_female(her.id, decisions.matings, result.booked())
+      if is_breeding_female(policy, her) { used + listed == 1 } else { listed == 0 }
+    }
+  }
+
   policy.check()
   decisions.check(@ancestry.pedigree)
+  prove every id: Int { decisions.matings.count(mating => mating.female == id) <= 1 } by {
+    is_mated_once(decisions.matings, id)
+  }
+
   Plan(@ancestry, policy, decisions)
 }
 

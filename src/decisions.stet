@@ -94,6 +94,12 @@ pub spec fn Decisions.are_sound(self, pedigree: Pedigree) -> Bool {
     and @requests.all(request => request.is_sound(pedigree))
 }
 
+pub proof fn is_mated_once(matings: [Mating], id: Int) {
+  require matings.all_distinct(mating => mating.female)
+
+  claim matings.count(mating => mating.female == id) <= 1
+}
+
 spec fn Mating.is_sound(self, pedigree: Pedigree) -> Bool {
   @has_right_sexes(pedigree) and @has_distinct_males() and not is_gone(pedigree, @female)
 }

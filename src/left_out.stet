@@ -1,11 +1,20 @@
 // Says why a female who could breed ends the season with no mating or pair.
 
+part proofs/left_out
+
 import ./decisions { Couple, Decisions }
-import ./pedigree { Animal, Pedigree, Sex }
-import ./planner { Advice }
+import ./difficulty { is_hard_to_decide }
+import ./pedigree { Animal, Pedigree }
+import ./planner { Advice, Recommendation }
 import ./policy { Policy }
+import ./promises {
+  are_eligible, is_barred, is_breeding_female, is_breeding_male, is_fair_refusal, is_fit_pair,
+  is_left, uses_of_female, uses_of_male,
+}
 import ./room
+import ./scores { Pair }
 import ./screening
+import ./worlds { is_always_within }
 
 // It's the first of these that applies to the finished plan.
 pub type Obstacle =
@@ -28,30 +37,77 @@ pub fn females(
   decisions: Decisions,
   advice: Advice,
 ) -> List<LeftOut> {
-  males = Males(pedigree, policy, decisions, advice)
-  var found = List<LeftOut>()
-  for her in breeders(pedigree, policy, :female) {
-    if not room.is_female_taken(her.id, decisions.matings, advice.pairs) {
-      found.push(LeftOut { female: her.id, reason: males.obstacle_for(her, pedigree, policy) })
-    }
+  proved require is_finished(advice, pedigree, policy, decisions)
+
+  claim every her in result {
+    her.has_true_reason(pedigree, policy, decisions, advice.pairs)
   }
 
+  claim every her in pedigree.animals {
+    is_unpaired = is_breeding_female(policy, her)
+      and uses_of_female(her.id, decisions.matings, advice.pairs) == 0
+    result.count(listed => listed.female == her.id) == if is_unpaired { 1 } else { 0 }
+  }
+
+  males = Males(pedigree, policy, decisions, advice)
+  var found = List<LeftOut>()
+  for at, her in pedigree.animals {
+    invariant found.all(listed => listed.has_true_reason(pedigree, policy, decisions, advice.pairs))
+    invariant every place, other in pedigree.animals {
+      is_unpaired = is_breeding_female(policy, other)
+        and uses_of_female(other.id, decisions.matings, advice.pairs) == 0
+      found.count(listed => listed.female == other.id)
+        == if is_unpaired and place < at { 1 } else { 0 }
+    }
+
+    if her.sex is not :female or not policy.can_breed(her) { continue }
+    if room.is_female_taken(her.id, decisions.matings, advice.pairs) { continue }
+    found.push(LeftOut { female: her.id, reason: males.obstacle_for(her) })
+  }
+
+  found.sort_by(her => her.female)
   found
 }
 
-fn breeders(pedigree: Pedigree, policy: Policy, sex: Sex) -> List<Animal> {
-  pedigree.animals
-    .filter(animal => animal.sex == sex and policy.can_breed(animal))
-    .sorted_by(animal => animal.id)
-}
-
 // The males who could breed, and how they stand in the finished plan.
-type Males { all: List<Animal>, full: Set<Int>, bars: Set<Couple>, refused: Set<Couple> }
+type Males {
+  pedigree: read Pedigree,
+  policy: read Policy,
+  decisions: read Decisions,
+  advice: read Advice,
+  all: List<Animal>,
+  full: Set<Int>,
+  bars: Set<Couple>,
+  refused: Set<Couple>,
+}
+  claim is_finished(@advice, @pedigree, @policy, @decisions)
+  claim every him in @all {
+    is_recorded(him, @pedigree) and is_breeding_male(@policy, him)
+  }
+  claim every him in @pedigree.animals {
+    if is_breeding_male(@policy, him) { @all.has(him) }
+  }
+  claim every him in @all {
+    @full.has(him.id) == is_full(him.id, @policy, @decisions, @advice.pairs)
+  }
+  claim every pair: Couple {
+    @bars.has(pair) == is_barred(@decisions, pair.female, pair.male)
+  }
+  claim every pair: Couple {
+    @refused.has(pair)
+      == @advice.refused.any(other => other.female == pair.female and other.male == pair.male)
+  }
 
 fn Males.new(pedigree: Pedigree, policy: Policy, decisions: Decisions, advice: Advice) -> Males {
-  all = breeders(pedigree, policy, :male)
+  proved require is_finished(advice, pedigree, policy, decisions)
+
+  all = pedigree.animals.filter(him => him.sex is :male and policy.can_breed(him))
   ids = all.map(him => him.id)
   Males {
+    pedigree,
+    policy,
+    decisions,
+    advice,
     all,
     full: Set.of(ids.filter(id => room.is_male_full(id, policy, decisions.matings, advice.pairs))),
     bars: Set.of(decisions.bars),
@@ -59,31 +115,149 @@ fn Males.new(pedigree: Pedigree, policy: Policy, decisions: Decisions, advice: A
   }
 }
 
-fn Males.obstacle_for(self, her: Animal, pedigree: Pedigree, policy: Policy) -> Obstacle {
-  near = @all.filter(him => policy.connects(her.location, him.location))
-  if near.is_empty() { return :no_male }
-  allowed = near.filter(him => not @bars.has(Couple { female: her.id, male: him.id }))
-  if allowed.is_empty() { return :all_barred }
+fn Males.obstacle_for(self, her: Animal) -> Obstacle {
+  proved require is_recorded(her, @pedigree) and is_breeding_female(@policy, her)
+  proved require uses_of_female(her.id, @decisions.matings, @advice.pairs) == 0
+
+  claim result.is_true_of(her, @pedigree, @policy, @decisions, @advice.pairs)
+
+  var ids = @all.filter(him => @policy.connects(her.location, him.location)).map(him => him.id)
+  prove every id: Int { ids.has(id) == is_near(id, her, @pedigree, @policy) }
+  if ids.is_empty() { return :no_male }
+  prove is_near(ids[0], her, @pedigree, @policy)
+  ids.retain(male => not @bars.has(Couple { female: her.id, male }))
+  prove every id: Int {
+    ids.has(id) == is_option(id, her, @pedigree, @policy, @decisions)
+  }
+
+  if ids.is_empty() { return :all_barred }
+  prove is_option(ids[0], her, @pedigree, @policy, @decisions)
 
   // Screening is slow, so the full males are only tried if no other is cleared. One who is would
   // have been booked, if the season had room.
-  for him in allowed {
-    if not @full.has(him.id) and @is_cleared(her.id, him.id, pedigree, policy) {
+  for at, male in ids {
+    invariant ids[..at].all(id => @full.has(id) or may_be_refused(her.id, id, @pedigree, @policy))
+
+    if not @full.has(male) and @is_cleared(her.id, male) {
+      proof @season_is_full(her, male)
       return :season_full
     }
   }
 
   var cleared = List<Int>()
-  for him in allowed {
-    if @full.has(him.id) and @is_cleared(her.id, him.id, pedigree, policy) { cleared.push(him.id) }
+  for at, male in ids {
+    invariant ids[..at].all(id => cleared.has(id) or may_be_refused(her.id, id, @pedigree, @policy))
+    invariant cleared.all(
+      id => ids.has(id) and @full.has(id) and is_fit_pair(@pedigree, @policy, her.id, id)
+    )
+
+    if @full.has(male) and @is_cleared(her.id, male) { cleared.push(male) }
   }
 
+  cleared.sort()
   if cleared.is_empty() { :all_refused } else { :males_full(cleared) }
 }
 
 // A pair that the plan has already refused isn't screened again.
-fn Males.is_cleared(self, female: Int, male: Int, pedigree: Pedigree, policy: Policy) -> Bool {
+fn Males.is_cleared(self, female: Int, male: Int) -> Bool {
+  claim result or may_be_refused(female, male, @pedigree, @policy)
+
   if @refused.has(Couple { female, male }) { return false }
-  (her, him) = (pedigree.known_position(female), pedigree.known_position(male))
-  screening.refusal(pedigree, her, him, policy.limit) is none
+  (her, him) = (@pedigree.known_position(female), @pedigree.known_position(male))
+  screening.refusal(@pedigree, her, him, @policy.limit) is none
+}
+
+pub spec fn LeftOut.has_true_reason(
+  self,
+  pedigree: Pedigree,
+  policy: Policy,
+  decisions: Decisions,
+  booked: [Recommendation],
+) -> Bool {
+  pedigree.find(@female) is some(at)
+    and @reason.is_true_of(pedigree.animals[at], pedigree, policy, decisions, booked)
+}
+
+spec fn Obstacle.is_true_of(
+  self,
+  her: Animal,
+  pedigree: Pedigree,
+  policy: Policy,
+  decisions: Decisions,
+  booked: [Recommendation],
+) -> Bool {
+  opaque
+
+  has_male = any id: Int { is_near(id, her, pedigree, policy) }
+  has_option = any id: Int { is_option(id, her, pedigree, policy, decisions) }
+  match self {
+    :no_male => not has_male
+    :all_barred => has_male and not has_option
+    :all_refused => has_option and refuses_all_but([], her, pedigree, policy, decisions)
+    :males_full(ids) => {
+      not ids.is_empty()
+        and refuses_all_but(ids, her, pedigree, policy, decisions)
+        and every id in ids {
+          is_safe_option(id, her, pedigree, policy, decisions)
+            and is_full(id, policy, decisions, booked)
+        }
+    }
+    :season_full => {
+      decisions.matings.size + booked.size >= policy.max_pairs and any id: Int {
+        is_safe_option(id, her, pedigree, policy, decisions)
+          and not is_full(id, policy, decisions, booked)
+      }
+    }
+  }
+}
+
+// Whether this is an available male of breeding age who can meet her.
+spec fn is_near(id: Int, her: Animal, pedigree: Pedigree, policy: Policy) -> Bool {
+  pedigree.find(id) is some(at) and are_eligible(policy, her, pedigree.animals[at])
+}
+
+spec fn is_option(
+  id: Int,
+  her: Animal,
+  pedigree: Pedigree,
+  policy: Policy,
+  decisions: Decisions,
+) -> Bool {
+  is_near(id, her, pedigree, policy) and not is_barred(decisions, her.id, id)
+}
+
+spec fn is_safe_option(
+  id: Int,
+  her: Animal,
+  pedigree: Pedigree,
+  policy: Policy,
+  decisions: Decisions,
+) -> Bool {
+  is_fit_pair(pedigree, policy, her.id, id) and not is_barred(decisions, her.id, id)
+}
+
+spec fn is_full(id: Int, policy: Policy, decisions: Decisions, booked: [Recommendation]) -> Bool {
+  uses_of_male(id, decisions.matings, booked) >= policy.max_pairs_per_male
+}
+
+spec fn refuses_all_but(
+  cleared: [Int],
+  her: Animal,
+  pedigree: Pedigree,
+  policy: Policy,
+  decisions: Decisions,
+) -> Bool {
+  every id: Int {
+    if is_option(id, her, pedigree, policy, decisions) {
+      cleared.has(id) or may_be_refused(her.id, id, pedigree, policy)
+    }
+  }
+}
+
+// Whether some choice of fathers puts the two over the limit, or they may be left undecided.
+spec fn may_be_refused(female: Int, male: Int, pedigree: Pedigree, policy: Policy) -> Bool {
+  her = pedigree.find(female) else return false
+  him = pedigree.find(male) else return false
+  not is_always_within(policy.limit, pedigree.tree, her, him)
+    or is_hard_to_decide(policy.limit, pedigree.tree, her, him)
 }
