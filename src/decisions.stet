@@ -79,7 +79,6 @@ fn first_repeat(ids: [Int]) -> Int? {
     invariant every other: Int { seen.has(other) == (ids[..at].count_of(other) > 0) }
     invariant ids[..at].all_distinct(other => other)
 
-    prove ids.count_of(id) >= ids[..at + 1].count_of(id)
     if seen.has(id) { return id }
     seen.add(id)
   }

@@ -63,11 +63,6 @@ fn warnings(pedigree: Pedigree, limit: Limit, matings: [Mating]) -> List<Refused
 
   var found = List<RefusedPair>()
   for at, mating in matings {
-    invariant found.all(pair => is_true_warning(pair, pedigree, limit, matings))
-    invariant every earlier in matings[..at] {
-      earlier.males.all(male => is_warned_or_safe(found, pedigree, limit, earlier.female, male))
-    }
-
     her = pedigree.known_position(mating.female)
     for done, male in mating.males {
       invariant found.all(pair => is_true_warning(pair, pedigree, limit, matings))

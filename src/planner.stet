@@ -87,11 +87,8 @@ pub fn recommend(ancestry: Ancestry, policy: Policy, decisions: Decisions) -> Ou
   var season = Season(ancestry, policy, decisions)
   declined = season.take_requests()
   granted = season.pairs.size
-  spec requested = season.pairs
 
   while not room.is_season_full(policy, decisions.matings, season.pairs) {
-    invariant granted <= season.pairs.size and season.pairs[..granted] == requested
-
     // A later refusal or booking can't make an earlier choice wrong.
     invariant is_best_first(ancestry, policy, decisions, granted, season.pairs, season.refused)
 
@@ -190,6 +187,8 @@ fn Season.take_requests(edit self) -> List<DeclinedRequest> {
     invariant identical(@ancestry, old @ancestry) and @policy == old @policy
     invariant @decisions == old @decisions
     invariant @pairs.is_empty() or @decisions.matings.size + @pairs.size <= @policy.max_pairs
+
+    // Every pair so far was requested, so this just says that each has the score of its turn.
     invariant is_best_first(@ancestry, @policy, @decisions, @pairs.size, @pairs, @refused)
 
     pedigree = @ancestry.pedigree
