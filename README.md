@@ -24,6 +24,7 @@ Start from [hosts/c/demo.c](hosts/c/demo.c). The build writes out/panda.h, which
 |-|-|
 | `panda_Studbook_new` | A checked copy of your records, or a problem such as a loop |
 | `panda_Studbook_recommend` | The season's pairs, and those that were refused on the way |
+| `panda_Studbook_plan` | The rest of a season, around your matings, bars and requests, and why each female is left out |
 | `panda_Studbook_refusal` | Whether a pair of your own is over the limit, and with which fathers |
 | `panda_Studbook_relationship` | Two animals' kinship, and their shared ancestors |
 | `panda_Studbook_founders_of` | Each founder's contribution to an animal |
@@ -32,7 +33,7 @@ Start from [hosts/c/demo.c](hosts/c/demo.c). The build writes out/panda.h, which
 
 Leave `capacity` 0 in the lists that you pass in. Free each result once with its `panda_drop_…` function, which frees all that's inside it too. Leave 1 MiB of stack for a call, and a little more.
 
-Wrong records or a wrong policy come back as a `panda_Problem`. An enum value that the header doesn't define, or running out of memory, aborts the process unless the call is inside `panda_TRY`.
+Wrong records, a wrong policy or wrong decisions come back as a `panda_Problem`. An enum value that the header doesn't define, or running out of memory, aborts the process unless the call is inside `panda_TRY`.
 
 ## How it chooses
 1. **Who can be paired.** A female and a male who are available, are within the policy's ages, and are at one location or at the two ends of a route. A female is in one pair at most, and the policy says how many a male may be in.
@@ -44,13 +45,38 @@ This gives the best pair at each step, which may not give the most pairs in all.
 
 An unrecorded parent is taken to be related to nobody, so twins with no listed father count as half siblings. If cubs share a wild father, give him a record with the status `gone`, and list him.
 
+## Asking again during the season
+`panda_Studbook_plan` takes the policy and a `panda_Decisions`, which has three lists. Pass in all of the season's decisions each time. With none, you get the pairs, refusals and contributions that `recommend` gives.
+
+- **A mating** is a female and one or more males, who may be gone. It counts whatever the policy and the bars say. It has one cub, with each male equally likely to be the father, and uses up the female, one of the season's pairs and one of each male's.
+- **A bar** is a female and a male who are never booked, and never listed as refused.
+- **A request** is a pair that you want. Requests are taken in order, after the matings and before the library's own choices, and have to meet the same rules.
+
+Beside `refused` and `founders_after`, the plan has these:
+
+| Field | What it has |
+|-|-|
+| `pairs` | The granted requests, which are marked `is_requested`, and then the library's choices |
+| `warnings` | Each female and male in a mating whom the limit would refuse, with the refusal |
+| `declined` | Each other request, with the first reason that applies: barred, unavailable or outside the ages, can't meet, she has a mating or a pair, he's full, the season is full, or the limit refuses them |
+| `left_out` | Each available female of breeding age who has no mating or pair, with the first reason that applies: no male can meet her, all are barred, the limit refuses the rest, those whom it clears are full (and they're listed), or the season is full |
+
+The demo goes on to print this:
+
+    Warning for the mating of Yue with Shan: kinship of at least 1/4
+    Declined Xue with Shan: they're barred
+    Declined Xue with Song: kinship of at least 1/8 if Feng is Song's father
+    Pair Xue with Tao, as requested: score 15/128, kinship 0
+      ...
+    Left out Hua: no male can meet her
+
 ## What's proved
 These hold for studbooks of any size, in every call that returns. The claims are in panda.stet, and src/worlds.stet says what they mean by kinship.
 
 **Records**
 - An accepted studbook has every record, with exactly the parents that it lists. No number is repeated, each mother is a recorded female, each father is a recorded male who's listed once, and no available animal has a negative age.
 - Records are only rejected for a problem that they really have, in the animals that it names. For a loop, that rests on a check at run time.
-- A question is rejected just if it names an animal with no record, or its limit or policy makes no sense.
+- A question is rejected just if it names an animal with no record, or its limit or policy makes no sense. `plan` also rejects a wrong or unknown sex, a mating with no male or the same male twice, and a mated female who's gone or has two matings. If the policy is good, the problem that's shown is really in the decisions.
 - Founder contributions add up to exactly one, for each animal and for a population that isn't empty. Who has which share is only tested.
 
 **The limit**
@@ -65,6 +91,14 @@ These hold for studbooks of any size, in every call that returns. The claims are
 - Each has the lowest score of all the pairs that could be booked at its turn, apart from those that the advice lists as refused. The scores count the living population and a cub for each earlier pair. The proof takes each animal's mean kinship with them as the library works it out, and that value is only tested.
 - A plan is only short if every pair that could still be booked is listed as refused. What's proved about the limit holds for each of those refusals.
 
+**A plan around your decisions**
+- Whatever you request, each pair meets the rules in step 1, is within the limit, isn't barred, and has room once the matings are counted.
+- Each pair that the library chooses has the lowest score left, in the sense above, with a cub counted for each mating too. It only stops short if every pair that's left is refused, and no barred pair is listed as refused.
+- Each request, in order, is either granted and marked, or declined with the first reason that's true at its turn.
+- Each warning is a true refusal of a female and a male who mated, and those who get none are within the limit.
+- Each available female of breeding age is mated, paired or left out, exactly once, and nobody else is left out. Her reason is true of the finished plan, and each male who's listed with it can be paired with her, is within the limit and is full.
+- Wherever a reason says that the limit refuses a pair, they're over it for some choice of fathers, or are one of the two exceptions that may be undecided.
+
 ## What's checked at run time
 - Each new studbook is checked to have every parent before its cubs. It's proved from this that records with a loop are never accepted.
 - A loop is found by a library that proves nothing about it, so it's checked against your records each time before it's shown. The check is proved to pass only a real loop.
@@ -76,6 +110,7 @@ If a bug made one of these fail, it would stop the call. It isn't proved that ev
 Most of these are compared with a plain model that lists every choice of fathers.
 - On generated herds of 9 or 10: the values of contributions and kinships, that each ancestor behind a kinship or a score is named once with its own shares and part, and that the parts add up, with the largest first.
 - On generated herds of 60: the values of scores, how ties are broken, that `refused` has just the pairs that came up as the best choice, once each and in order, and that the order of the records doesn't change the advice.
+- On generated herds of 14 with decisions: the values of scores and contributions once matings are counted, that warnings, females and full males are in order of number, and that every refusal is the one that `refusal` gives. Also that no decisions give `recommend`'s advice, that a declined request changes nothing else, and that the order of matings, their males and bars changes nothing.
 - That with enough trials, a pair that's exactly at the limit is cleared, and one that's over it is said to be and isn't left undecided.
 - On generated herds of 14: that a refusal names no father that it could do without. It may name some if the pair and their ancestors have more than 2,000 combinations of fathers.
 - That fractions are in lowest terms, and how fractions and problems are displayed.
@@ -94,3 +129,5 @@ These are for the made-up studbooks of [hosts/c/large.c](hosts/c/large.c), with 
 The slow pairs are those that are near the limit and have many uncertain ancestors. With every father uncertain, the first row takes over six minutes. A lower `max_trials` bounds that work, but leaves more pairs undecided.
 
 A herd with few founders and a few popular fathers is harder than these, since many of its pairs are near the limit. One such studbook of 2,000 records took 3 s at 1/16 with a quarter of the fathers uncertain. With 60% uncertain, it took 8 minutes to plan every pair, and left about 3,700 undecided. Many undecided pairs are safe, so look at `refused`, and ask `refusal` about any that you want, with more trials.
+
+`plan` usually takes about as long as `recommend`. With a third of the females mated, as many bars and requests, and a fifth of the females left out of a full season, the three rows take 2 s, 18 s and 36 s. It's slower when the males run out, since it has to check every male for each female who's left out, to list her safe ones. With 125 such females and 125 full males among 2,000 records, it takes 21 s where `recommend` takes 2 s.
