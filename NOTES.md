@@ -1,10 +1,11 @@
 # Notes
 
 ## Open questions for the owner
-1. **Should a mating of a barred pair still get its warning?** A barred pair is "never listed as refused", and a mating counts whatever the bars. We take the first to be about the list of refused pairs, so the mating is warned of if the limit would refuse it.
+1. **Is it right that a standby has to be within the relatedness limit?** The ticket's list of conditions for a standby leaves the limit out. But he's named so that he can be brought in to mate, so rule 1 below comes first. A male whom the limit refuses is passed over for the next best, or for nobody.
+2. **Do you want to be told which males the limit ruled out as standbys?** Standbys change nothing else in a plan, so they aren't added to the refused pairs. We take rule 8 to be about the pairs that are booked. `refusal` gives the reason for any one male.
 
 ## What must always hold
-1. We're never advised to pair two pandas who'd be over our relatedness limit, whichever of the listed fathers are the real ones.
+1. We're never advised to pair two pandas who'd be over our relatedness limit, whichever of the listed fathers are the real ones. That goes for a female and her standby too.
 2. When we're told that a pair is over the limit, it really is, with the fathers that we're shown.
 3. The founder contributions to each panda are exact fractions that add up to one.
 4. A pedigree that makes a panda its own ancestor is rejected, and we're shown the loop.
@@ -14,13 +15,15 @@
 8. When a better pair is passed over, or a plan ends early, we're told each pair that was refused, and why.
 9. Good records and decisions are accepted, and a problem that we're shown is really in them.
 10. In a plan around our decisions, every available female of breeding age is mated, paired or listed as left out, exactly one of these, and every reason that we're given is true.
+11. A standby is never the pair's own male, is never barred with her, and has room for one more pair in the finished plan.
+12. Standbys change nothing else in a plan.
 
 ## Other rules
 - The limit is in kinship, and not the coefficient of relationship, which is about twice that. A pair that's exactly at the limit isn't over it.
 - Listed fathers are equally likely, in scores and founder contributions. Refusals don't depend on that.
 - An unrecorded parent is related to nobody, so an empty list of fathers means a wild father, and not "any male".
 - A mother is either known or unrecorded, and never uncertain.
-- An undecided pair is refused. So it also declines a request, gets a mating a warning, and doesn't count as cleared for a female who's left out.
+- An undecided pair is refused. So it also declines a request, gets a mating a warning, rules out a standby, and doesn't count as cleared for a female who's left out.
 - A refusal may name needless fathers if the pair and their ancestors have more than 2,000 combinations of fathers.
 - A choice is never undone, even if it uses up another female's only possible male.
 - Pairs with the same score go by lower kinship, then by the female's studbook number, and then by the male's.
@@ -33,9 +36,12 @@
 - An animal of unknown sex is never paired.
 - Whether a pair is over the limit is worked out exactly for 30 generations on each side. Beyond that, a pair that's within rounding of the limit is refused as undecided, however many trials are allowed.
 - A mating counts whatever the limit, ages, availability, routes, bars or room, and its males may be gone. It has one cub, with each male equally likely to be the father, and uses up the female, one of the season's pairs and one of each male's.
-- Each female and male in a mating whom the limit would refuse get a warning, ordered by her number and then his.
+- Each female and male in a mating whom the limit would refuse get a warning, ordered by her number and then his. They get it even if they're barred.
 - A barred pair is never booked, and never listed as refused. A bar may be repeated.
 - Requests are taken in order, after the matings and before the library's choices. A declined one gets the first reason that applies at its turn, and changes nothing else. So a repeat of a granted request is declined, as she has a pair.
+- In a plan around our decisions, each pair gets a standby, whether it was requested or not. A mating gets none. He has the lowest score of the other males who are available, are of breeding age, can meet her, aren't barred with her, aren't full in the finished plan and are within the limit. If there's nobody, the pair is still booked.
+- A standby is scored at the pair's own turn, with the same cubs as the pair, and ties are broken as for pairs. He may score better than a requested male.
+- A standby uses none of his own pairs or the season's, and has no cub. So he may stand by for several females, and a full season still has standbys.
 - A female who's left out gets the first reason that applies to the finished plan. Finding it adds nothing to the refused pairs.
 - The policy is checked before the decisions. Those are rejected first for an animal with no record or of the wrong or unknown sex, then for a mating with no male or the same male twice, and then for a mated female who's gone or has two matings.
 - With no decisions, a plan has the pairs, refusals and contributions that `recommend` gives. The order of matings, their males and bars never changes a plan, though it may change which of several problems is shown.
