@@ -81,17 +81,54 @@ spec fn Scores.unreduced(self, pair: Pair) -> (Int, Int) {
   )
 }
 
-// Splits a pair's score among their cub's ancestors, with the largest part first.
 pub fn Scores.explain(self, ancestry: Ancestry, pair: Pair) -> List<ScoredAncestor> {
+  split_score(ancestry, pair, ancestor => @population_shares[ancestor])
+}
+
+// Enough of a population to explain its scores. Adding a cub only touches the cub's ancestors, so
+// it's far cheaper than working out new Scores.
+pub type Census {
+  // How many members' worth of genes came through each animal.
+  totals: List<Fraction>,
+  size: Int,
+}
+
+pub fn Census.new(ancestry: Ancestry, population: [Size], cubs: [Cub] = []) -> Census {
+  size = population.size + cubs.size
+  var totals = List.filled(ancestry.pedigree.animals.size, Fraction(0))
+  for ancestor, share in ancestor_shares(ancestry.pedigree.tree, population, cubs) {
+    totals[ancestor] = share.times(Fraction(size))
+  }
+
+  Census { totals, size }
+}
+
+// Counts a pair's cub, given the ancestors behind their score.
+pub fn Census.add_cub(edit self, ancestry: Ancestry, ancestors: [ScoredAncestor]) {
+  for ancestor in ancestors {
+    at = ancestry.pedigree.known_position(ancestor.id)
+    @totals[at] = @totals[at].plus(ancestor.share_of_cub)
+  }
+
+  @size += 1
+}
+
+pub fn Census.explain(self, ancestry: Ancestry, pair: Pair) -> List<ScoredAncestor> {
+  split_score(ancestry, pair, ancestor => @totals[ancestor].divided_by(@size))
+}
+
+// Splits a pair's score among their cub's ancestors, with the largest part first.
+fn split_score(
+  ancestry: Ancestry,
+  pair: Pair,
+  population_share: fn(Size) -> Fraction,
+) -> List<ScoredAncestor> {
   var ancestors = List<ScoredAncestor>()
   for ancestor, share_of_cub in ancestor_shares(ancestry.pedigree.tree, [pair.female, pair.male]) {
-    share_of_population = @population_shares[ancestor]
-    ancestors.push(ScoredAncestor {
-      id: ancestry.pedigree.animals[ancestor].id,
-      share_of_cub,
-      share_of_population,
-      part_of_score: ancestry.part(ancestor, share_of_cub, share_of_population),
-    })
+    share_of_population = population_share(ancestor)
+    part_of_score = ancestry.part(ancestor, share_of_cub, share_of_population)
+    id = ancestry.pedigree.animals[ancestor].id
+    ancestors.push(ScoredAncestor { id, share_of_cub, share_of_population, part_of_score })
   }
 
   ancestors.sort_with((a, b) => b.part_of_score.is_below(a.part_of_score))

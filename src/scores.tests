@@ -56,3 +56,18 @@ test "an expected cub counts as it would with a record, whoever may be its fathe
   born = Scores(Ancestry(later), later.population()).mean_kinships
   for at, animal in pedigree.animals { expect expected[at] == born[later.position(animal.id)] }
 }
+
+test "a census explains a score as new scores would, after each cub" (seed: u64) {
+  ancestry = Ancestry(Pedigree(random_herd(seed, 12)))
+  population = ancestry.pedigree.population()
+  var cubs: List<Cub> = [Cub { mother: 11, fathers: [8, 9, 10] }]
+  var census = Census(ancestry, population, cubs)
+  for at in 0..6 {
+    pair = Pair { female: 11 - at, male: 2 * at }
+    ancestors = census.explain(ancestry, pair)
+    expect ancestors == Scores(ancestry, population, cubs).explain(ancestry, pair)
+
+    census.add_cub(ancestry, ancestors)
+    cubs.push(Cub { mother: pair.female, fathers: [pair.male] })
+  }
+}
