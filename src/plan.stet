@@ -11,9 +11,16 @@ import ./policy { Policy }
 import ./promises { is_fair_refusal }
 import ./requests { DeclinedRequest }
 import ./screening
+import ./standby
 import ./worlds { is_always_within }
 
-pub data PlannedPair { pair: Recommendation, is_requested: Bool }
+pub data PlannedPair {
+  pair: Recommendation,
+  is_requested: Bool,
+  // She with her next best male who's within the limit and has room in the finished plan, scored
+  // at this pair's turn. He isn't booked, so he may stand by for others too.
+  standby: Recommendation?,
+}
 
 pub data Plan {
   // The granted requests and then the library's choices, in order. The matings aren't among them.
@@ -38,14 +45,16 @@ pub spec fn Plan.granted(self) -> Int { @pairs.count(planned => planned.is_reque
 pub fn Plan.new(ancestry: Ancestry, policy: Policy, decisions: Decisions) -> Plan {
   proved require decisions.are_sound(ancestry.pedigree)
 
-  Outcome { advice, granted, declined } = planner.recommend(ancestry, policy, decisions)
+  Outcome { advice, granted, declined, alternatives } =
+    planner.recommend(ancestry, policy, decisions, keeps_alternatives: true)
+  var standbys = standby.for_pairs(ancestry, policy, decisions, advice.pairs, alternatives)
   var pairs = List<PlannedPair>()
   for at, pair in advice.pairs {
     invariant pairs.map(planned => planned.pair) == advice.pairs[..at]
     invariant pairs.count(planned => planned.is_requested) == min(at, granted)
     invariant every index, planned in pairs { planned.is_requested == (index < granted) }
 
-    pairs.push(PlannedPair { pair, is_requested: at < granted })
+    pairs.push(PlannedPair { pair, is_requested: at < granted, standby: standbys[at].take() })
   }
 
   Plan {

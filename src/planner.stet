@@ -18,6 +18,7 @@ import ./requests { DeclinedRequest, are_answered }
 import ./room
 import ./scores { Pair, ScoredAncestor, Scores }
 import ./screening { Refusal }
+import ./standby { Alternative, alternatives_to }
 import ./worlds { is_always_within }
 
 pub data Recommendation {
@@ -44,9 +45,20 @@ pub data Advice {
 }
 
 // The first `granted` of the advice's pairs are the requests that weren't declined.
-pub data Outcome { advice: Advice, granted: Size, declined: List<DeclinedRequest> }
+pub data Outcome {
+  advice: Advice,
+  granted: Size,
+  declined: List<DeclinedRequest>,
+  // A list for each pair, or nothing if they weren't asked for.
+  alternatives: List<List<Alternative>>,
+}
 
-pub fn recommend(ancestry: Ancestry, policy: Policy, decisions: Decisions) -> Outcome {
+pub fn recommend(
+  ancestry: Ancestry,
+  policy: Policy,
+  decisions: Decisions,
+  keeps_alternatives: Bool = false,
+) -> Outcome {
   proved require decisions.requests.all(request => request.is_sound(ancestry.pedigree))
 
   claim every pair in result.advice.pairs {
@@ -84,7 +96,7 @@ pub fn recommend(ancestry: Ancestry, policy: Policy, decisions: Decisions) -> Ou
     decisions,
   )
 
-  var season = Season(ancestry, policy, decisions)
+  var season = Season(ancestry, policy, decisions, keeps_alternatives)
   declined = season.take_requests()
   granted = season.pairs.size
 
@@ -110,7 +122,7 @@ pub fn recommend(ancestry: Ancestry, policy: Policy, decisions: Decisions) -> Ou
   founders_after =
     founders.of_group(ancestry.pedigree, season.gene_pool.living, season.gene_pool.cubs)
   advice = Advice { pairs: season.pairs, refused: season.refused, founders_after }
-  Outcome { advice, granted, declined }
+  Outcome { advice, granted, declined, alternatives: season.alternatives }
 }
 
 // Those who count in scores and founder contributions.
@@ -128,6 +140,8 @@ type Season {
   open: List<Pair>,
   pairs: List<Recommendation> = [],
   refused: List<RefusedPair> = [],
+  keeps_alternatives: Bool,
+  alternatives: List<List<Alternative>> = [],
 }
   claim every pair in @pairs {
     is_fit_pair(@ancestry.pedigree, @policy, pair.female, pair.male)
@@ -151,12 +165,17 @@ type Season {
       and not is_barred(@decisions, pair.female, pair.male)
   }
 
-fn Season.new(ancestry: Ancestry, policy: Policy, decisions: Decisions) -> Season {
+fn Season.new(
+  ancestry: Ancestry,
+  policy: Policy,
+  decisions: Decisions,
+  keeps_alternatives: Bool,
+) -> Season {
   pedigree = ancestry.pedigree
   cubs = decisions.matings.map(mating => cub_of(mating, pedigree))
   gene_pool = GenePool { living: pedigree.population(), cubs }
   open = open_pairs(pedigree.animals, policy, decisions)
-  Season { ancestry, policy, decisions, gene_pool, open }
+  Season { ancestry, policy, decisions, gene_pool, open, keeps_alternatives }
 }
 
 // Books each request that can be granted, and returns the others. One that the limit refuses stays
@@ -267,6 +286,7 @@ fn Season.book(edit self, pair: Pair, scores: Scores) {
   male_id = @ancestry.pedigree.animals[pair.male].id
   @pairs.push(describe(@ancestry, scores, pair))
   @gene_pool.cubs.push(Cub { mother: pair.female, fathers: [pair.male] })
+  if @keeps_alternatives { @alternatives.push(alternatives_to(pair, @open, scores)) }
 
   is_male_full = room.is_male_full(male_id, @policy, @decisions.matings, @pairs)
   @open.retain(
@@ -281,7 +301,7 @@ spec fn Season.can_book(self, pair: Pair) -> Bool {
     and is_always_within(@policy.limit, pedigree.tree, pair.female, pair.male)
 }
 
-fn cub_of(mating: Mating, pedigree: Pedigree) -> Cub {
+pub fn cub_of(mating: Mating, pedigree: Pedigree) -> Cub {
   claim is_cub_of(result, pedigree, mating.female, mating.males)
 
   Cub {
