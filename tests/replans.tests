@@ -5,11 +5,12 @@ import random
 import /panda { Studbook }
 import /src/decisions { Couple, Decisions, Mating }
 import /src/fraction { Fraction }
+import /src/kinship { Ancestry }
 import /src/left_out { LeftOut, Obstacle }
 import /src/limit { Limit, usual_max_trials }
-import /src/pedigree { Animal, Sex }
+import /src/pedigree { Animal, Pedigree, Sex }
 import /src/plan { Plan }
-import /src/planner { RefusedPair }
+import /src/planner { Outcome, RefusedPair }
 import /src/policy { Ages, Policy, Route }
 import /src/requests { DeclinedRequest, Objection }
 import /src/screening { Refusal }
@@ -139,6 +140,20 @@ fn PlainSeason.ranking(self) -> List<(Couple, Fraction)> {
   found.sorted().map(((total, _, her, him)) => (couple(her, him), Fraction(total, whole)))
 }
 
+// Returns the best of her other males in the ranking of the pair's turn, once the season is over.
+fn PlainSeason.standby(self, pair: Couple, ranking: [(Couple, Fraction)]) -> (Couple, Fraction)? {
+  ranking.first_where(((other, _)) => {
+    (her, him) = (other.female, other.male)
+    her == pair.female
+      and him != pair.male
+      and @can_breed(him)
+      and @can_meet(her, him)
+      and not @is_barred(her, him)
+      and not @is_full(him)
+      and @refusal(her, him) is none
+  })
+}
+
 test "a plan is what the rules give, one step at a time" (seed: u64) {
   set_time_limit(120s)
   spring = Spring(seed)
@@ -155,13 +170,16 @@ test "a plan is what the rules give, one step at a time" (seed: u64) {
   }
 
   var pairs = List<(Couple, Fraction, Bool)>(), declined = List<DeclinedRequest>()
+  var rankings = List<List<(Couple, Fraction)>>()
   for pair in spring.decisions.requests {
     if season.objection(pair.female, pair.male) is some(reason) {
       declined.push(DeclinedRequest { female: pair.female, male: pair.male, reason })
       continue
     }
 
-    pairs.push((pair, season.ranking().filter(entry => entry.0 == pair)[0].1, true))
+    ranking = season.ranking()
+    pairs.push((pair, ranking.filter(entry => entry.0 == pair)[0].1, true))
+    rankings.push(ranking)
     season.add_cub(pair.female, [pair.male])
   }
 
@@ -173,6 +191,7 @@ test "a plan is what the rules give, one step at a time" (seed: u64) {
       some(_) => {}
       none => {
         pairs.push((pair, score, false))
+        rankings.push(season.ranking())
         season.add_cub(pair.female, [pair.male])
         waiting = season.ranking().reversed()
       }
@@ -190,10 +209,34 @@ test "a plan is what the rules give, one step at a time" (seed: u64) {
   expect plan.refused == refused
   expect plan.left_out == unpaired.map(her => LeftOut { female: her, reason: season.obstacle(her) })
   expect plan.founders_after == Studbook(season.herd()).population_founders()
-  for planned in plan.pairs {
+  for at, planned in plan.pairs {
     parts = planned.pair.ancestors.map(ancestor => ancestor.part_of_score)
     expect fraction.sum(parts) == planned.pair.score
+    expect planned.standby.map(other => (couple(other.female, other.male), other.score))
+      == season.standby(pairs[at].0, rankings[at])
   }
+}
+
+test "a standby has all that he'd have if he were requested at that turn" (seed: u64) {
+  Spring { herd, policy, decisions } = Spring(seed)
+  studbook = Studbook(herd)
+  var earlier = List<Couple>()
+  for planned in studbook.plan(policy, decisions).pairs {
+    if planned.standby is some(other) {
+      requests = earlier + [couple(other.female, other.male)]
+      swapped = studbook.plan(policy, Decisions { ..decisions, requests }).pairs[earlier.size]
+      expect swapped.is_requested and swapped.pair == other
+    }
+
+    earlier.push(couple(planned.pair.female, planned.pair.male))
+  }
+}
+
+test "keeping the alternatives for standbys changes nothing else" (seed: u64) {
+  Spring { herd, policy, decisions } = Spring(seed)
+  ancestry = Ancestry(Pedigree(herd))
+  outcome = planner.recommend(ancestry, policy, decisions, keeps_alternatives: true)
+  expect Outcome { ..outcome, alternatives: [] } == planner.recommend(ancestry, policy, decisions)
 }
 
 test "with no decisions, a plan has what recommend gives" (seed: u64) {

@@ -1,6 +1,7 @@
-// Compares whole seasons with the model, on herds of 60: every pair, score and refusal, in order.
+// Compares whole seasons with the model, on herds of 60: every pair, score, refusal and standby.
 
 import /panda { Studbook }
+import /src/decisions { Decisions }
 import /src/fraction { Fraction }
 import /src/limit { Limit, usual_max_trials }
 import /src/pedigree { Animal }
@@ -23,6 +24,7 @@ test "the advice has each best pair, and each better one that was refused" (seed
 
   var herd = large_herd(seed), booked = List<Int>(), refused = List<RefusedPair>()
   var expected = List<(Int, Int, Fraction)>(), waiting = candidates(herd, policy, booked)
+  var runners_up = List<List<Candidate>>()
   studbook = Studbook(herd)
   while waiting.pop() is some(best) {
     if refused.any(pair => (pair.female, pair.male) == (best.female, best.male)) { continue }
@@ -35,6 +37,7 @@ test "the advice has each best pair, and each better one that was refused" (seed
     }
 
     expected.push((best.female, best.male, best.score))
+    runners_up.push(waiting.filter(other => other.female == best.female))
     booked.extend([best.female, best.male])
     herd.push(Animal { ..female(1_000 + herd.size, best.female, [best.male]), status: :resting })
     waiting = candidates(herd, policy, booked)
@@ -44,6 +47,20 @@ test "the advice has each best pair, and each better one that was refused" (seed
   expect advice.pairs.map(pair => (pair.female, pair.male, pair.score)) == expected
   expect advice.refused == refused
   expect advice == Studbook(large_herd(seed).reversed()).recommend(policy)
+
+  // Her males who ranked above the pair were refused, so a standby is among those below it.
+  standbys = runners_up.map(others => {
+    best = others.last_where(other => {
+      booked.count(id => id == other.male) < policy.max_pairs_per_male
+        and studbook.refusal(other.female, other.male, policy.limit) is none
+    })
+
+    best.map(other => (other.female, other.male, other.score))
+  })
+
+  expect standbys == studbook.plan(policy, Decisions {}).pairs.map(planned => {
+    planned.standby.map(other => (other.female, other.male, other.score))
+  })
 }
 
 // The totals are over every choice of fathers.
