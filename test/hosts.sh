@@ -24,5 +24,6 @@ test "$(dist/large 100 6 25 1)" = "6 pairs, 0 refused, 0 undecided"
 test "$(dist/large 100 6 25 2)" = "0 pairs, 36 refused, 0 undecided"
 
 # The same two studbooks, planned around matings, bars and requests.
-test "$(dist/large 8 250 25 16 80 200)" = "120 pairs, 6 warnings, 34 declined, 50 left out"
-test "$(dist/large 100 6 25 1 2 5)" = "3 pairs, 0 warnings, 1 declined, 1 left out"
+test "$(dist/large 8 250 25 16 80 200)" = \
+  "120 pairs, 120 standbys, 6 warnings, 34 declined, 50 left out"
+test "$(dist/large 100 6 25 1 2 5)" = "3 pairs, 3 standbys, 0 warnings, 1 declined, 1 left out"

@@ -1,5 +1,5 @@
 // A small studbook program: it passes in a reserve's records, and prints the season's advice.
-// Then it asks again, later in the spring, with what the keepers have decided.
+// Then it asks for a plan with standbys, and again later with what the keepers have decided.
 #include "panda.h"
 
 #include <inttypes.h>
@@ -59,8 +59,8 @@ static void print_fraction(const char *before, const panda_Fraction *fraction, c
   panda_drop_Text(&text);
 }
 
-static void print_pair(const panda_Recommendation *pair, bool is_requested) {
-  printf("Pair %s with %s", records[pair->female].name, records[pair->male].name);
+static void print_pair(const char *title, const panda_Recommendation *pair, bool is_requested) {
+  printf("%s %s with %s", title, records[pair->female].name, records[pair->male].name);
   if (is_requested) printf(", as requested");
   print_fraction(": score ", &pair->score, "");
   print_fraction(", kinship ", &pair->relationship.kinship, "\n");
@@ -71,6 +71,15 @@ static void print_pair(const panda_Recommendation *pair, bool is_requested) {
     printf("%s (%.0f%% of the cub, %.0f%% of the population)\n", records[ancestor->id].name,
            100 * panda_Fraction_to_double(&ancestor->share_of_cub),
            100 * panda_Fraction_to_double(&ancestor->share_of_population));
+  }
+}
+
+static void print_planned(const panda_PlannedPair *planned) {
+  print_pair("Pair", &planned->pair, planned->is_requested);
+  if (planned->standby.is_some) {
+    print_pair("Standby pair", &planned->standby.value, false);
+  } else {
+    printf("No standby for %s\n", records[planned->pair.female].name);
   }
 }
 
@@ -156,7 +165,9 @@ static int print_advice(const panda_Studbook *studbook) {
   if (result.kind == panda_AdviceOrProblem_failed) return report(&result.failed);
 
   panda_Advice *advice = &result.ok;
-  for (size_t at = 0; at < advice->pairs.size; at++) print_pair(&advice->pairs.data[at], false);
+  for (size_t at = 0; at < advice->pairs.size; at++) {
+    print_pair("Pair", &advice->pairs.data[at], false);
+  }
   print_refused("Refused", &advice->refused);
 
   panda_ContributionList founders = panda_Studbook_population_founders(studbook);
@@ -166,6 +177,27 @@ static int print_advice(const panda_Studbook *studbook) {
   panda_drop_ContributionList(&founders);
   panda_drop_Advice(advice);
   return 0;
+}
+
+static int print_plan(const panda_Studbook *studbook, const panda_Decisions *decisions) {
+  panda_PlanOrProblem result = panda_Studbook_plan(studbook, &policy, decisions);
+  if (result.kind == panda_PlanOrProblem_failed) return report(&result.failed);
+
+  panda_Plan *plan = &result.ok;
+  print_refused("Warning for the mating of", &plan->warnings);
+  for (size_t at = 0; at < plan->declined.size; at++) print_declined(&plan->declined.data[at]);
+  for (size_t at = 0; at < plan->pairs.size; at++) print_planned(&plan->pairs.data[at]);
+  print_refused("Refused", &plan->refused);
+  for (size_t at = 0; at < plan->left_out.size; at++) print_left_out(&plan->left_out.data[at]);
+  print_founders("With the cubs", &plan->founders_after);
+
+  panda_drop_Plan(plan);
+  return 0;
+}
+
+static int print_first_plan(const panda_Studbook *studbook) {
+  puts("\nThe season's sheet has the same pairs, with their standbys.");
+  return print_plan(studbook, &(panda_Decisions){0});
 }
 
 static int print_later_plan(const panda_Studbook *studbook) {
@@ -181,21 +213,7 @@ static int print_later_plan(const panda_Studbook *studbook) {
       .bars = {.data = bars, .size = COUNT(bars)},
       .requests = {.data = requests, .size = COUNT(requests)},
   };
-  panda_PlanOrProblem result = panda_Studbook_plan(studbook, &policy, &decisions);
-  if (result.kind == panda_PlanOrProblem_failed) return report(&result.failed);
-
-  panda_Plan *plan = &result.ok;
-  print_refused("Warning for the mating of", &plan->warnings);
-  for (size_t at = 0; at < plan->declined.size; at++) print_declined(&plan->declined.data[at]);
-  for (size_t at = 0; at < plan->pairs.size; at++) {
-    print_pair(&plan->pairs.data[at].pair, plan->pairs.data[at].is_requested);
-  }
-  print_refused("Refused", &plan->refused);
-  for (size_t at = 0; at < plan->left_out.size; at++) print_left_out(&plan->left_out.data[at]);
-  print_founders("With the cubs", &plan->founders_after);
-
-  panda_drop_Plan(plan);
-  return 0;
+  return print_plan(studbook, &decisions);
 }
 
 int main(void) {
@@ -203,6 +221,7 @@ int main(void) {
   if (studbook.kind == panda_StudbookOrProblem_failed) return report(&studbook.failed);
 
   int status = print_advice(&studbook.ok);
+  if (status == 0) status = print_first_plan(&studbook.ok);
   if (status == 0) status = print_later_plan(&studbook.ok);
   panda_drop_Studbook(&studbook.ok);
   return status;

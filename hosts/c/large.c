@@ -108,12 +108,20 @@ static void plan(const panda_Studbook *studbook, const panda_Policy *policy, int
   panda_PlanOrProblem plan = panda_Studbook_plan(studbook, policy, &decisions);
   assert(plan.kind == panda_PlanOrProblem_ok);
   assert(count + plan.ok.pairs.size + plan.ok.left_out.size == (size_t)width);
+  size_t standbys = 0;
   for (size_t at = 0; at < plan.ok.pairs.size; at++) {
-    check_pair(&plan.ok.pairs.data[at].pair, 1.0 / policy->limit.denominator);
+    const panda_PlannedPair *planned = &plan.ok.pairs.data[at];
+    check_pair(&planned->pair, 1.0 / policy->limit.denominator);
+    if (!planned->standby.is_some) continue;
+
+    const panda_Recommendation *standby = &planned->standby.value;
+    assert(standby->female == planned->pair.female && standby->male != planned->pair.male);
+    check_pair(standby, 1.0 / policy->limit.denominator);
+    standbys++;
   }
 
-  printf("%zu pairs, %zu warnings, %zu declined, %zu left out\n", plan.ok.pairs.size,
-         plan.ok.warnings.size, plan.ok.declined.size, plan.ok.left_out.size);
+  printf("%zu pairs, %zu standbys, %zu warnings, %zu declined, %zu left out\n", plan.ok.pairs.size,
+         standbys, plan.ok.warnings.size, plan.ok.declined.size, plan.ok.left_out.size);
   panda_drop_Plan(&plan.ok);
 }
 

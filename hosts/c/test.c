@@ -147,6 +147,27 @@ static void test_plan(const panda_Studbook *studbook) {
   panda_drop_Problem(&plan.failed);
 }
 
+static void test_standby(const panda_Studbook *studbook) {
+  panda_Policy one_pair = policy;
+  one_pair.max_pairs = 1;
+  panda_PlanOrProblem plan = panda_Studbook_plan(studbook, &one_pair, &(panda_Decisions){0});
+  assert(plan.kind == panda_PlanOrProblem_ok && plan.ok.pairs.data[0].standby.is_some);
+
+  const panda_Recommendation *standby = &plan.ok.pairs.data[0].standby.value;
+  assert(standby->female == 1 && standby->male == 3 && standby->ancestors.size == 2);
+  assert(text_is(panda_Fraction_to_text(&standby->score), "13/96"));
+  assert(text_is(panda_Fraction_to_text(&standby->relationship.kinship), "0"));
+  panda_drop_Plan(&plan.ok);
+
+  // Her other males are her father and a male who may be her half brother.
+  panda_Decisions decisions = {
+      .requests = {.data = &(panda_Couple){.female = 5, .male = 4}, .size = 1}};
+  plan = panda_Studbook_plan(studbook, &one_pair, &decisions);
+  assert(plan.kind == panda_PlanOrProblem_ok && plan.ok.pairs.size == 1);
+  assert(plan.ok.pairs.data[0].is_requested && !plan.ok.pairs.data[0].standby.is_some);
+  panda_drop_Plan(&plan.ok);
+}
+
 int main(void) {
   test_loop_is_shown();
 
@@ -156,5 +177,6 @@ int main(void) {
   test_refusal(&studbook);
   test_recommend(&studbook);
   test_plan(&studbook);
+  test_standby(&studbook);
   panda_drop_Studbook(&studbook);
 }
