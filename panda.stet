@@ -15,6 +15,7 @@ import ./src/promises {
 import ./src/records { are_sound, is_found_in, is_loop }
 import ./src/requests { are_answered }
 import ./src/screening { Refusal }
+import ./src/standby { is_fit_standby, is_next_best }
 import ./src/limit { Limit }
 import ./src/worlds { is_always_within }
 import ./src/scores { Pair }
@@ -166,6 +167,19 @@ export fn Studbook.plan(self, policy: Policy, decisions: Decisions) -> Plan fail
   }
 
   claim if succeeds and @has_living_animals() { sum_to_one(result.founders_after) }
+
+  // Bringing in a standby never breaks the limit or a bar, or overbooks him.
+  claim if succeeds {
+    every planned in result.pairs {
+      is_fit_standby(planned.standby, planned.pair, pedigree, policy, decisions, result.booked())
+    }
+  }
+
+  claim if succeeds {
+    every at, planned in result.pairs {
+      is_next_best(planned.standby, at, @ancestry, policy, decisions, result.booked())
+    }
+  }
 
   // Every reason that's given is true.
   claim if succeeds {

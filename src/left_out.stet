@@ -3,18 +3,16 @@
 part proofs/left_out
 
 import ./decisions { Couple, Decisions }
-import ./difficulty { is_hard_to_decide }
 import ./pedigree { Animal, Pedigree }
 import ./planner { Advice, Recommendation }
 import ./policy { Policy }
 import ./promises {
   are_eligible, is_barred, is_breeding_female, is_breeding_male, is_fair_refusal, is_fit_pair,
-  is_left, uses_of_female, uses_of_male,
+  is_left, may_be_refused, uses_of_female, uses_of_male,
 }
 import ./room
 import ./scores { Pair }
 import ./screening
-import ./worlds { is_always_within }
 
 // It's the first of these that applies to the finished plan.
 pub type Obstacle =
@@ -252,12 +250,4 @@ spec fn refuses_all_but(
       cleared.has(id) or may_be_refused(her.id, id, pedigree, policy)
     }
   }
-}
-
-// Whether some choice of fathers puts the two over the limit, or they may be left undecided.
-spec fn may_be_refused(female: Int, male: Int, pedigree: Pedigree, policy: Policy) -> Bool {
-  her = pedigree.find(female) else return false
-  him = pedigree.find(male) else return false
-  not is_always_within(policy.limit, pedigree.tree, her, him)
-    or is_hard_to_decide(policy.limit, pedigree.tree, her, him)
 }

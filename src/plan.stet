@@ -48,11 +48,14 @@ pub fn Plan.new(ancestry: Ancestry, policy: Policy, decisions: Decisions) -> Pla
   Outcome { advice, granted, declined, alternatives } =
     planner.recommend(ancestry, policy, decisions, keeps_alternatives: true)
   var standbys = standby.for_pairs(ancestry, policy, decisions, advice.pairs, alternatives)
+  spec named = standbys
   var pairs = List<PlannedPair>()
   for at, pair in advice.pairs {
     invariant pairs.map(planned => planned.pair) == advice.pairs[..at]
     invariant pairs.count(planned => planned.is_requested) == min(at, granted)
     invariant every index, planned in pairs { planned.is_requested == (index < granted) }
+    invariant every index, planned in pairs { planned.standby == named[index] }
+    invariant standbys.size == named.size and standbys[at..] == named[at..]
 
     pairs.push(PlannedPair { pair, is_requested: at < granted, standby: standbys[at].take() })
   }

@@ -18,7 +18,7 @@ import ./requests { DeclinedRequest, are_answered }
 import ./room
 import ./scores { Pair, ScoredAncestor, Scores }
 import ./screening { Refusal }
-import ./standby { Alternative, alternatives_to }
+import ./standby { Alternative, alternatives_to, are_alternatives, are_her_others, are_of_turn }
 import ./worlds { is_always_within }
 
 pub data Recommendation {
@@ -96,6 +96,10 @@ pub fn recommend(
     decisions,
   )
 
+  claim if keeps_alternatives {
+    are_alternatives(result.alternatives, ancestry, policy, decisions, result.advice.pairs)
+  }
+
   var season = Season(ancestry, policy, decisions, keeps_alternatives)
   declined = season.take_requests()
   granted = season.pairs.size
@@ -163,6 +167,9 @@ type Season {
   claim every pair in @refused {
     is_fair_refusal(@ancestry.pedigree, @policy.limit, pair.female, pair.male, pair.reason)
       and not is_barred(@decisions, pair.female, pair.male)
+  }
+  claim if @keeps_alternatives {
+    are_alternatives(@alternatives, @ancestry, @policy, @decisions, @pairs)
   }
 
 fn Season.new(
@@ -277,16 +284,33 @@ fn Season.choose(edit self, scores: Scores) -> Pair? {
 // Recommends the pair, counts their cub, and closes the pairs that this rules out.
 fn Season.book(edit self, pair: Pair, scores: Scores) {
   proved require @can_book(pair)
+  proved require @gene_pool.scores(@ancestry) returns _
+  proved require identical(@gene_pool.scores(@ancestry), scores)
 
   claim identical(@ancestry, old @ancestry) and @policy == old @policy
   claim @decisions == old @decisions and @refused == old @refused
   claim @pairs.size == old @pairs.size + 1 and @pairs[..@pairs.size - 1] == old @pairs
   claim shows(@pairs[@pairs.size - 1], pair, scores, @ancestry.pedigree)
 
+  spec before = self
   male_id = @ancestry.pedigree.animals[pair.male].id
   @pairs.push(describe(@ancestry, scores, pair))
   @gene_pool.cubs.push(Cub { mother: pair.female, fathers: [pair.male] })
-  if @keeps_alternatives { @alternatives.push(alternatives_to(pair, @open, scores)) }
+  if @keeps_alternatives {
+    others = alternatives_to(pair, @open, scores)
+    prove are_her_others(
+      others, pair, scores, @ancestry.pedigree, @policy, @decisions, before.pairs,
+    )
+    prove are_of_turn(
+      others,
+      @pairs[before.pairs.size],
+      @ancestry,
+      @policy,
+      @decisions,
+      before.pairs,
+    )
+    @alternatives.push(others)
+  }
 
   is_male_full = room.is_male_full(male_id, @policy, @decisions.matings, @pairs)
   @open.retain(

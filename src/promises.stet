@@ -32,6 +32,14 @@ pub spec fn is_fair_refusal(
   reason.is_fair(limit, pedigree, one, other)
 }
 
+// Whether some choice of fathers puts the two over the limit, or they may be left undecided.
+pub spec fn may_be_refused(female: Int, male: Int, pedigree: Pedigree, policy: Policy) -> Bool {
+  her = pedigree.find(female) else return false
+  him = pedigree.find(male) else return false
+  not is_always_within(policy.limit, pedigree.tree, her, him)
+    or is_hard_to_decide(policy.limit, pedigree.tree, her, him)
+}
+
 pub spec fn has_safe_pair(pedigree: Pedigree, policy: Policy) -> Bool {
   any pair: Pair {
     is_eligible(pair, pedigree.animals, policy)
@@ -168,7 +176,7 @@ pub spec fn is_cub_of(cub: Cub, pedigree: Pedigree, female: Int, males: [Int]) -
     and every at, male in males { pedigree.find(male) == cub.fathers[at] }
 }
 
-spec fn positions_of(shown: Recommendation, pedigree: Pedigree) -> Pair? {
+pub spec fn positions_of(shown: Recommendation, pedigree: Pedigree) -> Pair? {
   Pair { female: try pedigree.find(shown.female), male: try pedigree.find(shown.male) }
 }
 

@@ -3,20 +3,37 @@
 // Who has room isn't known until the end, but a standby is scored at his pair's turn. So the
 // planner keeps her other males' scores from each turn, and he's picked from those afterward.
 
+part proofs/standby
+
 import ./decisions { Decisions }
 import ./fraction { Fraction }
 import ./kinship { Ancestry }
-import ./limit { Limit }
-import ./planner { Recommendation, cub_of }
+import ./pedigree { Pedigree }
+import ./planner { GenePool, Recommendation, cub_of }
 import ./policy { Policy }
+import ./promises {
+  is_allowed, is_barred, is_fit_pair, is_gene_pool, may_be_refused, positions_of, uses_of_male,
+}
 import ./room
 import ./scores { Census, Pair, Scores }
 import ./screening
+import ./worlds { is_always_within }
 
 // Another male who was open to a female when she was booked, by position, and their score then.
 pub data Alternative { male: Size, score: Fraction }
 
 pub fn alternatives_to(pair: Pair, open: [Pair], scores: Scores) -> List<Alternative> {
+  claim every found in result {
+    other = Pair { female: pair.female, male: found.male }
+    open.has(other) and other != pair and scores.gives(other, found.score)
+  }
+
+  claim every other in open {
+    if other.female == pair.female and other != pair {
+      result.any(found => found.male == other.male)
+    }
+  }
+
   open
     .filter(other => other.female == pair.female and other.male != pair.male)
     .map(other => Alternative { male: other.male, score: scores.of(other) })
@@ -30,15 +47,48 @@ pub fn for_pairs(
   pairs: [Recommendation],
   alternatives: [List<Alternative>],
 ) -> List<Recommendation?> {
+  proved require are_alternatives(alternatives, ancestry, policy, decisions, pairs)
+
+  claim result.size == pairs.size
+  claim every at, pair in pairs {
+    is_fit_standby(result[at], pair, ancestry.pedigree, policy, decisions, pairs)
+  }
+
+  claim every at in 0..pairs.size {
+    is_next_best(result[at], at, ancestry, policy, decisions, pairs)
+  }
+
   (pedigree, matings) = (ancestry.pedigree, decisions.matings)
   is_full = pedigree.animals.map(him => room.is_male_full(him.id, policy, matings, pairs))
 
   cubs = matings.map(mating => cub_of(mating, pedigree))
   var census = Census(ancestry, pedigree.population(), cubs), standbys = List<Recommendation?>()
   for at, pair in pairs {
+    invariant standbys.size == at
+    invariant every turn in 0..at {
+      is_fit_standby(standbys[turn], pairs[turn], pedigree, policy, decisions, pairs)
+    }
+
+    invariant every turn in 0..at {
+      is_next_best(standbys[turn], turn, ancestry, policy, decisions, pairs)
+    }
+
     spare = alternatives[at].filter(other => not is_full[other.male])
     female = pedigree.known_position(pair.female)
-    standbys.push(best_of(spare, female, ancestry, census, policy.limit))
+    spec given = spare
+    best = best_of(spare, female, ancestry, census, policy)
+    proof is_right_standby(
+      best,
+      given,
+      alternatives[at],
+      female,
+      at,
+      ancestry,
+      policy,
+      decisions,
+      pairs,
+    )
+    standbys.push(best)
     census.add_cub(ancestry, pair.ancestors)
   }
 
@@ -52,14 +102,24 @@ fn best_of(
   female: Size,
   ancestry: Ancestry,
   census: Census,
-  limit: Limit,
+  policy: Policy,
 ) -> Recommendation? {
+  claim is_best_of(result, old spare, female, ancestry.pedigree, policy)
+
   animals = ancestry.pedigree.animals
   spare.sort_by_int(other => animals[other.male].id)
   spare.sort_with((a, b) => a.score.is_below(b.score))
 
   var best: Recommendation? = none
-  for other in spare {
+  for at, other in spare {
+    invariant if best is some(found) {
+      spare[..at].any(tried => is_cleared_as(found, tried, female, ancestry.pedigree, policy))
+    }
+
+    invariant spare[..at].all(
+      tried => is_beaten_or_refused(tried, best, female, ancestry.pedigree, policy)
+    )
+
     if best is some(found) {
       if found.score.is_below(other.score) or found.relationship.kinship.is_zero() { break }
     }
@@ -69,7 +129,10 @@ fn best_of(
       continue
     }
 
-    if screening.refusal(ancestry.pedigree, female, other.male, limit) is not none { continue }
+    if screening.refusal(ancestry.pedigree, female, other.male, policy.limit) is not none {
+      continue
+    }
+
     best = Recommendation {
       female: animals[female].id,
       male: animals[other.male].id,
@@ -80,4 +143,90 @@ fn best_of(
   }
 
   best
+}
+
+// Whether any standby is another male who may be paired with her, and has room in the finished
+// plan.
+pub spec fn is_fit_standby(
+  standby: Recommendation?,
+  pair: Recommendation,
+  pedigree: Pedigree,
+  policy: Policy,
+  decisions: Decisions,
+  booked: [Recommendation],
+) -> Bool {
+  shown = standby else return true
+  shown.female == pair.female
+    and can_stand_by(shown.male, pair, pedigree, policy, decisions, booked)
+}
+
+spec fn can_stand_by(
+  male: Int,
+  pair: Recommendation,
+  pedigree: Pedigree,
+  policy: Policy,
+  decisions: Decisions,
+  booked: [Recommendation],
+) -> Bool {
+  male != pair.male
+    and is_fit_pair(pedigree, policy, pair.female, male)
+    and not is_barred(decisions, pair.female, male)
+    and uses_of_male(male, decisions.matings, booked) < policy.max_pairs_per_male
+}
+
+// Whether the standby for the pair at this turn is scored with the cubs that came before it, and no
+// male who's sure to be cleared was passed over for a worse one or for nobody.
+pub spec fn is_next_best(
+  standby: Recommendation?,
+  turn: Int,
+  ancestry: Ancestry,
+  policy: Policy,
+  decisions: Decisions,
+  booked: [Recommendation],
+) -> Bool {
+  opaque
+
+  pedigree = ancestry.pedigree
+  pair = booked.get(turn) else return false
+  any pool: GenePool {
+    is_gene_pool(pool, pedigree, decisions.matings, booked[..turn])
+      and pool.scores(ancestry) returns _
+      and has_lowest_score(
+        standby,
+        pair,
+        pool.scores(ancestry),
+        pedigree,
+        policy,
+        decisions,
+        booked,
+      )
+  }
+}
+
+spec fn has_lowest_score(
+  standby: Recommendation?,
+  pair: Recommendation,
+  scores: Scores,
+  pedigree: Pedigree,
+  policy: Policy,
+  decisions: Decisions,
+  booked: [Recommendation],
+) -> Bool {
+  opaque
+
+  female = pedigree.find(pair.female) else return false
+  is_scored = if standby is some(shown) {
+    positions_of(shown, pedigree) is some(best) and scores.gives(best, shown.score)
+  } else {
+    true
+  }
+
+  is_scored and every male, him in pedigree.animals {
+    if can_stand_by(him.id, pair, pedigree, policy, decisions, booked)
+        and not may_be_refused(pair.female, him.id, pedigree, policy) {
+      standby is some(shown)
+        and positions_of(shown, pedigree) is some(best)
+        and scores.is_no_worse(best, Pair { female, male })
+    }
+  }
 }
