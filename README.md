@@ -24,7 +24,7 @@ Start from [hosts/c/demo.c](hosts/c/demo.c). The build writes out/panda.h, which
 |-|-|
 | `panda_Studbook_new` | A checked copy of your records, or a problem such as a loop |
 | `panda_Studbook_recommend` | The season's pairs, and those that were refused on the way |
-| `panda_Studbook_plan` | The rest of a season, around your matings, bars and requests, and why each female is left out |
+| `panda_Studbook_plan` | The rest of a season, around your matings, bars and requests, with standby males and why each female is left out |
 | `panda_Studbook_refusal` | Whether a pair of your own is over the limit, and with which fathers |
 | `panda_Studbook_relationship` | Two animals' kinship, and their shared ancestors |
 | `panda_Studbook_founders_of` | Each founder's contribution to an animal |
@@ -56,19 +56,33 @@ Beside `refused` and `founders_after`, the plan has these:
 
 | Field | What it has |
 |-|-|
-| `pairs` | The granted requests, which are marked `is_requested`, and then the library's choices |
+| `pairs` | The granted requests, which are marked `is_requested`, and then the library's choices. Each has its `standby`, if there is one |
 | `warnings` | Each female and male in a mating whom the limit would refuse, with the refusal |
 | `declined` | Each other request, with the first reason that applies: barred, unavailable or outside the ages, can't meet, she has a mating or a pair, he's full, the season is full, or the limit refuses them |
 | `left_out` | Each available female of breeding age who has no mating or pair, with the first reason that applies: no male can meet her, all are barred, the limit refuses the rest, those whom it clears are full (and they're listed), or the season is full |
 
-The demo goes on to print this:
+The demo ends with such a plan:
 
     Warning for the mating of Yue with Shan: kinship of at least 1/4
     Declined Xue with Shan: they're barred
     Declined Xue with Song: kinship of at least 1/8 if Feng is Song's father
     Pair Xue with Tao, as requested: score 15/128, kinship 0
       ...
+    No standby for Xue
     Left out Hua: no male can meet her
+
+## Standbys
+Each pair in a `plan` has a standby male, in case she and her own male won't mate. He has the lowest score of the other males who could be paired with her: those who meet step 1, **are within the limit**, aren't barred with her, and aren't full in the finished plan. If there's nobody, `standby.is_some` is false, and the pair is still booked.
+
+He comes as a `panda_Recommendation`, with a score, its ancestors and how the two are related. The score counts the same cubs as the pair's, so you can compare them:
+
+    Pair Xue with Tao: score 27/224, kinship 0
+      ...
+    Standby pair Xue with Shan: score 29/224, kinship 0
+      5/56 from Shan (50% of the cub, 36% of the population)
+      ...
+
+A standby is only a name. He takes no room and has no cub, so he may stand by for several females. If you bring him in, add the mating and ask again, since he may now be full. A male whom the limit rules out as a standby isn't added to `refused`.
 
 ## What's proved
 These hold for studbooks of any size, in every call that returns. The claims are in panda.stet, and src/worlds.stet says what they mean by kinship.
@@ -99,6 +113,10 @@ These hold for studbooks of any size, in every call that returns. The claims are
 - Each available female of breeding age is mated, paired or left out, exactly once, and nobody else is left out. Her reason is true of the finished plan, and each male who's listed with it can be paired with her, is within the limit and is full.
 - Wherever a reason says that the limit refuses a pair, they're over it for some choice of fathers, or are one of the two exceptions that may be undecided.
 
+**Standbys**
+- A standby is for the pair's female, and isn't the pair's own male. The two meet the rules in step 1, are within the limit and aren't barred, and he has room for one more pair in the finished plan.
+- His score counts the same cubs as the pair's. No other such male has a lower score, and a pair only has no standby if there's no such male. Both leave aside the two exceptions that may be undecided, and take mean kinships as the library works them out.
+
 ## What's checked at run time
 - Each new studbook is checked to have every parent before its cubs. It's proved from this that records with a loop are never accepted.
 - A loop is found by a library that proves nothing about it, so it's checked against your records each time before it's shown. The check is proved to pass only a real loop.
@@ -111,6 +129,7 @@ Most of these are compared with a plain model that lists every choice of fathers
 - On generated herds of 9 or 10: the values of contributions and kinships, that each ancestor behind a kinship or a score is named once with its own shares and part, and that the parts add up, with the largest first.
 - On generated herds of 60: the values of scores, how ties are broken, that `refused` has just the pairs that came up as the best choice, once each and in order, and that the order of the records doesn't change the advice.
 - On generated herds of 14 with decisions: the values of scores and contributions once matings are counted, that warnings, females and full males are in order of number, and that every refusal is the one that `refusal` gives. Also that no decisions give `recommend`'s advice, that a declined request changes nothing else, and that the order of matings, their males and bars changes nothing.
+- Who stands by, with his score and how ties are broken, on both the herds of 14 and those of 60. On those of 14, also that he has the ancestors and the relationship that he'd have if he were requested, and that standbys change nothing else in a plan.
 - That with enough trials, a pair that's exactly at the limit is cleared, and one that's over it is said to be and isn't left undecided.
 - On generated herds of 14: that a refusal names no father that it could do without. It may name some if the pair and their ancestors have more than 2,000 combinations of fathers.
 - That fractions are in lowest terms, and how fractions and problems are displayed.
@@ -130,4 +149,6 @@ The slow pairs are those that are near the limit and have many uncertain ancesto
 
 A herd with few founders and a few popular fathers is harder than these, since many of its pairs are near the limit. One such studbook of 2,000 records took 3 s at 1/16 with a quarter of the fathers uncertain. With 60% uncertain, it took 8 minutes to plan every pair, and left about 3,700 undecided. Many undecided pairs are safe, so look at `refused`, and ask `refusal` about any that you want, with more trials.
 
-`plan` usually takes about as long as `recommend`. With a third of the females mated, as many bars and requests, and a fifth of the females left out of a full season, the three rows take 2 s, 18 s and 36 s. It's slower when the males run out, since it has to check every male for each female who's left out, to list her safe ones. With 125 such females and 125 full males among 2,000 records, it takes 21 s where `recommend` takes 2 s.
+`plan` usually takes 15% to 45% longer than `recommend` for as many pairs, since each standby has to be checked against the limit and explained, and up to three times the memory. With a third of the females mated, as many bars and requests, and a fifth of the females left out of a full season, the three rows take 1 s, 9 s and 14 s, on a machine where `recommend` takes 1.5 s for the first.
+
+A pair has no standby only once all her males with room have been checked, which added 8 s for 39 such pairs among 2,000 records. `plan` is also slower when the males run out, since it has to check every male for each female who's left out, to list her safe ones. With 125 such females and 125 full males among 2,000 records, it takes 21 s where `recommend` takes 2 s.
