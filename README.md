@@ -149,6 +149,6 @@ The slow pairs are those that are near the limit and have many uncertain ancesto
 
 A herd with few founders and a few popular fathers is harder than these, since many of its pairs are near the limit. One such studbook of 2,000 records took 3 s at 1/16 with a quarter of the fathers uncertain. With 60% uncertain, it took 8 minutes to plan every pair, and left about 3,700 undecided. Many undecided pairs are safe, so look at `refused`, and ask `refusal` about any that you want, with more trials.
 
-`plan` usually takes 15% to 45% longer than `recommend` for as many pairs, since each standby has to be checked against the limit and explained, and up to three times the memory. With a third of the females mated, as many bars and requests, and a fifth of the females left out of a full season, the three rows take 1 s, 9 s and 14 s, on a machine where `recommend` takes 1.5 s for the first.
+`plan` usually takes 10% to 45% longer than `recommend` for as many pairs, since each standby has to be checked against the limit and explained, and up to three times the memory. With a third of the females mated, as many bars and requests, and a fifth of the females left out of a full season, the three rows take 1 s, 9 s and 14 s, on a machine where `recommend` takes 1.5 s for the first.
 
 A pair has no standby only once all her males with room have been checked, which added 8 s for 39 such pairs among 2,000 records. `plan` is also slower when the males run out, since it has to check every male for each female who's left out, to list her safe ones. With 125 such females and 125 full males among 2,000 records, it takes 21 s where `recommend` takes 2 s.
