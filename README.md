@@ -85,37 +85,40 @@ He comes as a `panda_Recommendation`, with a score, its ancestors and how the tw
 A standby is only a name. He takes no room and has no cub, so he may stand by for several females. If you bring him in, add the mating and ask again, since he may now be full. A male whom the limit rules out as a standby isn't added to `refused`.
 
 ## What's proved
-These hold for studbooks of any size, in every call that returns. The claims are in panda.stet, and src/worlds.stet says what they mean by kinship.
+These hold for studbooks of any size, in every call that returns, with the two gaps that end this section. The claims are in panda.stet, and src/worlds.stet says what they mean by kinship.
 
 **Records**
 - An accepted studbook has every record, with exactly the parents that it lists. No number is repeated, each mother is a recorded female, each father is a recorded male who's listed once, and no available animal has a negative age.
 - Records are only rejected for a problem that they really have, in the animals that it names. For a loop, that rests on a check at run time.
-- A question is rejected just if it names an animal with no record, or its limit or policy makes no sense. `plan` also rejects a wrong or unknown sex, a mating with no male or the same male twice, and a mated female who's gone or has two matings. If the policy is good, the problem that's shown is really in the decisions.
+- A question is rejected if it names an animal with no record, or its limit or policy makes no sense. `plan` also rejects a wrong or unknown sex, a mating with no male or the same male twice, and a mated female who's gone or has two matings. No other question is rejected. If the policy is good, the problem that `plan` shows is really in the decisions.
 - Founder contributions add up to exactly one, for each animal and for a population that isn't empty. Who has which share is only tested.
 
 **The limit**
 - A pair that's recommended, or that `refusal` clears, is within the limit whichever of the listed fathers are the real ones.
 - A pair that's said to be over the limit really is, with the fathers that are shown. Those fathers can all be the real ones, and they give at least the kinship that's shown, whoever the others are.
-- A pair that's within the limit for every choice of fathers is cleared, with two exceptions, where it may be undecided:
-  - `max_trials` is less than 2c − 1, where c is the number of ways to choose the fathers of the pair and their ancestors.
-  - Some choice puts it within rounding of the limit, which is n/2^60 for n records. That includes a pair that's exactly at the limit, such as an unrelated one at a limit of 0.
+- A pair that's within the limit for every choice of fathers is cleared, unless it's a hard pair (see below).
 
-**The plan**
-- Each recommended pair meets the rules in step 1, and there are no more pairs than were asked for.
-- Each has the lowest score of all the pairs that could be booked at its turn, apart from those that the advice lists as refused. The scores count the living population and a cub for each earlier pair. The proof takes each animal's mean kinship with them as the library works it out, and that value is only tested.
-- A plan is only short if every pair that could still be booked is listed as refused. What's proved about the limit holds for each of those refusals.
+**The pairs from `recommend` and `plan`**
+- Each is a female and a male who are available, are of breeding age and can meet. Neither they nor the season are given more pairs than the policy allows.
+- Each pair that the library chooses has the lowest score of all that could be booked at its turn, apart from those that are listed as refused.
+- It only stops short of a full season if every pair that could still be booked is listed as refused.
 
 **A plan around your decisions**
-- Whatever you request, each pair meets the rules in step 1, is within the limit, isn't barred, and has room once the matings are counted.
-- Each pair that the library chooses has the lowest score left, in the sense above, with a cub counted for each mating too. It only stops short if every pair that's left is refused, and no barred pair is listed as refused.
-- Each request, in order, is either granted and marked, or declined with the first reason that's true at its turn.
-- Each warning is a true refusal of a female and a male who mated, and those who get none are within the limit.
-- Each available female of breeding age is mated, paired or left out, exactly once, and nobody else is left out. Her reason is true of the finished plan, and each male who's listed with it can be paired with her, is within the limit and is full.
-- Wherever a reason says that the limit refuses a pair, they're over it for some choice of fathers, or are one of the two exceptions that may be undecided.
+- Whatever you request, each pair is within the limit, isn't barred, and has room once the matings are counted. No barred pair is listed as refused.
+- Each request, in order, is either granted and marked, or declined with the first reason that applies at its turn.
+- A female and a male who mated get a warning if they're over the limit for any choice of fathers. Otherwise they only get one if they're a hard pair. Nobody else gets one.
+- Each available female of breeding age is mated, paired or left out, exactly once, and nobody else is left out.
+- The reason that she's left out is true of the finished plan. Each male who's listed with it is full, but could otherwise be paired with her, and is within the limit.
 
 **Standbys**
-- A standby is for the pair's female, and isn't the pair's own male. The two meet the rules in step 1, are within the limit and aren't barred, and he has room for one more pair in the finished plan.
-- His score counts the same cubs as the pair's. No other such male has a lower score, and a pair only has no standby if there's no such male. Both leave aside the two exceptions that may be undecided, and take mean kinships as the library works them out.
+- A standby is for the pair's female, and isn't the pair's own male. He's available, is of breeding age, can meet her, is within the limit and isn't barred with her. He has room for one more pair in the finished plan.
+- No other such male has a lower score at the pair's turn, and a pair only has no standby if there's no such male. Both leave aside males who make a hard pair with her.
+
+**Two gaps in these proofs**
+- **Scores are only tested.** It's proved that each turn's scoring is given the living population and a cub for each mating and earlier pair, and that a standby's is given the same. That it counts them correctly, so that a low score really means rare lines, is only tested.
+- **A hard pair may be refused as undecided, though it's safe.** That can decline a request, rule out a standby or leave a female out. In the last two cases the plan may not show that the pair was only undecided, so ask `refusal` about her males. A pair is hard in either of these cases:
+  - There are too many ways to choose the fathers of the two and their ancestors: c ways need a `max_trials` of 2c − 1. With the usual 2,000 trials, ten uncertain fathers are too many. So in a deep studbook nearly every pair can be hard, and it isn't proved that any of those is cleared. [How long it takes](#how-long-it-takes) shows how many were left undecided in practice.
+  - Some choice of fathers puts the two exactly at the limit, or within n/2^60 of it for n records. That includes an unrelated pair at a limit of 0.
 
 ## What's checked at run time
 - Each new studbook is checked to have every parent before its cubs. It's proved from this that records with a loop are never accepted.
