@@ -1,8 +1,7 @@
 # Notes
 
 ## Open questions for the owner
-1. **Is it right that a standby has to be within the relatedness limit?** The ticket's list of conditions for a standby leaves the limit out. But he's named so that he can be brought in to mate, so rule 1 below comes first. A male whom the limit refuses is passed over for the next best, or for nobody.
-2. **Do you want to be told which males the limit ruled out as standbys?** Standbys change nothing else in a plan, so they aren't added to the refused pairs. We take rule 8 to be about the pairs that are booked. `refusal` gives the reason for any one male.
+None.
 
 ## What must always hold
 1. We're never advised to pair two pandas who'd be over our relatedness limit, whichever of the listed fathers are the real ones. That goes for a female and her standby too.
@@ -12,7 +11,7 @@
 5. Each pair that the library chooses is the best one left for rare family lines, once the cubs of matings and earlier pairs are counted.
 6. Whatever we request, each pair is a female and a male who are available, are of breeding age, can meet and aren't barred, and there's room for it once matings are counted.
 7. The ancestors that are listed behind a score account for all of it, each with its own part.
-8. When a better pair is passed over, or a plan ends early, we're told each pair that was refused, and why.
+8. When a better pair is passed over for one that's booked, or a plan ends early, we're told each pair that was refused, and why. This is about booked pairs, so males whom the limit rules out as standbys aren't listed as refused.
 9. Good records and decisions are accepted, and a problem that we're shown is really in them.
 10. In a plan around our decisions, every available female of breeding age is mated, paired or listed as left out, exactly one of these, and every reason that we're given is true.
 11. A standby is never the pair's own male, is never barred with her, and has room for one more pair in the finished plan.
