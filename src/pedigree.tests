@@ -1,4 +1,4 @@
-import /tests/herds { female, male, random_herd }
+import /tests/herds { female, male, random_herd, with_older_parents }
 
 expect Pedigree([]).animals.is_empty()
 expect Pedigree([female(1), male(1)]) fails :repeated_id(1)
@@ -57,7 +57,7 @@ test "one more father is rejected just if he closes a loop" (seed: u64, cub_at: 
 
   herd[cub_at % 12].fathers.push(father)
   if not line.has(father) {
-    expect problem_with(herd) is none
+    expect problem_with(with_older_parents(herd)) is none
     return
   }
 

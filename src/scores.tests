@@ -1,9 +1,14 @@
-import /tests/herds { female, male, random_herd }
+import /tests/herds { female, male, random_herd, with_older_parents }
 import /tests/model
 import ./pedigree { Animal, Pedigree }
 
 test "a father of many is most of his pair's score" {
-  ancestry = Ancestry(Pedigree([female(0), male(1), male(2, none, [1]), male(3, none, [1])]))
+  ancestry = Ancestry(Pedigree(with_older_parents([
+    female(0),
+    male(1),
+    male(2, none, [1]),
+    male(3, none, [1]),
+  ])))
   scores = Scores(ancestry, [0, 1, 2, 3])
   pair = Pair { female: 0, male: 1 }
 
@@ -44,7 +49,7 @@ test "an expected cub counts as it would with a record, whoever may be its fathe
   var cubs = List<Cub>(), records = List<Animal>()
   for at, mother in herd.filter(animal => animal.sex is :female) {
     fathers = males.first_items(at + 1)
-    records.push(female(100 + at, mother.id, fathers))
+    records.push(Animal { ..female(100 + at, mother.id, fathers), age: 0 })
     cubs.push(Cub {
       mother: pedigree.position(mother.id),
       fathers: fathers.map(id => pedigree.position(id)),

@@ -2,7 +2,7 @@ import /panda { Studbook }
 import /src/founders { Contribution, Founder }
 import /src/fraction { Fraction }
 import /src/pedigree { Animal }
-import ./herds { female, male, random_herd }
+import ./herds { female, male, random_herd, with_older_parents }
 import ./model
 
 fn shares(contributions: [Contribution]) -> List<Text> {
@@ -10,7 +10,8 @@ fn shares(contributions: [Contribution]) -> List<Text> {
 }
 
 test "three possible fathers have a sixth each" {
-  studbook = Studbook([female(1), male(2), male(3), male(4), male(5, 1, [2, 3, 4])])
+  studbook =
+    Studbook(with_older_parents([female(1), male(2), male(3), male(4), male(5, 1, [2, 3, 4])]))
   expect shares(studbook.founders_of(5))
     == ["animal(1) 1/2", "animal(2) 1/6", "animal(3) 1/6", "animal(4) 1/6"]
   expect shares(studbook.founders_of(1)) == ["animal(1) 1"]
@@ -18,7 +19,7 @@ test "three possible fathers have a sixth each" {
 }
 
 test "an unrecorded parent is a founder too" {
-  studbook = Studbook([female(1), male(2, 1), male(3, none, [2])])
+  studbook = Studbook(with_older_parents([female(1), male(2, 1), male(3, none, [2])]))
   expect shares(studbook.founders_of(3))
     == ["animal(1) 1/4", "father_of(2) 1/4", "mother_of(3) 1/2"]
 }
@@ -27,7 +28,7 @@ test "the population is the animals that aren't gone" {
   herd = [
     Animal { ..female(1), status: :gone },
     Animal { ..male(2), status: :resting },
-    male(3, 1, [2]),
+    Animal { ..male(3, 1, [2]), age: 2 },
   ]
   expect shares(Studbook(herd).population_founders()) == ["animal(1) 1/4", "animal(2) 3/4"]
   expect Studbook(herd[..1]).population_founders().is_empty()
@@ -35,7 +36,7 @@ test "the population is the animals that aren't gone" {
 
 test "a hundred generations lose nothing" {
   line = List.filled_by(101, id => if id == 0 { female(0) } else { female(id, id - 1) })
-  contributions = Studbook(line).founders_of(100)
+  contributions = Studbook(with_older_parents(line)).founders_of(100)
   expect shares(contributions).has("animal(0) 1/1267650600228229401496703205376")
   expect fraction.sum(contributions.map(contribution => contribution.share)) == Fraction(1)
 }

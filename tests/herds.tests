@@ -21,6 +21,22 @@ pub fn couple(her: Int, him: Int) -> Couple { Couple { female: her, male: him } 
 
 pub fn mating(her: Int, take males: List<Int>) -> Mating { Mating { female: her, males } }
 
+// Makes each parent at least a year older than its cubs. The herd can't have a loop.
+pub fn with_older_parents(take herd: List<Animal>) -> List<Animal> {
+  places = Map.of_pairs(List.filled_by(herd.size, at => (herd[at].id, at)))
+  var waiting = List.filled_by(herd.size, at => at)
+  while waiting.pop() is some(cub) {
+    for id in herd[cub].fathers + [herd[cub].mother].filter_map(mother => mother) {
+      parent = places.get(id) else panic("the herd has no #{id}")
+      if herd[parent].age > herd[cub].age { continue }
+      herd[parent].age = herd[cub].age + 1
+      waiting.push(parent)
+    }
+  }
+
+  herd
+}
+
 // Returns a small, inbred herd with many uncertain fathers and some unrecorded parents. Parents are
 // listed before their cubs, but the ids are in no order.
 pub fn random_herd(seed: u64, size: Size) -> List<Animal> {
@@ -45,7 +61,9 @@ pub fn random_herd(seed: u64, size: Size) -> List<Animal> {
     herd.push(animal)
   }
 
-  herd
+  // The first get the highest ages, so that few parents have to be made older.
+  for at, age in herd.map(animal => animal.age).sorted().reversed() { herd[at].age = age }
+  with_older_parents(herd)
 }
 
 // Returns five generations of 12, each descended from the two before it. Only five fathers are
@@ -66,5 +84,5 @@ pub fn large_herd(seed: u64) -> List<Animal> {
     if at >= 48 and rng.below(12) == 0 { herd[at].sex = :unknown }
   }
 
-  herd
+  with_older_parents(herd)
 }

@@ -123,7 +123,7 @@ test "a mating that's over the limit still counts, and gets a warning" {
 }
 
 test "warnings go by her number and then his, and a bar doesn't hide one" {
-  herd = reserve + [female(0, 3, [5])]
+  herd = reserve + [Animal { ..female(0, 3, [5]), age: 4 }]
   decisions = Decisions { matings: [mating(3, [5, 4]), mating(0, [6, 5, 4])], bars: [couple(3, 4)] }
   expect ids(plan_for(decisions, usual, herd).warnings) == [(0, 4), (0, 5), (3, 4), (3, 5)]
 }

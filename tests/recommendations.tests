@@ -129,7 +129,7 @@ fn plain_ancestors(herd: [Animal], cub: Animal) -> List<ScoredAncestor> {
 }
 
 fn newborn(herd: [Animal], mother: Int, father: Int) -> Animal {
-  Animal { ..female(100 + herd.size, mother, [father]), status: :resting }
+  Animal { ..female(100 + herd.size, mother, [father]), status: :resting, age: 0 }
 }
 
 // Tries a cub of every allowed pair. Returns its total kinship with the living, the pair's total

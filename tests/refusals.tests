@@ -2,7 +2,7 @@ import /panda { Studbook }
 import /src/fraction { Fraction }
 import /src/screening { Paternity, Possibility, Refusal }
 import /src/limit { Limit }
-import ./herds { at_most, female, male, random_herd }
+import ./herds { at_most, female, male, random_herd, with_older_parents }
 import ./model
 
 fn over_limit(least_kinship: Fraction, take fathers: List<Paternity> = []) -> Refusal {
@@ -10,14 +10,20 @@ fn over_limit(least_kinship: Fraction, take fathers: List<Paternity> = []) -> Re
 }
 
 test "a pair at the limit is allowed, and one just over it isn't" {
-  siblings = Studbook([female(1), male(2), female(3, 1, [2]), male(4, 1, [2])])
+  siblings = Studbook(with_older_parents([female(1), male(2), female(3, 1, [2]), male(4, 1, [2])]))
   expect siblings.refusal(3, 4, at_most(1, 4)) is none
   expect siblings.refusal(3, 4, at_most(Int.max_value() / 4, Int.max_value()))
     == over_limit(Fraction(1, 4))
 }
 
 test "one possible father is enough to refuse a pair, though the average is under the limit" {
-  studbook = Studbook([male(1), male(2), male(3), female(4, none, [2]), male(5, none, [1, 2, 3])])
+  studbook = Studbook(with_older_parents([
+    male(1),
+    male(2),
+    male(3),
+    female(4, none, [2]),
+    male(5, none, [1, 2, 3]),
+  ]))
   expect studbook.relationship(4, 5).kinship == Fraction(1, 24)
   expect studbook.refusal(4, 5, at_most(1, 16))
     == over_limit(Fraction(1, 8), [Paternity { cub: 5, father: 2 }])
@@ -25,14 +31,14 @@ test "one possible father is enough to refuse a pair, though the average is unde
 
 // #6 descends from both #1 and #2, but only one of them can be the father of #3.
 fn related_either_way() -> Studbook {
-  Studbook([
+  Studbook(with_older_parents([
     male(1),
     male(2),
     female(3, none, [1, 2]),
     female(4, none, [1]),
     male(5, none, [2]),
     male(6, 4, [5]),
-  ])
+  ]))
 }
 
 test "a cub isn't given two fathers at once" {
@@ -106,13 +112,14 @@ fn has_fathers(world: model.World, fathers: [Paternity]) -> Bool {
 
 test "a kinship that's too small to measure still isn't cleared as zero" {
   line = List.filled_by(62, id => if id == 0 { male(0) } else { male(id, none, [id - 1]) })
-  expect Studbook(line).refusal(0, 60, at_most(0, 1)) == over_limit(Fraction(1, 1 << 61))
-  expect Studbook(line).refusal(0, 61, at_most(0, 1)) == :undecided
+  expect Studbook(with_older_parents(line)).refusal(0, 60, at_most(0, 1))
+    == over_limit(Fraction(1, 1 << 61))
+  expect Studbook(with_older_parents(line)).refusal(0, 61, at_most(0, 1)) == :undecided
 }
 
 test "a limit is exact for 30 generations on each side" {
   lines = List.filled_by(60, at => male(at + 1, none, [max(at - 1, 0)]))
-  studbook = Studbook([male(0)] + lines)
+  studbook = Studbook(with_older_parents([male(0)] + lines))
   expect studbook.refusal(59, 60, at_most(1, 1 << 61)) is none
   expect studbook.refusal(59, 60, at_most(1, (1 << 61) + 1)) == over_limit(Fraction(1, 1 << 61))
 }
@@ -120,7 +127,7 @@ test "a limit is exact for 30 generations on each side" {
 test "a refusal names the grandfathers that it rests on, and no other fathers" {
   founders = [1, 2, 3, 4, 5].map(id => male(id))
   mothers = [female(6, none, [1, 2]), female(7, none, [3, 1])]
-  studbook = Studbook(founders + mothers + [female(8, 6, [4, 5]), male(9, 7)])
+  studbook = Studbook(with_older_parents(founders + mothers + [female(8, 6, [4, 5]), male(9, 7)]))
   grandfathers = [6, 7].map(cub => Paternity { cub, father: 1 })
   expect studbook.refusal(8, 9, at_most(1, 64)) == over_limit(Fraction(1, 32), grandfathers)
 }
@@ -147,5 +154,5 @@ fn related_either_way_with_doubts(count: Size) -> Studbook {
   ]
 
   relatives = [female(3, 9, [1, 2]), female(4, none, [1]), male(5, none, [2]), male(6, 4, [5])]
-  Studbook(founders + mothers + relatives)
+  Studbook(with_older_parents(founders + mothers + relatives))
 }

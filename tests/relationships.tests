@@ -1,14 +1,14 @@
 import /panda { Studbook }
 import /src/fraction { Fraction }
 import /src/kinship { SharedAncestor }
-import ./herds { female, male, random_herd }
+import ./herds { female, male, random_herd, with_older_parents }
 import ./model
 
 fn relatives() -> Studbook {
   founders = [female(1), male(2), female(3), male(4)]
   cubs = [female(5, 1, [2]), male(6, 1, [2]), male(7, 3, [2])]
   grandcubs = [female(8, 5, [4]), male(9, 3, [6]), female(10, 5, [6]), male(11, 5, [6])]
-  Studbook(founders[..] + cubs + grandcubs)
+  Studbook(with_older_parents(founders[..] + cubs + grandcubs))
 }
 
 test "relatives have the kinships that textbooks give" {

@@ -68,7 +68,7 @@ fn PlainSeason.place(self, id: Int) -> Size {
 }
 
 fn PlainSeason.add_cub(edit self, her: Int, fathers: [Int]) {
-  @cubs.push(Animal { ..female(1_000 + @cubs.size, her, fathers), status: :resting })
+  @cubs.push(Animal { ..female(1_000 + @cubs.size, her, fathers), status: :resting, age: 0 })
 }
 
 fn PlainSeason.can_breed(self, id: Int) -> Bool {

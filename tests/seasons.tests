@@ -39,7 +39,12 @@ test "the advice has each best pair, and each better one that was refused" (seed
     expected.push((best.female, best.male, best.score))
     runners_up.push(waiting.filter(other => other.female == best.female))
     booked.extend([best.female, best.male])
-    herd.push(Animal { ..female(1_000 + herd.size, best.female, [best.male]), status: :resting })
+    herd.push(Animal {
+      ..female(1_000 + herd.size, best.female, [best.male]),
+      status: :resting,
+      age: 0,
+    })
+
     waiting = candidates(herd, policy, booked)
   }
 

@@ -31,6 +31,8 @@ const reserve: List<Animal> = [
   male(6),
 ]
 
+const grown_up = Animal { ..female(3, 1, [4, 5]), age: 5 }
+
 fn reserve_with(changed: Animal) -> List<Animal> {
   reserve.filter(animal => animal.id != changed.id) + [changed]
 }
@@ -98,8 +100,7 @@ test "a mating has no standby, and uses up its males' room" {
 }
 
 test "a male who may be her father never stands by, and isn't listed as refused" {
-  plan =
-    plan_for(Decisions { requests: [couple(3, 6)] }, one_pair, reserve_with(female(3, 1, [4, 5])))
+  plan = plan_for(Decisions { requests: [couple(3, 6)] }, one_pair, reserve_with(grown_up))
   expect sheet(plan) == ["#3 #6 1/8 or nobody"]
   expect plan.refused.is_empty()
 }
@@ -132,7 +133,7 @@ test "standbys with the same score go by lower kinship, and then by number" {
 }
 
 test "a standby has all that he'd have as her pair" {
-  herd = reserve_with(female(3, 1, [4, 5]))
+  herd = reserve_with(grown_up)
   policy = Policy { ..usual, limit: at_most(1, 4), max_pairs: 2 }
   plan = plan_for(Decisions { requests: [couple(2, 4), couple(3, 6)] }, policy, herd)
   swapped = plan_for(Decisions { requests: [couple(2, 4), couple(3, 5)] }, policy, herd)

@@ -5,8 +5,9 @@
 #include <string.h>
 
 #define COUNT(array) (sizeof(array) / sizeof *(array))
-#define FEMALE(number) .id = number, .sex = panda_Sex_female, .status = panda_Status_available, .age = 9
-#define MALE(number) .id = number, .sex = panda_Sex_male, .status = panda_Status_available, .age = 9
+#define AVAILABLE(number, years) .id = number, .status = panda_Status_available, .age = years
+#define FEMALE(number, years) AVAILABLE(number, years), .sex = panda_Sex_female
+#define MALE(number, years) AVAILABLE(number, years), .sex = panda_Sex_male
 #define MOTHER(number) .mother = {.is_some = true, .value = number}
 #define FATHERS(...) \
   .fathers = {.data = (int64_t[]){__VA_ARGS__}, .size = COUNT(((int64_t[]){__VA_ARGS__}))}
@@ -21,9 +22,9 @@ static bool text_is(panda_Text text, const char *expected) {
 // #5 and #6 are half siblings if #3 is the father of both.
 static panda_Studbook open_studbook(void) {
   panda_Animal animals[] = {
-      {MALE(6), MOTHER(2), FATHERS(3, 4)},
-      {FEMALE(5), MOTHER(1), FATHERS(3)},
-      {FEMALE(1)}, {FEMALE(2)}, {MALE(3)}, {MALE(4)},
+      {MALE(6, 9), MOTHER(2), FATHERS(3, 4)},
+      {FEMALE(5, 9), MOTHER(1), FATHERS(3)},
+      {FEMALE(1, 16)}, {FEMALE(2, 16)}, {MALE(3, 16)}, {MALE(4, 16)},
   };
   panda_StudbookOrProblem opened = panda_Studbook_new((panda_AnimalSlice){animals, COUNT(animals)});
   assert(opened.kind == panda_StudbookOrProblem_ok);
@@ -34,7 +35,7 @@ static panda_Studbook open_studbook(void) {
 }
 
 static void test_loop_is_shown(void) {
-  panda_Animal animals[] = {{FEMALE(1), FATHERS(2, 3)}, {MALE(2)}, {MALE(3), MOTHER(1)}};
+  panda_Animal animals[] = {{FEMALE(1, 9), FATHERS(2, 3)}, {MALE(2, 9)}, {MALE(3, 9), MOTHER(1)}};
   panda_StudbookOrProblem opened = panda_Studbook_new((panda_AnimalSlice){animals, COUNT(animals)});
   assert(opened.kind == panda_StudbookOrProblem_failed);
   assert(opened.failed.kind == panda_Problem_own_ancestor);
