@@ -25,6 +25,41 @@ test "only an available animal needs an age" {
   expect problem_with([Animal { ..male(1), age: -1, status: :gone }]) is none
 }
 
+// #3 should list #1 as her mother, and so be #2's half sister.
+fn mistyped(status: Status, mother_status: Status, mother_age: Int) -> List<Animal> {
+  [
+    Animal { ..female(1), age: 25 },
+    male(2, 1),
+    Animal { ..female(3, 4), status, age: 8 },
+    Animal { ..female(4), status: mother_status, age: mother_age },
+  ]
+}
+
+test "a living mother who's no older than her living cub is rejected" {
+  herd = mistyped(each(:available, :resting), each(:available, :resting), each(0, 2, 8))
+  expect problem_with(herd)?.message() == "#3 lists #4 as a parent, who isn't older"
+}
+
+test "a mother is accepted if she's older, if either is gone, or if an age is unknown" {
+  expect problem_with(mistyped(:available, :available, 9)) is none
+  expect problem_with(mistyped(:gone, :available, 2)) is none
+  expect problem_with(mistyped(:available, :gone, 2)) is none
+  expect problem_with(mistyped(:available, :resting, -1)) is none
+}
+
+test "a possible father who's no older is rejected, but any other problem comes first" {
+  herd = [
+    Animal { ..male(1), age: 15 },
+    Animal { ..male(2), age: 3 },
+    Animal { ..female(3, none, [1, 2]), age: 8 },
+  ]
+
+  expect problem_with(herd)?.message() == "#3 lists #2 as a parent, who isn't older"
+  expect problem_with(herd[..] + [female(4, 5), female(5, 4)]) == :own_ancestor([4, 5, 4])
+  expect problem_with(herd[..] + [Animal { ..male(4), age: -1 }]) == :negative_age(4)
+  expect problem_with(herd[..] + [male(4, 1)]) is some(:mother_not_female(_))
+}
+
 test "an animal can't be its own parent, whatever its sex" {
   expect problem_with([each(female(1, 1), male(1, 1), male(1, none, [1]))]) == :own_ancestor([1, 1])
 }
