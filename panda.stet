@@ -12,7 +12,7 @@ import ./src/promises {
   has_safe_pair, is_barred, is_best_first, is_breeding_female, is_fair_refusal, is_fit_pair,
   is_left, is_nobody_overbooked, is_usable_limit, is_usable_policy, uses_of_female,
 }
-import ./src/records { are_sound, is_found_in, is_loop }
+import ./src/records { are_parents_older, are_sound, is_found_in, is_loop }
 import ./src/requests { are_answered }
 import ./src/screening { Refusal }
 import ./src/standby { is_fit_standby, is_next_best }
@@ -26,7 +26,7 @@ pub type Studbook { ancestry: Ancestry }
 // Checks the records, which may be in any order.
 export fn Studbook.new(animals: [Animal]) -> Studbook fails Problem {
   claim if succeeds { are_same_records(result.ancestry.pedigree.animals, animals) }
-  claim if succeeds { are_sound(animals) }
+  claim if succeeds { are_sound(animals) and are_parents_older(animals) }
   claim if succeeds {
     every ids: List<Int> { not is_loop(ids, animals) }
   }

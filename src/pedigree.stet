@@ -4,7 +4,7 @@ part proofs/pedigree
 
 import graph
 import ./problem { ParentLink, Problem }
-import ./records { are_sound, is_found_in, is_loop, is_sound, has_parent }
+import ./records { are_parents_older, are_sound, is_found_in, is_loop, is_sound, has_parent }
 import ./tree { Parents, Tree }
 
 pub type Sex = unknown | female | male
@@ -76,7 +76,7 @@ pub spec fn are_same_records(some_records: [Animal], others: [Animal]) -> Bool {
 
 pub fn Pedigree.new(records: [Animal]) -> Pedigree fails Problem {
   claim if succeeds { are_same_records(result.animals, records) }
-  claim if succeeds { are_sound(records) }
+  claim if succeeds { are_sound(records) and are_parents_older(records) }
   claim if succeeds {
     every ids: List<Int> { not is_loop(ids, records) }
   }

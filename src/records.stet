@@ -3,7 +3,7 @@
 import ./pedigree { Animal, Sex }
 import ./problem { Problem }
 
-// Whether the records keep every rule, apart from the one against loops.
+// Whether the records keep every rule, apart from those on loops and on parents' ages.
 pub spec fn are_sound(records: [Animal]) -> Bool {
   records.all_distinct(record => record.id) and every cub in records { is_sound(cub, records) }
 }
@@ -17,6 +17,20 @@ pub spec fn is_sound(cub: Animal, records: [Animal]) -> Bool {
 
 spec fn has_sex(records: [Animal], id: Int, sex: Sex) -> Bool {
   any record in records { record.id == id and record.sex == sex }
+}
+
+pub spec fn are_parents_older(records: [Animal]) -> Bool {
+  every cub in records {
+    every parent in records { not is_too_young(parent, cub) }
+  }
+}
+
+// Whether the cub lists this parent, both are living, and the parent is known to be no older.
+pub spec fn is_too_young(parent: Animal, cub: Animal) -> Bool {
+  (cub.mother == parent.id or cub.fathers.has(parent.id))
+    and cub.status is :available | :resting
+    and parent.status is :available | :resting
+    and 0 <= parent.age <= cub.age
 }
 
 // Whether the problem says something that's true of the records.
