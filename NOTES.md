@@ -16,6 +16,7 @@ None.
 10. In a plan around our decisions, every available female of breeding age is mated, paired or listed as left out, exactly one of these, and every reason that we're given is true.
 11. A standby is never the pair's own male, is never barred with her, and has room for one more pair in the finished plan.
 12. Standbys change nothing else in a plan.
+13. Records are never accepted with a living parent who's known to be no older than its living cub, and a loop is still rejected as a loop.
 
 ## Other rules
 - The limit is in kinship, and not the coefficient of relationship, which is about twice that. A pair that's exactly at the limit isn't over it.
@@ -30,8 +31,8 @@ None.
 - Every living animal counts equally in the population, whatever its age or location.
 - A route costs nothing, so a pair at one location isn't preferred to a pair that has to travel.
 - A loop is rejected even if it runs through only one of several possible fathers. Of several loops, one is shown.
-- Only one problem is shown at a time, and a repeated number or a parent with no record comes before a loop.
-- Records are also rejected for a repeated number, a parent who has no record, a parent whose sex is wrong or unknown, a father who's listed twice, or an available animal with a negative age. Parents' ages aren't compared with their cubs'.
+- Only one problem is shown at a time, and a repeated number or a parent with no record comes before a loop. A parent who's no older than its cub comes after every other problem.
+- Records are also rejected for a repeated number, a parent who has no record, a parent whose sex is wrong or unknown, a father who's listed twice, or an available animal with a negative age.
 - An animal of unknown sex is never paired.
 - Whether a pair is over the limit is worked out exactly for 30 generations on each side. Beyond that, a pair that's within rounding of the limit is refused as undecided, however many trials are allowed.
 - A mating counts whatever the limit, ages, availability, routes, bars or room, and its males may be gone. It has one cub, with each male equally likely to be the father, and uses up the female, one of the season's pairs and one of each male's.

@@ -35,6 +35,8 @@ Leave `capacity` 0 in the lists that you pass in. Free each result once with its
 
 Wrong records, a wrong policy or wrong decisions come back as a `panda_Problem`. An enum value that the header doesn't define, or running out of memory, aborts the process unless the call is inside `panda_TRY`.
 
+Records are rejected if a living animal lists a living mother or possible father who's no older than it, and the problem names both. Living means available or resting. If you don't know a resting animal's age, give a negative one, which isn't compared. **This can't catch every wrong parent.** A mistyped number is still accepted if it names an animal of the right sex who's older, even by a year, or if either of the two is gone or of unknown age.
+
 ## How it chooses
 1. **Who can be paired.** A female and a male who are available, are within the policy's ages, and are at one location or at the two ends of a route. A female is in one pair at most, and the policy says how many a male may be in.
 2. **The score** is their cub's mean kinship with the living population. It's low for rare founder lines, and high for parents who already have many descendants. The lowest comes first. Each possible father counts equally.
@@ -88,8 +90,8 @@ A standby is only a name. He takes no room and has no cub, so he may stand by fo
 These hold for studbooks of any size, in every call that returns, with the two gaps that end this section. The claims are in panda.stet, and src/worlds.stet says what they mean by kinship.
 
 **Records**
-- An accepted studbook has every record, with exactly the parents that it lists. No number is repeated, each mother is a recorded female, each father is a recorded male who's listed once, and no available animal has a negative age.
-- Records are only rejected for a problem that they really have, in the animals that it names. For a loop, that rests on a check at run time.
+- An accepted studbook has every record, with exactly the parents that it lists. No number is repeated, each mother is a recorded female, each father is a recorded male who's listed once, and no available animal has a negative age. No living parent is known to be no older than its living cub.
+- Records are only rejected for a problem that they really have, in the animals that it names. For a loop, that rests on a check at run time. A parent's age is only the problem if they have no other.
 - A question is rejected if it names an animal with no record, or its limit or policy makes no sense. `plan` also rejects a wrong or unknown sex, a mating with no male or the same male twice, and a mated female who's gone or has two matings. No other question is rejected. If the policy is good, the problem that `plan` shows is really in the decisions.
 - Founder contributions add up to exactly one, for each animal and for a population that isn't empty. Who has which share is only tested.
 

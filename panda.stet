@@ -34,6 +34,11 @@ export fn Studbook.new(animals: [Animal]) -> Studbook fails Problem {
   // So good records are always accepted, and a loop that's shown is one in the caller's records.
   claim if fails problem { is_found_in(problem, animals) }
 
+  // Every other problem comes before a parent's age.
+  claim if fails :parent_not_older(_) {
+    are_sound(animals) and every ids: List<Int> { not is_loop(ids, animals) }
+  }
+
   Studbook { ancestry: Ancestry(Pedigree(animals)) }
 }
 

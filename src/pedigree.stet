@@ -4,7 +4,9 @@ part proofs/pedigree
 
 import graph
 import ./problem { ParentLink, Problem }
-import ./records { are_parents_older, are_sound, is_found_in, is_loop, is_sound, has_parent }
+import ./records {
+  are_parents_older, are_sound, is_found_in, is_loop, is_sound, is_too_young, has_parent,
+}
 import ./tree { Parents, Tree }
 
 pub type Sex = unknown | female | male
@@ -23,7 +25,8 @@ pub data Animal {
   id: Int,
   sex: Sex,
   status: Status,
-  // In whole years. It's only read if the animal is available.
+  // In whole years. It isn't read if the animal is gone. If it's resting, a negative age is
+  // unknown.
   age: Int,
   // The caller's own number for the place where it lives.
   location: Int,
@@ -36,6 +39,10 @@ pub data Animal {
 
 fn Animal.parent_ids(self) -> List<Int> {
   if @mother is some(mother) { [mother] + @fathers } else { @fathers }
+}
+
+fn Animal.known_age(self) -> Int? {
+  if @status is :gone or @age < 0 { none } else { @age }
 }
 
 // Records that make sense together. `animals` and `tree` share their positions.
@@ -83,6 +90,28 @@ pub fn Pedigree.new(records: [Animal]) -> Pedigree fails Problem {
 
   claim if fails problem { is_found_in(problem, records) }
 
+  // Every other problem comes before a parent's age.
+  claim if fails :parent_not_older(_) {
+    are_sound(records) and every ids: List<Int> { not is_loop(ids, records) }
+  }
+
+  pedigree = linked(records)
+  pedigree.check_ages()
+  pedigree
+}
+
+// Links each record to its parents, and checks all but their ages.
+fn linked(records: [Animal]) -> Pedigree fails Problem {
+  claim if succeeds { are_same_records(result.animals, records) }
+  claim if succeeds { are_sound(records) }
+  claim if succeeds {
+    every ids: List<Int> { not is_loop(ids, records) }
+  }
+
+  claim if fails problem {
+    problem is not :parent_not_older(_) and is_found_in(problem, records)
+  }
+
   // Sorting first keeps every answer independent of the order of the caller's records.
   by_id = records.sorted_by(animal => animal.id)
   proof permutation_distinct(by_id, records, record => record.id)
@@ -90,7 +119,27 @@ pub fn Pedigree.new(records: [Animal]) -> Pedigree fails Problem {
   positions = positions_by_id(animals)
   pedigree = Pedigree { animals, tree: checked_tree(animals, positions), positions }
   prove every ids: List<Int> { not is_loop(ids, records) } by { pedigree.rules_out(ids, records) }
+  proof stay_sound(pedigree.animals, records)
   pedigree
+}
+
+fn Pedigree.check_ages(self) fails Problem {
+  claim if succeeds { are_parents_older(@animals) }
+  claim if fails problem {
+    problem is :parent_not_older(_) and is_found_in(problem, @animals)
+  }
+
+  for at, cub in @animals {
+    invariant every done in @animals[..at] {
+      every parent in @animals { not is_too_young(parent, done) }
+    }
+
+    cub_age = cub.known_age() else continue
+    for parent in cub.parent_ids() {
+      age = @animals[@known_position(parent)].known_age() else continue
+      if age <= cub_age { fail :parent_not_older(ParentLink { cub: cub.id, parent }) }
+    }
+  }
 }
 
 pub fn Pedigree.find(self, id: Int) -> Size? { @positions.get(id) }
@@ -127,6 +176,7 @@ spec fn Pedigree.living_before(self, end: Size) -> [Size] {
 
 fn positions_by_id(animals: [Animal]) -> Map<Int, Size> fails Problem {
   claim if succeeds { is_index_of(result, animals) }
+  claim if animals.all_distinct(animal => animal.id) { succeeds }
   claim if fails problem { problem is :repeated_id(_) and is_found_in(problem, animals) }
 
   var positions = Map<Int, Size>()

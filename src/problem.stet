@@ -25,6 +25,8 @@ pub type Problem =
   | repeated_male(Int)
   | mated_female_gone(Int)
   | repeated_mating(Int)
+  // Both are living. It's only shown for records that have no other problem.
+  | parent_not_older(ParentLink)
 
 pub Problem is Shown {
   fn text(self) -> Text { @message() }
@@ -52,5 +54,6 @@ export fn Problem.message(self) -> Text {
     :repeated_male(id) => "#{id} is listed more than once in one mating"
     :mated_female_gone(id) => "#{id} has a mating, but is gone"
     :repeated_mating(id) => "#{id} has more than one mating"
+    :parent_not_older(link) => "#{link.cub} lists #{link.parent} as a parent, who isn't older"
   }
 }

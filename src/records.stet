@@ -58,6 +58,12 @@ pub spec fn is_found_in(problem: Problem, records: [Animal]) -> Bool {
         record.id == id and record.status is :available and record.age < 0
       }
     }
+    :parent_not_older(link) => {
+      any cub in records {
+        cub.id == link.cub
+          and any parent in records { parent.id == link.parent and is_too_young(parent, cub) }
+      }
+    }
     :unknown_animal(_) | :bad_limit | :bad_ages | :bad_pair_count => false
     :not_female(_) | :not_male(_) | :mating_without_male(_) | :repeated_male(_) => false
     :mated_female_gone(_) | :repeated_mating(_) => false

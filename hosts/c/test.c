@@ -47,6 +47,15 @@ static void test_loop_is_shown(void) {
   panda_drop_Problem(&opened.failed);
 }
 
+static void test_young_parent_is_shown(void) {
+  panda_Animal animals[] = {{FEMALE(1, 8), MOTHER(2)}, {FEMALE(2, 2)}};
+  panda_StudbookOrProblem opened = panda_Studbook_new((panda_AnimalSlice){animals, COUNT(animals)});
+  assert(opened.kind == panda_StudbookOrProblem_failed);
+  assert(opened.failed.kind == panda_Problem_parent_not_older);
+  assert(opened.failed.parent_not_older.cub == 1 && opened.failed.parent_not_older.parent == 2);
+  panda_drop_Problem(&opened.failed);
+}
+
 static void test_founders(const panda_Studbook *studbook) {
   panda_ContributionListOrProblem found = panda_Studbook_founders_of(studbook, 6);
   assert(found.kind == panda_ContributionListOrProblem_ok && found.ok.size == 3);
@@ -171,6 +180,7 @@ static void test_standby(const panda_Studbook *studbook) {
 
 int main(void) {
   test_loop_is_shown();
+  test_young_parent_is_shown();
 
   panda_Studbook studbook = open_studbook();
   test_founders(&studbook);

@@ -31,3 +31,10 @@ proof fn no_record_is_doubled(records: [Animal], ordered: [Animal]) {
 
   pigeonhole(records, record => record.id, ordered.map(record => record.id))
 }
+
+proof fn stay_sound(ordered: [Animal], records: [Animal]) {
+  require are_same_records(ordered, records)
+  require every cub in ordered { is_sound(cub, ordered) }
+
+  claim every cub in records { is_sound(cub, records) }
+}
