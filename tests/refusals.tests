@@ -136,6 +136,14 @@ test "a refusal names no father if the pair is over the limit with either" {
   expect related_either_way().refusal(3, 6, at_most(1, 32)) == over_limit(Fraction(1, 16))
 }
 
+test "a refusal blames the same father in whatever order they're listed" {
+  fathers: List<Int> = each([1, 2, 7], [1, 7, 2], [2, 1, 7], [2, 7, 1], [7, 1, 2], [7, 2, 1])
+  relatives = [female(3, none, fathers), female(4, none, [1]), male(5, none, [2]), male(6, 4, [5])]
+  studbook = Studbook(with_older_parents([1, 2, 7].map(id => male(id)) + relatives))
+  expect studbook.refusal(3, 6, at_most(1, 32))
+    == over_limit(Fraction(1, 16), [Paternity { cub: 3, father: 2 }])
+}
+
 test "needless fathers are left out for up to 2,000 combinations, whatever the trials" {
   limit = Limit { ..at_most(1, 32), max_trials: each(2, Int.max_value()) }
   expect related_either_way_with_doubts(10).refusal(3, 6, limit) == over_limit(Fraction(1, 16))
