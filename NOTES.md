@@ -27,7 +27,7 @@ None.
 - A refusal may name needless fathers if the pair and their ancestors have more than 2,000 combinations of fathers.
 - A choice is never undone, even if it uses up another female's only possible male.
 - Pairs with the same score go by lower kinship, then by the female's studbook number, and then by the male's.
-- The order of the records never changes an answer.
+- The order of the records never changes an answer. Nor does the order of an animal's fathers, except for which of several problems is shown. Renumbering the animals may change which hard pairs are undecided, and which fathers a refusal shows.
 - Every living animal counts equally in the population, whatever its age or location.
 - A route costs nothing, so a pair at one location isn't preferred to a pair that has to travel.
 - A loop is rejected even if it runs through only one of several possible fathers. Of several loops, one is shown.

@@ -133,6 +133,7 @@ If a bug made one of these fail, it would stop the call. It isn't proved that ev
 Most of these are compared with a plain model that lists every choice of fathers.
 - On generated herds of 9 or 10: the values of contributions and kinships, that each ancestor behind a kinship or a score is named once with its own shares and part, and that the parts add up, with the largest first.
 - On generated herds of 60: the values of scores, how ties are broken, that `refused` has just the pairs that came up as the best choice, once each and in order, and that the order of the records doesn't change the advice.
+- On generated herds of 20: that the order of the records and of each one's fathers changes neither the studbook nor any answer.
 - On generated herds of 14 with decisions: the values of scores and contributions once matings are counted, that warnings, females and full males are in order of number, and that every refusal is the one that `refusal` gives. Also that no decisions give `recommend`'s advice, that a declined request changes nothing else, and that the order of matings, their males and bars changes nothing.
 - Who stands by, with his score and how ties are broken, on both the herds of 14 and those of 60. On those of 14, also that he has the ancestors and the relationship that he'd have if he were requested, and that standbys change nothing else in a plan.
 - That with enough trials, a pair that's exactly at the limit is cleared, and one that's over it is said to be and isn't left undecided.

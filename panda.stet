@@ -3,7 +3,7 @@
 import ./src/decisions { Decisions, is_mated_once }
 import ./src/founders { Contribution, sum_to_one }
 import ./src/kinship { Ancestry, Relationship }
-import ./src/pedigree { Animal, Pedigree, are_same_records }
+import ./src/pedigree { Animal, Pedigree }
 import ./src/plan { Plan, are_right_warnings }
 import ./src/planner { Advice }
 import ./src/policy { Policy }
@@ -12,7 +12,7 @@ import ./src/promises {
   has_safe_pair, is_barred, is_best_first, is_breeding_female, is_fair_refusal, is_fit_pair,
   is_left, is_nobody_overbooked, is_usable_limit, is_usable_policy, uses_of_female,
 }
-import ./src/records { are_parents_older, are_sound, is_found_in, is_loop }
+import ./src/records { are_copies, are_parents_older, are_sound, is_found_in, is_loop }
 import ./src/requests { are_answered }
 import ./src/screening { Refusal }
 import ./src/standby { is_fit_standby, is_next_best }
@@ -25,7 +25,7 @@ pub type Studbook { ancestry: Ancestry }
 
 // Checks the records, which may be in any order.
 export fn Studbook.new(animals: [Animal]) -> Studbook fails Problem {
-  claim if succeeds { are_same_records(result.ancestry.pedigree.animals, animals) }
+  claim if succeeds { are_copies(result.ancestry.pedigree.animals, animals) }
   claim if succeeds { are_sound(animals) and are_parents_older(animals) }
   claim if succeeds {
     every ids: List<Int> { not is_loop(ids, animals) }

@@ -5,7 +5,8 @@ part proofs/pedigree
 import graph
 import ./problem { ParentLink, Problem }
 import ./records {
-  are_parents_older, are_sound, is_found_in, is_loop, is_sound, is_too_young, has_parent,
+  are_copies, are_parents_older, are_sound, is_copy, is_found_in, is_loop, is_sound, is_too_young,
+  has_parent,
 }
 import ./tree { Parents, Tree }
 
@@ -32,8 +33,8 @@ pub data Animal {
   location: Int,
   // None if she's wild or unrecorded, and so taken to be related to nobody else.
   mother: Int?,
-  // Every male who may be the father, each as likely as the others. Empty if he's wild or
-  // unrecorded, and so taken to be related to nobody else.
+  // Every male who may be the father, in any order, each as likely as the others. Empty if he's
+  // wild or unrecorded, and so taken to be related to nobody else.
   fathers: List<Int>,
 }
 
@@ -45,7 +46,8 @@ fn Animal.known_age(self) -> Int? {
   if @status is :gone or @age < 0 { none } else { @age }
 }
 
-// Records that make sense together. `animals` and `tree` share their positions.
+// Records that make sense together, with each one's fathers in order of number. `animals` and
+// `tree` share their positions.
 pub type Pedigree {
   pub readonly animals: List<Animal>,
   pub readonly tree: Tree,
@@ -77,12 +79,12 @@ spec fn are_listed(parents: Parents, animal: Animal, positions: Map<Int, Size>) 
     and every at, id in animal.fathers { positions.get(id) == parents.fathers[at] }
 }
 
-pub spec fn are_same_records(some_records: [Animal], others: [Animal]) -> Bool {
+spec fn are_same_records(some_records: [Animal], others: [Animal]) -> Bool {
   some_records.all(record => others.has(record)) and others.all(record => some_records.has(record))
 }
 
 pub fn Pedigree.new(records: [Animal]) -> Pedigree fails Problem {
-  claim if succeeds { are_same_records(result.animals, records) }
+  claim if succeeds { are_copies(result.animals, records) }
   claim if succeeds { are_sound(records) and are_parents_older(records) }
   claim if succeeds {
     every ids: List<Int> { not is_loop(ids, records) }
@@ -95,7 +97,10 @@ pub fn Pedigree.new(records: [Animal]) -> Pedigree fails Problem {
     are_sound(records) and every ids: List<Int> { not is_loop(ids, records) }
   }
 
-  pedigree = linked(records)
+  // With this, nothing that follows can depend on the order in which fathers are listed.
+  sorted = records.map(animal => Animal { ..animal, fathers: animal.fathers.sorted() })
+  proof order_of_fathers_is_ignored(sorted, records)
+  pedigree = linked(sorted)
   pedigree.check_ages()
   pedigree
 }

@@ -105,7 +105,8 @@ test "the tree has each record's parents, whatever order they came in" (seed: u6
   herd = random_herd(seed, 12)
   pedigree = Pedigree(herd)
   expect pedigree == Pedigree(herd.reversed())
-  expect pedigree.animals.sorted_by(animal => animal.id) == herd.sorted_by(animal => animal.id)
+  kept = herd.map(animal => Animal { ..animal, fathers: animal.fathers.sorted() })
+  expect pedigree.animals.sorted_by(animal => animal.id) == kept.sorted_by(animal => animal.id)
 
   ids = pedigree.animals.map(animal => animal.id)
   for position, animal in pedigree.animals {

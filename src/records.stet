@@ -3,6 +3,17 @@
 import ./pedigree { Animal, Sex }
 import ./problem { Problem }
 
+// Whether the two lists have the same records, apart from the order of records and of fathers.
+pub spec fn are_copies(kept: [Animal], records: [Animal]) -> Bool {
+  kept.all(animal => records.any(record => is_copy(animal, record)))
+    and records.all(record => kept.any(animal => is_copy(animal, record)))
+}
+
+pub spec fn is_copy(animal: Animal, record: Animal) -> Bool {
+  animal == Animal { ..record, fathers: animal.fathers }
+    and is_permutation(animal.fathers, record.fathers)
+}
+
 // Whether the records keep every rule, apart from those on loops and on parents' ages.
 pub spec fn are_sound(records: [Animal]) -> Bool {
   records.all_distinct(record => record.id) and every cub in records { is_sound(cub, records) }

@@ -1,4 +1,5 @@
 // Why accepted records have no loop: each step from a cub to a parent is to an earlier position.
+// And why what's found in the reordered records is true of the caller's.
 
 part of pedigree
 
@@ -37,4 +38,17 @@ proof fn stay_sound(ordered: [Animal], records: [Animal]) {
   require every cub in ordered { is_sound(cub, ordered) }
 
   claim every cub in records { is_sound(cub, records) }
+}
+
+proof fn order_of_fathers_is_ignored(sorted: [Animal], records: [Animal]) {
+  require sorted.size == records.size
+  require every at, animal in sorted { is_copy(animal, records[at]) }
+
+  claim are_copies(sorted, records)
+  claim if are_sound(sorted) { are_sound(records) }
+  claim if are_parents_older(sorted) { are_parents_older(records) }
+  claim every ids: List<Int> { is_loop(ids, sorted) == is_loop(ids, records) }
+  claim every problem: Problem {
+    if is_found_in(problem, sorted) { is_found_in(problem, records) }
+  }
 }
