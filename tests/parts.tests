@@ -1,0 +1,55 @@
+// Each ancestor's part of a score or a kinship, where a father is uncertain.
+
+import /panda { Studbook }
+import /src/decisions { Decisions }
+import /src/pedigree { Animal }
+import /src/planner { Recommendation }
+import /src/policy { Ages, Policy }
+import ./herds { at_most, couple, female, male }
+
+const usual = Policy {
+  limit: at_most(1, 16),
+  female_ages: Ages { youngest: 5, oldest: 20 },
+  male_ages: Ages { youngest: 6, oldest: 22 },
+  routes: [],
+  max_pairs: 9,
+  max_pairs_per_male: 1,
+}
+
+// #4 is a son of #2 or #3, who have these fathers.
+fn herd_with(grandfathers: [Int]) -> List<Animal> {
+  ancestors = grandfathers.map(id => male(id)) + [2, 3].map(id => male(id, none, grandfathers))
+  ancestors.map(animal => Animal { ..animal, status: :gone })
+    + [female(1), male(4, none, [2, 3]), Animal { ..female(5, none, [4]), age: 2 }]
+}
+
+fn score_parts(pair: Recommendation) -> List<Text> {
+  pair.ancestors.map(ancestor => "#{ancestor.id} {ancestor.part_of_score}")
+}
+
+fn kinship_parts(studbook: Studbook) -> List<Text> {
+  studbook.relationship(4, 5).shared_ancestors
+    .map(shared => "#{shared.id} {shared.part_of_kinship}")
+}
+
+test "a male's part is what it is with either father, and each father has half of his own" {
+  studbook = Studbook(herd_with([]))
+  pair = studbook.recommend(usual).pairs[0]
+  expect "#{pair.female} #{pair.male} {pair.score}" == "#1 #4 5/24"
+  expect score_parts(pair) == ["#4 3/32", "#1 1/12", "#3 1/64", "#2 1/64"]
+  expect "{studbook.relationship(4, 5).kinship}" == "1/4"
+  expect kinship_parts(studbook) == ["#4 3/16", "#3 1/32", "#2 1/32"]
+}
+
+test "a father of both possible fathers has his whole part" {
+  studbook = Studbook(herd_with([6]))
+  expect score_parts(studbook.recommend(usual).pairs[0])
+    == ["#4 3/32", "#1 1/12", "#3 3/256", "#2 3/256", "#6 1/128"]
+  expect kinship_parts(studbook) == ["#4 3/16", "#3 3/128", "#2 3/128", "#6 1/64"]
+}
+
+test "a standby's parts are the mean over his fathers too" {
+  plan = Studbook(herd_with([]) + [male(7)]).plan(usual, Decisions { requests: [couple(1, 7)] })
+  expect plan.pairs[0].standby.map(other => score_parts(other))
+    == ["#4 9/128", "#1 1/16", "#3 3/256", "#2 3/256"]
+}
