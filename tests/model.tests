@@ -5,6 +5,7 @@
 import /src/founders { Founder }
 import /src/fraction { Fraction }
 import /src/pedigree { Animal }
+import /src/scores { ScoredAncestor }
 
 // This stands for 1, and can be halved as often as such a herd needs.
 pub const whole = 1 << 24
@@ -95,13 +96,34 @@ pub fn mean_share(all: [World], ancestor: Int, group: [Int]) -> Fraction {
 }
 
 // What an ancestor passes on that its parents don't account for: its kinship with itself, less its
-// kinship with a littermate who lists the same parents.
-pub fn own_kinship(herd: [Animal], ancestor: Animal) -> Fraction {
-  littermate = Animal { ..ancestor, id: Int.max_value() }
-  all = worlds(herd[..place(herd, ancestor.id) + 1] + [littermate])
-  total = all.sum(world => {
-    kinship(world, ancestor.id, ancestor.id) - kinship(world, ancestor.id, littermate.id)
+// kinship with a littermate who has the same parents.
+fn own_kinship(world: World, ancestor: Int) -> Int {
+  littermate = Animal { ..world[place(world, ancestor)], id: Int.max_value() }
+  kinship(world, ancestor, ancestor) - kinship(world + [littermate], ancestor, littermate.id)
+}
+
+// An ancestor's part of an animal's mean kinship with a group. It's worked out in each world, and
+// only then averaged.
+pub fn mean_part(all: [World], ancestor: Int, one: Int, group: [Int]) -> Fraction {
+  parts = all.map(world => {
+    both = share(world, ancestor, one) * group.sum(id => share(world, ancestor, id))
+    if both == 0 { return Fraction(0) }
+    Fraction(both, group.size * whole * whole).times(Fraction(own_kinship(world, ancestor), whole))
   })
 
-  Fraction(total, all.size * whole)
+  fraction.sum(parts).divided_by(all.size)
+}
+
+// Returns the ancestors behind the score of a cub that's still to come, by number.
+pub fn scored_ancestors(herd: [Animal], cub: Animal) -> List<ScoredAncestor> {
+  all = worlds(herd + [cub])
+  living = herd.filter(animal => animal.status is not :gone).map(animal => animal.id)
+  herd.map(animal => animal.id).sorted().filter_map(id => {
+    share_of_cub = mean_share(all, id, [cub.id])
+    if share_of_cub.is_zero() { return none }
+
+    share_of_population = mean_share(all, id, living)
+    part_of_score = mean_part(all, id, cub.id, living)
+    ScoredAncestor { id, share_of_cub, share_of_population, part_of_score }
+  })
 }

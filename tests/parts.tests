@@ -5,7 +5,8 @@ import /src/decisions { Decisions }
 import /src/pedigree { Animal }
 import /src/planner { Recommendation }
 import /src/policy { Ages, Policy }
-import ./herds { at_most, couple, female, male }
+import ./herds { at_most, couple, female, male, mating, random_herd }
+import ./model
 
 const usual = Policy {
   limit: at_most(1, 16),
@@ -52,4 +53,26 @@ test "a standby's parts are the mean over his fathers too" {
   plan = Studbook(herd_with([]) + [male(7)]).plan(usual, Decisions { requests: [couple(1, 7)] })
   expect plan.pairs[0].standby.map(other => score_parts(other))
     == ["#4 9/128", "#1 1/16", "#3 3/256", "#2 3/256"]
+}
+
+test "each part in a plan is the mean over every choice of fathers, even a mating's" (seed: u64) {
+  var herd = random_herd(seed, 10).map(animal => Animal { ..animal, location: 0 })
+  mated = herd.first_where(her => her.sex is :female and her.status is not :gone)?.id else return
+  males = herd.filter(him => him.sex is :male).last_items(2).map(him => him.id)
+  if males.is_empty() { return }
+
+  policy = Policy { ..usual, limit: at_most(1, 1), max_pairs: 3, max_pairs_per_male: 3 }
+  plan = Studbook(herd).plan(policy, Decisions { matings: [mating(mated, males)] })
+  herd.push(female(100, mated, males))
+  for planned in plan.pairs {
+    for pair in [some(planned.pair), planned.standby].filter_map(pair => pair) {
+      expect pair.ancestors.sorted_by(ancestor => ancestor.id)
+        == model.scored_ancestors(herd, female(200, pair.female, [pair.male]))
+
+      parts = pair.ancestors.map(ancestor => ancestor.part_of_score)
+      for at in 1..parts.size { expect not parts[at - 1].is_below(parts[at]) }
+    }
+
+    herd.push(female(100 + herd.size, planned.pair.female, [planned.pair.male]))
+  }
 }

@@ -4,7 +4,6 @@ import /src/limit { Limit }
 import /src/pedigree { Animal }
 import /src/planner { RefusedPair }
 import /src/policy { Ages, Policy, Route }
-import /src/scores { ScoredAncestor }
 import /src/screening { Paternity, Possibility }
 import ./herds { at_most, female, male, random_herd }
 import ./model
@@ -107,25 +106,12 @@ test "each ancestor behind a score is named once, with its own shares and part" 
 
   for pair in advice.pairs {
     cub = newborn(herd, pair.female, pair.male)
-    expect pair.ancestors.sorted_by(ancestor => ancestor.id) == plain_ancestors(herd, cub)
+    expect pair.ancestors.sorted_by(ancestor => ancestor.id) == model.scored_ancestors(herd, cub)
 
     parts = pair.ancestors.map(ancestor => ancestor.part_of_score)
     for at in 1..parts.size { expect not parts[at - 1].is_below(parts[at]) }
     herd.push(cub)
   }
-}
-
-fn plain_ancestors(herd: [Animal], cub: Animal) -> List<ScoredAncestor> {
-  worlds = model.worlds(herd + [cub])
-  living = herd.filter(animal => animal.status is not :gone).map(animal => animal.id)
-  herd.sorted_by(animal => animal.id).filter_map(ancestor => {
-    share_of_cub = model.mean_share(worlds, ancestor.id, [cub.id])
-    if share_of_cub.is_zero() { return none }
-
-    share_of_population = model.mean_share(worlds, ancestor.id, living)
-    part_of_score = share_of_cub.times(share_of_population).times(model.own_kinship(herd, ancestor))
-    ScoredAncestor { id: ancestor.id, share_of_cub, share_of_population, part_of_score }
-  })
 }
 
 fn newborn(herd: [Animal], mother: Int, father: Int) -> Animal {

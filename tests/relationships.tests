@@ -49,14 +49,11 @@ test "kinship is the average over every choice of fathers" (seed: u64, one_at: u
 test "each shared ancestor is named once, with its own part" (seed: u64, one_at: u8) {
   herd = random_herd(seed, 10)
   worlds = model.worlds(herd)
-  own_kinships = herd.map(animal => model.own_kinship(herd, animal))
   one = herd[9 - one_at % 10].id
   for other in herd {
     var expected = List<SharedAncestor>()
-    for at, ancestor in herd {
-      part_of_kinship = model.mean_share(worlds, ancestor.id, [one])
-        .times(model.mean_share(worlds, ancestor.id, [other.id]))
-        .times(own_kinships[at])
+    for ancestor in herd {
+      part_of_kinship = model.mean_part(worlds, ancestor.id, one, [other.id])
       if not part_of_kinship.is_zero() {
         expected.push(SharedAncestor { id: ancestor.id, part_of_kinship })
       }
