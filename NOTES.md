@@ -17,10 +17,11 @@ None.
 11. A standby is never the pair's own male, is never barred with her, and has room for one more pair in the finished plan.
 12. Standbys change nothing else in a plan.
 13. Records are never accepted with a living parent who's known to be no older than its living cub, and a loop is still rejected as a loop.
+14. Listed fathers count equally in each ancestor's part, and their order never changes the advice.
 
 ## Other rules
 - The limit is in kinship, and not the coefficient of relationship, which is about twice that. A pair that's exactly at the limit isn't over it.
-- Listed fathers are equally likely, in scores and founder contributions. Refusals don't depend on that.
+- Listed fathers are equally likely, in scores and founder contributions. Refusals don't depend on that. Each ancestor's part of a score or a kinship, a standby's too, is exactly the mean of its parts over every choice of fathers, with the largest first.
 - An unrecorded parent is related to nobody, so an empty list of fathers means a wild father, and not "any male".
 - A mother is either known or unrecorded, and never uncertain.
 - An undecided pair is refused. So it also declines a request, gets a mating a warning, rules out a standby, and doesn't count as cleared for a female who's left out.

@@ -39,7 +39,7 @@ Records are rejected if a living animal lists a living mother or possible father
 
 ## How it chooses
 1. **Who can be paired.** A female and a male who are available, are within the policy's ages, and are at one location or at the two ends of a route. A female is in one pair at most, and the policy says how many a male may be in.
-2. **The score** is their cub's mean kinship with the living population. It's low for rare founder lines, and high for parents who already have many descendants. The lowest comes first. Each possible father counts equally.
+2. **The score** is their cub's mean kinship with the living population. It's low for rare founder lines, and high for parents who already have many descendants. The lowest comes first. Each possible father counts equally, in the score and in each ancestor's part of it.
 3. **The limit** is on the pair's kinship, which is 1/4 for siblings and 1/16 for first cousins. Nothing is averaged here. The pair is refused if any combination of listed fathers, in any generation, puts it over. It's also refused, as `undecided`, if `max_trials` aren't enough to tell. A refusal shows one set of fathers that puts the pair over. There may be others, so if a paternity test rules that one out, correct the records and ask again.
 4. **A cub is counted** for the chosen pair, and all the scores are worked out again for the next.
 
@@ -131,7 +131,7 @@ If a bug made one of these fail, it would stop the call. It isn't proved that ev
 
 ## What's only tested
 Most of these are compared with a plain model that lists every choice of fathers.
-- On generated herds of 9 or 10: the values of contributions and kinships, that each ancestor behind a kinship or a score is named once with its own shares and part, and that the parts add up, with the largest first.
+- On generated herds of 9 or 10: the values of contributions and kinships, that each ancestor behind a kinship or a score is named once with its own shares and part, that each part is the mean over every choice of fathers, and that the parts add up, with the largest first.
 - On generated herds of 60: the values of scores, how ties are broken, that `refused` has just the pairs that came up as the best choice, once each and in order, and that the order of the records doesn't change the advice.
 - On generated herds of 20: that the order of the records and of each one's fathers changes neither the studbook nor any answer.
 - On generated herds of 14 with decisions: the values of scores and contributions once matings are counted, that warnings, females and full males are in order of number, and that every refusal is the one that `refusal` gives. Also that no decisions give `recommend`'s advice, that a declined request changes nothing else, and that the order of matings, their males and bars changes nothing.

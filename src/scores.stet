@@ -5,7 +5,7 @@ part proofs/scores
 
 import ./descent { Cub, ancestor_shares }
 import ./fraction { Fraction }
-import ./kinship { Ancestry }
+import ./kinship { Ancestry, Split }
 
 // Two animals, by their positions.
 pub data Pair { female: Size, male: Size }
@@ -17,6 +17,7 @@ pub data ScoredAncestor {
   share_of_cub: Fraction,
   // The share of the population's genes that came through it.
   share_of_population: Fraction,
+  // Like the shares, it's the mean over every choice of fathers.
   part_of_score: Fraction,
 }
 
@@ -33,7 +34,7 @@ pub fn Scores.new(ancestry: Ancestry, population: [Size], cubs: [Cub] = []) -> S
     share = shares.get(animal) else Fraction(0)
 
     // It has half of each parent's mean kinship, and adds a part of its own.
-    var kinship = ancestry.part(animal, Fraction(1), share)
+    var kinship = share.times(ancestry.weights[animal])
     for side in [parents.mothers(), parents.fathers] {
       for parent in side {
         kinship = kinship.plus(mean_kinships[parent].divided_by(2 * side.size))
@@ -123,10 +124,10 @@ fn split_score(
   pair: Pair,
   population_share: fn(Size) -> Fraction,
 ) -> List<ScoredAncestor> {
-  var ancestors = List<ScoredAncestor>()
+  var ancestors = List<ScoredAncestor>(), split = Split(ancestry)
   for ancestor, share_of_cub in ancestor_shares(ancestry.pedigree.tree, [pair.female, pair.male]) {
     share_of_population = population_share(ancestor)
-    part_of_score = ancestry.part(ancestor, share_of_cub, share_of_population)
+    part_of_score = split.next_part(ancestor, share_of_cub, share_of_population)
     id = ancestry.pedigree.animals[ancestor].id
     ancestors.push(ScoredAncestor { id, share_of_cub, share_of_population, part_of_score })
   }

@@ -7,11 +7,11 @@ Pair Xue with Tao: score 27/224, kinship 0
 Pair Yue with Song: score 71/512, kinship 0
   11/256 from Shan (25% of the cub, 34% of the population)
   1/32 from Mei (25% of the cub, 25% of the population)
-  5/256 from Song (50% of the cub, 12% of the population)
   5/256 from Lan (25% of the cub, 16% of the population)
+  1/64 from Song (50% of the cub, 12% of the population)
   1/64 from Yue (50% of the cub, 12% of the population)
-  1/128 from Feng (12% of the cub, 12% of the population)
-  1/512 from Lei (12% of the cub, 3% of the population)
+  5/512 from Feng (12% of the cub, 12% of the population)
+  1/256 from Lei (12% of the cub, 3% of the population)
 Refused Xue with Song: kinship of at least 1/8 if Feng is Song's father
 Founders now: Lan 1/7, Shan 5/14, Mei 2/7, Feng 3/28, Lei 1/28, Xue's mother 1/14
 With the cubs: Lan 1/6, Shan 1/3, Mei 1/4, Feng 1/8, Lei 1/24, Xue's mother 1/12
@@ -30,11 +30,11 @@ Standby pair Xue with Shan: score 29/224, kinship 0
 Pair Yue with Song: score 71/512, kinship 0
   11/256 from Shan (25% of the cub, 34% of the population)
   1/32 from Mei (25% of the cub, 25% of the population)
-  5/256 from Song (50% of the cub, 12% of the population)
   5/256 from Lan (25% of the cub, 16% of the population)
+  1/64 from Song (50% of the cub, 12% of the population)
   1/64 from Yue (50% of the cub, 12% of the population)
-  1/128 from Feng (12% of the cub, 12% of the population)
-  1/512 from Lei (12% of the cub, 3% of the population)
+  5/512 from Feng (12% of the cub, 12% of the population)
+  1/256 from Lei (12% of the cub, 3% of the population)
 No standby for Yue
 Refused Xue with Song: kinship of at least 1/8 if Feng is Song's father
 Left out Hua: no male can meet her
