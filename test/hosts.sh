@@ -25,5 +25,10 @@ test "$(dist/large 100 6 25 2)" = "0 pairs, 36 refused, 0 undecided"
 
 # The same two studbooks, planned around matings, bars and requests.
 test "$(dist/large 8 250 25 16 80 200)" = \
-  "120 pairs, 120 standbys, 6 warnings, 34 declined, 50 left out"
-test "$(dist/large 100 6 25 1 2 5)" = "3 pairs, 3 standbys, 0 warnings, 1 declined, 1 left out"
+  "120 pairs, 120 standbys, 6 warnings, 34 declined, 50 left out, 50 for a full season"
+test "$(dist/large 100 6 25 1 2 5)" = \
+  "3 pairs, 3 standbys, 0 warnings, 1 declined, 1 left out, 1 for a full season"
+
+# A short season, where most of each female's males are hard to decide. It gets 10 s of CPU time.
+test "$(ulimit -t 10 && dist/large 8 250 50 32 0 5)" = \
+  "5 pairs, 5 standbys, 0 warnings, 0 declined, 245 left out, 245 for a full season"

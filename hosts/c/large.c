@@ -86,9 +86,9 @@ static void recommend(const panda_Studbook *studbook, const panda_Policy *policy
 // first `count` females has mated with up to three males, and there are as many bars and requests.
 static void plan(const panda_Studbook *studbook, const panda_Policy *policy, int first, int width,
                  int count) {
-  int64_t males[count][max_fathers];
-  panda_Mating matings[count];
-  panda_Couple bars[count], requests[count];
+  int64_t males[width][max_fathers];
+  panda_Mating matings[width];
+  panda_Couple bars[width], requests[width];
   for (int at = 0; at < count; at++) {
     int male = random_below(width);
     for (int next = 0; next < max_fathers; next++) {
@@ -108,7 +108,11 @@ static void plan(const panda_Studbook *studbook, const panda_Policy *policy, int
   panda_PlanOrProblem plan = panda_Studbook_plan(studbook, policy, &decisions);
   assert(plan.kind == panda_PlanOrProblem_ok);
   assert(count + plan.ok.pairs.size + plan.ok.left_out.size == (size_t)width);
-  size_t standbys = 0;
+  size_t standbys = 0, for_full_season = 0;
+  for (size_t at = 0; at < plan.ok.left_out.size; at++) {
+    for_full_season += plan.ok.left_out.data[at].reason.kind == panda_Obstacle_season_full;
+  }
+
   for (size_t at = 0; at < plan.ok.pairs.size; at++) {
     const panda_PlannedPair *planned = &plan.ok.pairs.data[at];
     check_pair(&planned->pair, 1.0 / policy->limit.denominator);
@@ -120,23 +124,25 @@ static void plan(const panda_Studbook *studbook, const panda_Policy *policy, int
     standbys++;
   }
 
-  printf("%zu pairs, %zu standbys, %zu warnings, %zu declined, %zu left out\n", plan.ok.pairs.size,
-         standbys, plan.ok.warnings.size, plan.ok.declined.size, plan.ok.left_out.size);
+  printf("%zu pairs, %zu standbys, %zu warnings, %zu declined, %zu left out, %zu for a full season\n",
+         plan.ok.pairs.size, standbys, plan.ok.warnings.size, plan.ok.declined.size,
+         plan.ok.left_out.size, for_full_season);
   panda_drop_Plan(&plan.ok);
 }
 
 static int usage(void) {
   fputs("usage: large GENERATIONS WIDTH PERCENT_UNCERTAIN LIMIT_DENOMINATOR [MATINGS MAX_PAIRS]\n"
         "WIDTH is the size of a generation, which is even and at least 6.\n"
-        "MATINGS is from 1 to WIDTH, and needs two generations.\n", stderr);
+        "MATINGS is from 0 to WIDTH, and needs two generations.\n", stderr);
   return 2;
 }
 
 int main(int argc, char **argv) {
   if (argc != 5 && argc != 7) return usage();
-  int generations = atoi(argv[1]), width = atoi(argv[2]), matings = argc == 7 ? atoi(argv[5]) : 0;
+  bool is_plan = argc == 7;
+  int generations = atoi(argv[1]), width = atoi(argv[2]), matings = is_plan ? atoi(argv[5]) : 0;
   if (generations < 1 || width < 2 * max_fathers || width % 2) return usage();
-  if (argc == 7 && (generations < 2 || matings < 1 || matings > width)) return usage();
+  if (is_plan && (generations < 2 || matings < 0 || matings > width)) return usage();
 
   panda_Studbook studbook = make_studbook(generations, width, atoi(argv[3]));
   double opened_at = seconds();
@@ -145,10 +151,10 @@ int main(int argc, char **argv) {
       .limit = {.numerator = 1, .denominator = atoi(argv[4]), .max_trials = panda_usual_max_trials},
       .female_ages = {.youngest = 5, .oldest = 20},
       .male_ages = {.youngest = 6, .oldest = 22},
-      .max_pairs = matings ? atoi(argv[6]) : width,
+      .max_pairs = is_plan ? atoi(argv[6]) : width,
       .max_pairs_per_male = pairs_per_male,
   };
-  if (matings) {
+  if (is_plan) {
     plan(&studbook, &policy, (generations - 2) * width, width, matings);
   } else {
     recommend(&studbook, &policy);
