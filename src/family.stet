@@ -21,7 +21,7 @@ pub fn Family.new(whole: Tree, one: Size, other: Size) -> Family {
   claim result.is_part_of(whole)
   claim every member in result.members { is_in_family(whole, one, other, member) }
 
-  members = with_ancestors(whole, one, other)
+  members = with_ancestors(whole, [one, other])
   var parents = List<Parents>()
   for member in members { parents.push(renumbered(whole.parents[member], members)) }
 
@@ -31,16 +31,21 @@ pub fn Family.new(whole: Tree, one: Size, other: Size) -> Family {
 // Converts a position in the whole tree to one in the family's.
 pub fn Family.position(self, animal: Size) -> Size { position_among(@members, animal) }
 
-fn with_ancestors(whole: Tree, one: Size, other: Size) -> List<Size> {
+// Returns the group and all who may be their ancestors, in order.
+pub fn with_ancestors(whole: Tree, group: [Size]) -> List<Size> {
   claim is_rising(result)
-  claim every member in result { is_in_family(whole, one, other, member) }
+  claim if group is [one, other] {
+    every member in result { is_in_family(whole, one, other, member) }
+  }
 
-  var is_member = List.filled(max(one, other) + 1, false)
-  is_member[one] = true
-  is_member[other] = true
+  last = group.max() else return []
+  var is_member = List.filled(last + 1, false)
+  for animal in group { is_member[animal] = true }
   for animal in reverse 0..is_member.size {
-    invariant every at in 0..is_member.size {
-      if is_member[at] { is_in_family(whole, one, other, at) }
+    invariant if group is [one, other] {
+      every at in 0..is_member.size {
+        if is_member[at] { is_in_family(whole, one, other, at) }
+      }
     }
 
     if not is_member[animal] { continue }

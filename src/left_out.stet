@@ -2,7 +2,9 @@
 
 part proofs/left_out
 
+import ./ceilings
 import ./decisions { Couple, Decisions }
+import ./limit { Limit }
 import ./pedigree { Animal, Pedigree }
 import ./planner { Advice, Recommendation }
 import ./policy { Policy }
@@ -133,13 +135,9 @@ fn Males.obstacle_for(self, her: Animal) -> Obstacle {
 
   // Screening is slow, so the full males are only tried if no other is cleared. One who is would
   // have been booked, if the season had room.
-  for at, male in ids {
-    invariant ids[..at].all(id => @full.has(id) or may_be_refused(her.id, id, @pedigree, @policy))
-
-    if not @full.has(male) and @is_cleared(her.id, male) {
-      proof @season_is_full(her, male)
-      return :season_full
-    }
+  if @find_cleared(her.id, ids.filter(id => not @full.has(id))) is some(male) {
+    proof @season_is_full(her, male)
+    return :season_full
   }
 
   var cleared = List<Int>()
@@ -149,20 +147,31 @@ fn Males.obstacle_for(self, her: Animal) -> Obstacle {
       id => ids.has(id) and @full.has(id) and is_fit_pair(@pedigree, @policy, her.id, id)
     )
 
-    if @full.has(male) and @is_cleared(her.id, male) { cleared.push(male) }
+    if @full.has(male) and @is_cleared(her.id, male, @policy.limit) { cleared.push(male) }
   }
 
   cleared.sort()
   if cleared.is_empty() { :all_refused } else { :males_full(cleared) }
 }
 
-// A pair that the plan has already refused isn't screened again.
-fn Males.is_cleared(self, female: Int, male: Int) -> Bool {
-  claim result or may_be_refused(female, male, @pedigree, @policy)
+// Returns any one of the males whom the limit clears. A plainly safe male takes one trial, where a
+// hard one may take them all, so the likeliest are tried first.
+fn Males.find_cleared(self, female: Int, males: [Int]) -> Int? {
+  // In most herds nearly any male will do, and one trial costs less than ranking them.
+  first = try males.first()
+  if @is_cleared(female, first, Limit { ..@policy.limit, max_trials: 1 }) { return first }
 
+  positions = males.map(male => @pedigree.known_position(male))
+  highest = ceilings.between(@pedigree.tree, @pedigree.known_position(female), positions)
+  order = List.filled_by(males.size, at => at).sorted_by(at => highest[at])
+  order.map(at => males[at]).first_where(male => @is_cleared(female, male, @policy.limit))
+}
+
+// A pair that the plan has already refused isn't screened again.
+fn Males.is_cleared(self, female: Int, male: Int, limit: Limit) -> Bool {
   if @refused.has(Couple { female, male }) { return false }
   (her, him) = (@pedigree.known_position(female), @pedigree.known_position(male))
-  screening.refusal(@pedigree, her, him, @policy.limit) is none
+  screening.refusal(@pedigree, her, him, limit) is none
 }
 
 pub spec fn LeftOut.has_true_reason(
