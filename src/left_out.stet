@@ -28,7 +28,13 @@ pub type Obstacle =
   | males_full(List<Int>)
   | season_full
 
-pub data LeftOut { female: Int, reason: Obstacle }
+pub data LeftOut {
+  female: Int,
+  reason: Obstacle,
+  // With `all_refused` or `males_full`, her males who were only refused as undecided, by number and
+  // full or not. More trials may clear them. It's empty with any other reason.
+  undecided: List<Int> = [],
+}
 
 // Returns them by number.
 pub fn females(

@@ -20,6 +20,9 @@ pub data PlannedPair {
   // She with her next best male who's within the limit and has room in the finished plan, scored
   // at this pair's turn. He isn't booked, so he may stand by for others too.
   standby: Recommendation?,
+  // Each male who was only refused as undecided, and would be the standby if he alone were cleared
+  // as well, by number. More trials may clear them.
+  undecided: List<Int> = [],
 }
 
 pub data Plan {
