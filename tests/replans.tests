@@ -14,7 +14,7 @@ import /src/planner { Outcome, RefusedPair }
 import /src/policy { Ages, Policy, Route }
 import /src/requests { DeclinedRequest, Objection }
 import /src/screening { Refusal }
-import ./herds { couple, female, mating, random_herd }
+import ./herds { couple, female, male, mating, random_herd }
 import ./model
 
 data Spring { herd: List<Animal>, policy: Policy, decisions: Decisions }
@@ -116,6 +116,19 @@ fn PlainSeason.obstacle(self, her: Int) -> Obstacle {
   if males.all(him => @is_full(him)) { :males_full(males) } else { :season_full }
 }
 
+fn PlainSeason.left_out(self, her: Int) -> LeftOut {
+  reason = @obstacle(her)
+  undecided = ids_of(@spring.herd, :male).filter(him => {
+    reason is :all_refused | :males_full(_)
+      and @can_breed(him)
+      and @can_meet(her, him)
+      and not @is_barred(her, him)
+      and @refusal(her, him) == :undecided
+  })
+
+  LeftOut { female: her, reason, undecided }
+}
+
 // Returns every female and male with their score, and the best first.
 fn PlainSeason.ranking(self) -> List<(Couple, Fraction)> {
   herd = @herd()
@@ -141,7 +154,12 @@ fn PlainSeason.ranking(self) -> List<(Couple, Fraction)> {
 }
 
 // Returns the best of her other males in the ranking of the pair's turn, once the season is over.
-fn PlainSeason.standby(self, pair: Couple, ranking: [(Couple, Fraction)]) -> (Couple, Fraction)? {
+fn PlainSeason.standby(
+  self,
+  pair: Couple,
+  ranking: [(Couple, Fraction)],
+  also_cleared: Int? = none,
+) -> (Couple, Fraction)? {
   ranking.first_where(((other, _)) => {
     (her, him) = (other.female, other.male)
     her == pair.female
@@ -150,13 +168,53 @@ fn PlainSeason.standby(self, pair: Couple, ranking: [(Couple, Fraction)]) -> (Co
       and @can_meet(her, him)
       and not @is_barred(her, him)
       and not @is_full(him)
-      and @refusal(her, him) is none
+      and (@refusal(her, him) is none or also_cleared == him)
   })
+}
+
+fn PlainSeason.undecided(self, pair: Couple, ranking: [(Couple, Fraction)]) -> List<Int> {
+  ids_of(@spring.herd, :male).filter(him => {
+    @standby(pair, ranking, also_cleared: him).map(best => best.0.male) == him
+      and @refusal(pair.female, him) == :undecided
+  })
+}
+
+// Returns a season where a female has undecided males, cleared ones and some who are over the
+// limit, and many of them have the same score.
+fn Spring.with_close_calls(seed: u64) -> Spring {
+  var rng = random.new(seed), ids = List.filled_by(8, at => 10 + at)
+  rng.shuffle(edit ids)
+  ancestors = [
+    male(1),
+    male(2),
+    male(3),
+    female(4, none, [1]),
+    male(5, none, [2]),
+    male(6, none, [3]),
+    female(7, none, [3]),
+  ]
+  var herd = ancestors.map(animal => Animal { ..animal, status: :gone })
+  herd.extend([female(8, none, [1, 2]), female(9, none, [1, 2, 3][rng.below(3)..])])
+  for id in ids[rng.below(7)..] {
+    herd.push(
+      male(
+        id,
+        [some(4), some(4), some(7), none][rng.below(4)],
+        [5, 5, 6][rng.below(3)..].first_items(1),
+      )
+    )
+  }
+
+  Spring { policy, .. } = Spring(seed)
+  limit = Limit { numerator: 1, denominator: 16, max_trials: 1 + rng.below(2) }
+  couples = List.filled_by(3, _ => couple(8 + rng.below(2), herd[9 + rng.below(herd.size - 9)].id))
+  decisions = Decisions { bars: couples[..rng.below(2)], requests: couples[1..1 + rng.below(3)] }
+  Spring { herd, policy: Policy { ..policy, limit, max_pairs: rng.below(3) }, decisions }
 }
 
 test "a plan is what the rules give, one step at a time" (seed: u64) {
   set_time_limit(120s)
-  spring = Spring(seed)
+  spring = if each(false, true) { Spring.with_close_calls(seed) } else { Spring(seed) }
   var season = PlainSeason { studbook: Studbook(spring.herd), spring }
   plan = season.studbook.plan(spring.policy, spring.decisions)
 
@@ -207,13 +265,14 @@ test "a plan is what the rules give, one step at a time" (seed: u64) {
   })
 
   expect plan.refused == refused
-  expect plan.left_out == unpaired.map(her => LeftOut { female: her, reason: season.obstacle(her) })
+  expect plan.left_out == unpaired.map(her => season.left_out(her))
   expect plan.founders_after == Studbook(season.herd()).population_founders()
   for at, planned in plan.pairs {
     parts = planned.pair.ancestors.map(ancestor => ancestor.part_of_score)
     expect fraction.sum(parts) == planned.pair.score
     expect planned.standby.map(other => (couple(other.female, other.male), other.score))
       == season.standby(pairs[at].0, rankings[at])
+    expect planned.undecided == season.undecided(pairs[at].0, rankings[at])
   }
 }
 
