@@ -1,7 +1,7 @@
 # Notes
 
 ## Open questions for the owner
-None.
+1. **Should a pair name an undecided male who was also refused as her pair?** Had he been cleared from the start, he might have been booked with her, and not been the standby. We take the pairs as they're booked, and ask only who'd stand by. So he's named with the pair if he has room and comes before its standby, as well as being listed as refused.
 
 ## What must always hold
 1. We're never advised to pair two pandas who'd be over our relatedness limit, whichever of the listed fathers are the real ones. That goes for a female and her standby too.
@@ -18,6 +18,7 @@ None.
 12. Standbys change nothing else in a plan.
 13. Records are never accepted with a living parent who's known to be no older than its living cub, and a loop is still rejected as a loop.
 14. Listed fathers count equally in each ancestor's part, and their order never changes the advice.
+15. A plan names every undecided male who'd have been a pair's standby, had he alone been cleared as well. For a female who's left out because the limit refuses all her males, or because those whom it clears are full, it names every undecided male who's available, is of breeding age, can meet her and isn't barred with her, full or not. It names nobody else, and each who's named really is undecided with her.
 
 ## Other rules
 - The limit is in kinship, and not the coefficient of relationship, which is about twice that. A pair that's exactly at the limit isn't over it.

@@ -58,10 +58,10 @@ Beside `refused` and `founders_after`, the plan has these:
 
 | Field | What it has |
 |-|-|
-| `pairs` | The granted requests, which are marked `is_requested`, and then the library's choices. Each has its `standby`, if there is one |
+| `pairs` | The granted requests, which are marked `is_requested`, and then the library's choices. Each has its `standby`, if there is one, and its `undecided` males |
 | `warnings` | Each female and male in a mating whom the limit would refuse, with the refusal |
 | `declined` | Each other request, with the first reason that applies: barred, unavailable or outside the ages, can't meet, she has a mating or a pair, he's full, the season is full, or the limit refuses them |
-| `left_out` | Each available female of breeding age who has no mating or pair, with the first reason that applies: no male can meet her, all are barred, the limit refuses the rest, those whom it clears are full (and they're listed), or the season is full |
+| `left_out` | Each available female of breeding age who has no mating or pair, with the first reason that applies: no male can meet her, all are barred, the limit refuses the rest, those whom it clears are full (and they're listed), or the season is full. Each has her `undecided` males |
 
 The demo ends with such a plan:
 
@@ -85,6 +85,14 @@ He comes as a `panda_Recommendation`, with a score, its ancestors and how the tw
       ...
 
 A standby is only a name. He takes no room and has no cub, so he may stand by for several females. If you bring him in, add the mating and ask again, since he may now be full. A male whom the limit rules out as a standby isn't added to `refused`.
+
+## Undecided males
+An undecided pair is refused, but may be safe. So a plan names the males whom more trials might clear, in order of number, in a list called `undecided`:
+
+- **With a female who's left out** because the limit refuses all her males, or because those whom it clears are full: each undecided male who meets step 1 and isn't barred with her, full or not. The other reasons list nobody.
+- **With a pair:** each undecided male who'd have been its standby, had he alone been cleared as well.
+
+Ask `refusal` about them with more trials, or raise the policy's `max_trials` and plan again.
 
 ## What's proved
 These hold for studbooks of any size, in every call that returns, with the two gaps that end this section. The claims are in panda.stet, and src/worlds.stet says what they mean by kinship.
@@ -118,7 +126,7 @@ These hold for studbooks of any size, in every call that returns, with the two g
 
 **Two gaps in these proofs**
 - **Scores are only tested.** It's proved that each turn's scoring is given the living population and a cub for each mating and earlier pair, and that a standby's is given the same. That it counts them correctly, so that a low score really means rare lines, is only tested.
-- **A hard pair may be refused as undecided, though it's safe.** That can decline a request, rule out a standby or leave a female out. In the last two cases the plan may not show that the pair was only undecided, so ask `refusal` about her males. A pair is hard in either of these cases:
+- **A hard pair may be refused as undecided, though it's safe.** That can decline a request, rule out a standby or leave a female out. The plan then [says that he's undecided](#undecided-males). A pair is hard in either of these cases:
   - There are too many ways to choose the fathers of the two and their ancestors: c ways need a `max_trials` of 2c − 1. With the usual 2,000 trials, ten uncertain fathers are too many. So in a deep studbook nearly every pair can be hard, and it isn't proved that any of those is cleared. [How long it takes](#how-long-it-takes) shows how many were left undecided in practice.
   - Some choice of fathers puts the two exactly at the limit, or within n/2^60 of it for n records. That includes an unrelated pair at a limit of 0.
 

@@ -4,7 +4,6 @@ part proofs/left_out
 
 import ./ceilings
 import ./decisions { Couple, Decisions }
-import ./limit { Limit }
 import ./pedigree { Animal, Pedigree }
 import ./planner { Advice, Recommendation }
 import ./policy { Policy }
@@ -14,7 +13,7 @@ import ./promises {
 }
 import ./room
 import ./scores { Pair }
-import ./screening
+import ./verdicts { Verdicts }
 
 // It's the first of these that applies to the finished plan.
 pub type Obstacle =
@@ -68,7 +67,7 @@ pub fn females(
 
     if her.sex is not :female or not policy.can_breed(her) { continue }
     if room.is_female_taken(her.id, decisions.matings, advice.pairs) { continue }
-    found.push(LeftOut { female: her.id, reason: males.obstacle_for(her) })
+    found.push(males.explain(her))
   }
 
   found.sort_by(her => her.female)
@@ -84,7 +83,7 @@ type Males {
   all: List<Animal>,
   full: Set<Int>,
   bars: Set<Couple>,
-  refused: Set<Couple>,
+  verdicts: Verdicts,
 }
   claim is_finished(@advice, @pedigree, @policy, @decisions)
   claim every him in @all {
@@ -100,7 +99,7 @@ type Males {
     @bars.has(pair) == is_barred(@decisions, pair.female, pair.male)
   }
   claim every pair: Couple {
-    @refused.has(pair)
+    @verdicts.has_refused(pair)
       == @advice.refused.any(other => other.female == pair.female and other.male == pair.male)
   }
 
@@ -117,67 +116,74 @@ fn Males.new(pedigree: Pedigree, policy: Policy, decisions: Decisions, advice: A
     all,
     full: Set.of(ids.filter(id => room.is_male_full(id, policy, decisions.matings, advice.pairs))),
     bars: Set.of(decisions.bars),
-    refused: Set.of(advice.refused.map(pair => Couple { female: pair.female, male: pair.male })),
+    verdicts: Verdicts(pedigree, policy.limit, advice.refused),
   }
 }
 
-fn Males.obstacle_for(self, her: Animal) -> Obstacle {
+fn Males.explain(self, her: Animal) -> LeftOut {
   proved require is_recorded(her, @pedigree) and is_breeding_female(@policy, her)
   proved require uses_of_female(her.id, @decisions.matings, @advice.pairs) == 0
 
-  claim result.is_true_of(her, @pedigree, @policy, @decisions, @advice.pairs)
+  claim result.female == her.id
+  claim result.reason.is_true_of(her, @pedigree, @policy, @decisions, @advice.pairs)
 
   var ids = @all.filter(him => @policy.connects(her.location, him.location)).map(him => him.id)
   prove every id: Int { ids.has(id) == is_near(id, her, @pedigree, @policy) }
-  if ids.is_empty() { return :no_male }
+  if ids.is_empty() { return LeftOut { female: her.id, reason: :no_male } }
   prove is_near(ids[0], her, @pedigree, @policy)
   ids.retain(male => not @bars.has(Couple { female: her.id, male }))
   prove every id: Int {
     ids.has(id) == is_option(id, her, @pedigree, @policy, @decisions)
   }
 
-  if ids.is_empty() { return :all_barred }
+  if ids.is_empty() { return LeftOut { female: her.id, reason: :all_barred } }
   prove is_option(ids[0], her, @pedigree, @policy, @decisions)
 
   // Screening is slow, so the full males are only tried if no other is cleared. One who is would
   // have been booked, if the season had room.
-  if @find_cleared(her.id, ids.filter(id => not @full.has(id))) is some(male) {
+  spare = ids.filter(id => not @full.has(id))
+
+  // In most herds nearly any male will do, and one trial costs less than ranking them.
+  if spare.first() is some(male) and @verdicts.is_plainly_safe(her.id, male) {
     proof @season_is_full(her, male)
-    return :season_full
+    return LeftOut { female: her.id, reason: :season_full }
   }
 
-  var cleared = List<Int>()
-  for at, male in ids {
-    invariant ids[..at].all(id => cleared.has(id) or may_be_refused(her.id, id, @pedigree, @policy))
+  order = @likeliest_first(her.id, spare) + ids.filter(id => @full.has(id))
+  var cleared = List<Int>(), undecided = List<Int>()
+  for at, male in order {
+    invariant order[..at].all(
+      id => cleared.has(id) or may_be_refused(her.id, id, @pedigree, @policy)
+    )
     invariant cleared.all(
       id => ids.has(id) and @full.has(id) and is_fit_pair(@pedigree, @policy, her.id, id)
     )
 
-    if @full.has(male) and @is_cleared(her.id, male, @policy.limit) { cleared.push(male) }
+    match @verdicts.refusal(her.id, male) {
+      none if @full.has(male) => cleared.push(male)
+      none => {
+        proof @season_is_full(her, male)
+        return LeftOut { female: her.id, reason: :season_full }
+      }
+      some(:undecided) => undecided.push(male)
+      some(:over_limit(_)) => {}
+    }
   }
 
   cleared.sort()
-  if cleared.is_empty() { :all_refused } else { :males_full(cleared) }
+  undecided.sort()
+  reason: Obstacle = if cleared.is_empty() { :all_refused } else { :males_full(cleared) }
+  LeftOut { female: her.id, reason, undecided }
 }
 
-// Returns any one of the males whom the limit clears. A plainly safe male takes one trial, where a
-// hard one may take them all, so the likeliest are tried first.
-fn Males.find_cleared(self, female: Int, males: [Int]) -> Int? {
-  // In most herds nearly any male will do, and one trial costs less than ranking them.
-  first = try males.first()
-  if @is_cleared(female, first, Limit { ..@policy.limit, max_trials: 1 }) { return first }
+// Puts those who are likeliest to be cleared first. A plainly safe male takes one trial, where a
+// hard one may take them all.
+fn Males.likeliest_first(self, female: Int, males: [Int]) -> List<Int> {
+  if males.size <= 1 { return males }
 
   positions = males.map(male => @pedigree.known_position(male))
   highest = ceilings.between(@pedigree.tree, @pedigree.known_position(female), positions)
-  order = List.filled_by(males.size, at => at).sorted_by(at => highest[at])
-  order.map(at => males[at]).first_where(male => @is_cleared(female, male, @policy.limit))
-}
-
-// A pair that the plan has already refused isn't screened again.
-fn Males.is_cleared(self, female: Int, male: Int, limit: Limit) -> Bool {
-  if @refused.has(Couple { female, male }) { return false }
-  (her, him) = (@pedigree.known_position(female), @pedigree.known_position(male))
-  screening.refusal(@pedigree, her, him, limit) is none
+  List.filled_by(males.size, at => at).sorted_by(at => highest[at]).map(at => males[at])
 }
 
 pub spec fn LeftOut.has_true_reason(

@@ -12,6 +12,7 @@ import ./promises { is_fair_refusal }
 import ./requests { DeclinedRequest }
 import ./screening
 import ./standby
+import ./verdicts { Verdicts }
 import ./worlds { is_always_within }
 
 pub data PlannedPair {
@@ -22,7 +23,7 @@ pub data PlannedPair {
   standby: Recommendation?,
   // Each male who was only refused as undecided, and would be the standby if he alone were cleared
   // as well, by number. More trials may clear them.
-  undecided: List<Int> = [],
+  undecided: List<Int>,
 }
 
 pub data Plan {
@@ -50,17 +51,26 @@ pub fn Plan.new(ancestry: Ancestry, policy: Policy, decisions: Decisions) -> Pla
 
   Outcome { advice, granted, declined, alternatives } =
     planner.recommend(ancestry, policy, decisions, keeps_alternatives: true)
-  var standbys = standby.for_pairs(ancestry, policy, decisions, advice.pairs, alternatives)
-  spec named = standbys
+  verdicts = Verdicts(ancestry.pedigree, policy.limit, advice.refused)
+  var choices = standby.for_pairs(ancestry, policy, decisions, advice.pairs, alternatives, verdicts)
+  spec named = choices
   var pairs = List<PlannedPair>()
   for at, pair in advice.pairs {
     invariant pairs.map(planned => planned.pair) == advice.pairs[..at]
     invariant pairs.count(planned => planned.is_requested) == min(at, granted)
     invariant every index, planned in pairs { planned.is_requested == (index < granted) }
-    invariant every index, planned in pairs { planned.standby == named[index] }
-    invariant standbys.size == named.size and standbys[at..] == named[at..]
+    invariant every index, planned in pairs {
+      planned.standby == named[index].standby and planned.undecided == named[index].undecided
+    }
 
-    pairs.push(PlannedPair { pair, is_requested: at < granted, standby: standbys[at].take() })
+    invariant choices.size == named.size and choices[at..] == named[at..]
+
+    pairs.push(PlannedPair {
+      pair,
+      is_requested: at < granted,
+      standby: choices[at].standby.take(),
+      undecided: choices[at].undecided,
+    })
   }
 
   Plan {

@@ -144,6 +144,8 @@ type Season {
   open: List<Pair>,
   pairs: List<Recommendation> = [],
   refused: List<RefusedPair> = [],
+  // The refused pairs, by position.
+  closed: List<Pair> = [],
   keeps_alternatives: Bool,
   alternatives: List<List<Alternative>> = [],
 }
@@ -276,6 +278,7 @@ fn Season.choose(edit self, scores: Scores) -> Pair? {
   for pair, reason in reasons {
     (female, male) = (pedigree.animals[pair.female].id, pedigree.animals[pair.male].id)
     @refused.push(RefusedPair { female, male, reason })
+    @closed.push(pair)
   }
 
   chosen
@@ -297,7 +300,7 @@ fn Season.book(edit self, pair: Pair, scores: Scores) {
   @pairs.push(describe(@ancestry, scores, pair))
   @gene_pool.cubs.push(Cub { mother: pair.female, fathers: [pair.male] })
   if @keeps_alternatives {
-    others = alternatives_to(pair, @open, scores)
+    others = alternatives_to(pair, @open, scores) + alternatives_to(pair, @closed, scores)
     prove are_her_others(
       others, pair, scores, @ancestry.pedigree, @policy, @decisions, before.pairs,
     )

@@ -16,25 +16,29 @@ import ./promises {
 }
 import ./room
 import ./scores { Census, Pair, Scores }
-import ./screening
+import ./verdicts { Verdicts }
 import ./worlds { is_always_within }
 
-// Another male who was open to a female when she was booked, by position, and their score then.
+// Another of a female's males when she was booked, by position, and their score then. Those who'd
+// been refused are among them, since they may only be undecided.
 pub data Alternative { male: Size, score: Fraction }
 
-pub fn alternatives_to(pair: Pair, open: [Pair], scores: Scores) -> List<Alternative> {
+// A pair's standby, and the undecided males who'd each come before him, by number.
+pub data Choice { standby: Recommendation?, undecided: List<Int> }
+
+pub fn alternatives_to(pair: Pair, others: [Pair], scores: Scores) -> List<Alternative> {
   claim every found in result {
     other = Pair { female: pair.female, male: found.male }
-    open.has(other) and other != pair and scores.gives(other, found.score)
+    others.has(other) and other != pair and scores.gives(other, found.score)
   }
 
-  claim every other in open {
+  claim every other in others {
     if other.female == pair.female and other != pair {
       result.any(found => found.male == other.male)
     }
   }
 
-  open
+  others
     .filter(other => other.female == pair.female and other.male != pair.male)
     .map(other => Alternative { male: other.male, score: scores.of(other) })
 }
@@ -46,39 +50,40 @@ pub fn for_pairs(
   decisions: Decisions,
   pairs: [Recommendation],
   alternatives: [List<Alternative>],
-) -> List<Recommendation?> {
+  verdicts: Verdicts,
+) -> List<Choice> {
   proved require are_alternatives(alternatives, ancestry, policy, decisions, pairs)
 
   claim result.size == pairs.size
   claim every at, pair in pairs {
-    is_fit_standby(result[at], pair, ancestry.pedigree, policy, decisions, pairs)
+    is_fit_standby(result[at].standby, pair, ancestry.pedigree, policy, decisions, pairs)
   }
 
   claim every at in 0..pairs.size {
-    is_next_best(result[at], at, ancestry, policy, decisions, pairs)
+    is_next_best(result[at].standby, at, ancestry, policy, decisions, pairs)
   }
 
   (pedigree, matings) = (ancestry.pedigree, decisions.matings)
   is_full = pedigree.animals.map(him => room.is_male_full(him.id, policy, matings, pairs))
 
   cubs = matings.map(mating => cub_of(mating, pedigree))
-  var census = Census(ancestry, pedigree.population(), cubs), standbys = List<Recommendation?>()
+  var census = Census(ancestry, pedigree.population(), cubs), choices = List<Choice>()
   for at, pair in pairs {
-    invariant standbys.size == at
+    invariant choices.size == at
     invariant every turn in 0..at {
-      is_fit_standby(standbys[turn], pairs[turn], pedigree, policy, decisions, pairs)
+      is_fit_standby(choices[turn].standby, pairs[turn], pedigree, policy, decisions, pairs)
     }
 
     invariant every turn in 0..at {
-      is_next_best(standbys[turn], turn, ancestry, policy, decisions, pairs)
+      is_next_best(choices[turn].standby, turn, ancestry, policy, decisions, pairs)
     }
 
     spare = alternatives[at].filter(other => not is_full[other.male])
     female = pedigree.known_position(pair.female)
     spec given = spare
-    best = best_of(spare, female, ancestry, census, policy)
+    choice = best_of(spare, female, ancestry, census, verdicts)
     proof is_right_standby(
-      best,
+      choice.standby,
       given,
       alternatives[at],
       female,
@@ -88,11 +93,11 @@ pub fn for_pairs(
       decisions,
       pairs,
     )
-    standbys.push(best)
+    choices.push(choice)
     census.add_cub(ancestry, pair.ancestors)
   }
 
-  standbys
+  choices
 }
 
 // Returns the best male whom the limit clears. Ties go as they do for pairs, by their kinship and
@@ -102,24 +107,14 @@ fn best_of(
   female: Size,
   ancestry: Ancestry,
   census: Census,
-  policy: Policy,
-) -> Recommendation? {
-  claim is_best_of(result, old spare, female, ancestry.pedigree, policy)
-
+  verdicts: Verdicts,
+) -> Choice {
   animals = ancestry.pedigree.animals
   spare.sort_by_int(other => animals[other.male].id)
   spare.sort_with((a, b) => a.score.is_below(b.score))
 
-  var best: Recommendation? = none
-  for at, other in spare {
-    invariant if best is some(found) {
-      spare[..at].any(tried => is_cleared_as(found, tried, female, ancestry.pedigree, policy))
-    }
-
-    invariant spare[..at].all(
-      tried => is_beaten_or_refused(tried, best, female, ancestry.pedigree, policy)
-    )
-
+  var best: Recommendation? = none, undecided = List<Undecided>()
+  for other in spare {
     if best is some(found) {
       if found.score.is_below(other.score) or found.relationship.kinship.is_zero() { break }
     }
@@ -129,21 +124,30 @@ fn best_of(
       continue
     }
 
-    if screening.refusal(ancestry.pedigree, female, other.male, policy.limit) is not none {
+    (male, kinship) = (animals[other.male].id, relationship.kinship)
+    if verdicts.refusal(animals[female].id, male) is some(reason) {
+      if reason is :undecided {
+        undecided.push(Undecided { male, score: other.score, kinship })
+      }
+
       continue
     }
 
+    // One who has the same score has a lower number, so he only loses by a higher kinship.
+    undecided.retain(him => him.score.is_below(other.score) or not kinship.is_below(him.kinship))
     best = Recommendation {
       female: animals[female].id,
-      male: animals[other.male].id,
+      male,
       score: other.score,
       ancestors: census.explain(ancestry, Pair { female, male: other.male }),
       relationship,
     }
   }
 
-  best
+  Choice { standby: best, undecided: undecided.map(him => him.male).sorted() }
 }
+
+data Undecided { male: Int, score: Fraction, kinship: Fraction }
 
 // Whether any standby is another male who may be paired with her, and has room in the finished
 // plan.

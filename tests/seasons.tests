@@ -23,8 +23,8 @@ test "the advice has each best pair, and each better one that was refused" (seed
   }
 
   var herd = large_herd(seed), booked = List<Int>(), refused = List<RefusedPair>()
-  var expected = List<(Int, Int, Fraction)>(), waiting = candidates(herd, policy, booked)
-  var runners_up = List<List<Candidate>>()
+  var expected = List<(Int, Int, Fraction)>(), ranking = candidates(herd, policy, booked)
+  var runners_up = List<List<Candidate>>(), waiting = copy ranking
   studbook = Studbook(herd)
   while waiting.pop() is some(best) {
     if refused.any(pair => (pair.female, pair.male) == (best.female, best.male)) { continue }
@@ -37,7 +37,7 @@ test "the advice has each best pair, and each better one that was refused" (seed
     }
 
     expected.push((best.female, best.male, best.score))
-    runners_up.push(waiting.filter(other => other.female == best.female))
+    runners_up.push(ranking.filter(other => other.female == best.female and other != best))
     booked.extend([best.female, best.male])
     herd.push(Animal {
       ..female(1_000 + herd.size, best.female, [best.male]),
@@ -45,7 +45,8 @@ test "the advice has each best pair, and each better one that was refused" (seed
       age: 0,
     })
 
-    waiting = candidates(herd, policy, booked)
+    ranking = candidates(herd, policy, booked)
+    waiting = copy ranking
   }
 
   advice = studbook.recommend(policy)
@@ -53,19 +54,24 @@ test "the advice has each best pair, and each better one that was refused" (seed
   expect advice.refused == refused
   expect advice == Studbook(large_herd(seed).reversed()).recommend(policy)
 
-  // Her males who ranked above the pair were refused, so a standby is among those below it.
-  standbys = runners_up.map(others => {
-    best = others.last_where(other => {
-      booked.count(id => id == other.male) < policy.max_pairs_per_male
-        and studbook.refusal(other.female, other.male, policy.limit) is none
-    })
+  // The standby is her best cleared male with room, and the undecided ones above him are named.
+  plan = studbook.plan(policy, Decisions {})
+  expect plan.pairs.size == runners_up.size
+  for at, planned in plan.pairs {
+    var standby: (Int, Int, Fraction)? = none, undecided = List<Int>()
+    for _, other in reverse runners_up[at] {
+      if booked.count(id => id == other.male) == policy.max_pairs_per_male { continue }
+      refusal = studbook.refusal(other.female, other.male, policy.limit)
+      if refusal == :undecided { undecided.push(other.male) }
+      if refusal is none {
+        standby = (other.female, other.male, other.score)
+        break
+      }
+    }
 
-    best.map(other => (other.female, other.male, other.score))
-  })
-
-  expect standbys == studbook.plan(policy, Decisions {}).pairs.map(planned => {
-    planned.standby.map(other => (other.female, other.male, other.score))
-  })
+    expect planned.standby.map(other => (other.female, other.male, other.score)) == standby
+    expect planned.undecided == undecided.sorted()
+  }
 }
 
 // The totals are over every choice of fathers.

@@ -56,7 +56,8 @@ test "so is one whose cleared males are full, but not one who only lacks room in
 test "an undecided male is named with her if he's full, but not if he's barred" {
   expect plan_for([female(7)], hasty, Decisions { requests: [couple(7, 6)] }).left_out
     == [LeftOut { female: 3, reason: :all_refused, undecided: [6] }]
-  expect plan_for([male(8, none, [1])], hasty, Decisions { bars: [couple(3, 6)] }).left_out
+  son = Animal { ..male(8, 3), age: 6 }
+  expect plan_for([son], hasty, Decisions { bars: [couple(3, 6)] }).left_out
     == [LeftOut { female: 3, reason: :all_refused, undecided: [] }]
 }
 

@@ -74,6 +74,12 @@ static void print_pair(const char *title, const panda_Recommendation *pair, bool
   }
 }
 
+static void print_undecided(const panda_IntList *males) {
+  for (size_t at = 0; at < males->size; at++) {
+    printf("  %s is only undecided, so more trials may clear him\n", records[males->data[at]].name);
+  }
+}
+
 static void print_planned(const panda_PlannedPair *planned) {
   print_pair("Pair", &planned->pair, planned->is_requested);
   if (planned->standby.is_some) {
@@ -81,6 +87,7 @@ static void print_planned(const panda_PlannedPair *planned) {
   } else {
     printf("No standby for %s\n", records[planned->pair.female].name);
   }
+  print_undecided(&planned->undecided);
 }
 
 static void print_refusal(const panda_Refusal *refusal) {
@@ -135,6 +142,7 @@ static void print_left_out(const panda_LeftOut *her) {
       break;
     case panda_Obstacle_season_full: puts("the season is full"); break;
   }
+  print_undecided(&her->undecided);
 }
 
 static void print_founders(const char *title, const panda_ContributionList *contributions) {

@@ -178,6 +178,28 @@ static void test_standby(const panda_Studbook *studbook) {
   panda_drop_Plan(&plan.ok);
 }
 
+// One trial can't tell whether #5 and #6 are half siblings.
+static void test_undecided(const panda_Studbook *studbook) {
+  panda_Policy hasty = policy;
+  hasty.limit.max_trials = 1;
+  hasty.max_pairs = 1;
+  panda_Couple *couple = &(panda_Couple){.female = 5, .male = 4};
+  panda_Decisions decisions = {.requests = {.data = couple, .size = 1}};
+  panda_PlanOrProblem plan = panda_Studbook_plan(studbook, &hasty, &decisions);
+  assert(plan.kind == panda_PlanOrProblem_ok && !plan.ok.pairs.data[0].standby.is_some);
+  assert(plan.ok.pairs.data[0].undecided.size == 1 && plan.ok.pairs.data[0].undecided.data[0] == 6);
+  panda_drop_Plan(&plan.ok);
+
+  decisions = (panda_Decisions){.bars = {.data = couple, .size = 1}};
+  plan = panda_Studbook_plan(studbook, &hasty, &decisions);
+  assert(plan.kind == panda_PlanOrProblem_ok && plan.ok.left_out.size == 2);
+
+  const panda_LeftOut *her = &plan.ok.left_out.data[1];
+  assert(her->female == 5 && her->reason.kind == panda_Obstacle_all_refused);
+  assert(her->undecided.size == 1 && her->undecided.data[0] == 6);
+  panda_drop_Plan(&plan.ok);
+}
+
 int main(void) {
   test_loop_is_shown();
   test_young_parent_is_shown();
@@ -189,5 +211,6 @@ int main(void) {
   test_recommend(&studbook);
   test_plan(&studbook);
   test_standby(&studbook);
+  test_undecided(&studbook);
   panda_drop_Studbook(&studbook);
 }

@@ -27,7 +27,7 @@ proof fn Males.season_is_full(self, her: Animal, id: Int) {
   require is_recorded(her, @pedigree), is_safe_option(id, her, @pedigree, @policy, @decisions)
   require uses_of_female(her.id, @decisions.matings, @advice.pairs) == 0
   require not is_full(id, @policy, @decisions, @advice.pairs)
-  require not @refused.has(Couple { female: her.id, male: id })
+  require not @verdicts.has_refused(Couple { female: her.id, male: id })
 
   claim @decisions.matings.size + @advice.pairs.size >= @policy.max_pairs
 
