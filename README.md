@@ -98,7 +98,7 @@ Ask `refusal` about them with more trials, or raise the policy's `max_trials` an
 These hold for studbooks of any size, in every call that returns, with the two gaps that end this section. The claims are in panda.stet, and src/worlds.stet says what they mean by kinship.
 
 **Records**
-- An accepted studbook has every record, with exactly the parents that it lists. No number is repeated, each mother is a recorded female, each father is a recorded male who's listed once, and no available animal has a negative age. No living parent is known to be no older than its living cub.
+- An accepted studbook has every record, with exactly the parents that it lists, though it keeps the fathers in its own order. No number is repeated, each mother is a recorded female, each father is a recorded male who's listed once, and no available animal has a negative age. No living parent is known to be no older than its living cub.
 - Records are only rejected for a problem that they really have, in the animals that it names. For a loop, that rests on a check at run time. A parent's age is only the problem if they have no other.
 - A question is rejected if it names an animal with no record, or its limit or policy makes no sense. `plan` also rejects a wrong or unknown sex, a mating with no male or the same male twice, and a mated female who's gone or has two matings. No other question is rejected. If the policy is good, the problem that `plan` shows is really in the decisions.
 - Founder contributions add up to exactly one, for each animal and for a population that isn't empty. Who has which share is only tested.
@@ -124,6 +124,11 @@ These hold for studbooks of any size, in every call that returns, with the two g
 - A standby is for the pair's female, and isn't the pair's own male. He's available, is of breeding age, can meet her, is within the limit and isn't barred with her. He has room for one more pair in the finished plan.
 - No other such male has a lower score at the pair's turn, and a pair only has no standby if there's no such male. Both leave aside males who make a hard pair with her.
 
+**Undecided males**
+- Each male who's named is one whom `refusal` leaves undecided with her.
+- A female who's left out for either of the two reasons is told of every such male who meets step 1 and isn't barred with her, and of no other. With any other reason, nobody is named.
+- Each male who's named with a pair could otherwise stand by, and scores no worse than its standby. Every such male is named if he scores better, or if there's no standby. Who's named when he ties with the standby is only tested.
+
 **Two gaps in these proofs**
 - **Scores are only tested.** It's proved that each turn's scoring is given the living population and a cub for each mating and earlier pair, and that a standby's is given the same. That it counts them correctly, so that a low score really means rare lines, is only tested.
 - **A hard pair may be refused as undecided, though it's safe.** That can decline a request, rule out a standby or leave a female out. The plan then [says that he's undecided](#undecided-males). A pair is hard in either of these cases:
@@ -142,8 +147,9 @@ Most of these are compared with a plain model that lists every choice of fathers
 - On generated herds of 9 or 10: the values of contributions and kinships, that each ancestor behind a kinship or a score is named once with its own shares and part, that each part is the mean over every choice of fathers, and that the parts add up, with the largest first.
 - On generated herds of 60: the values of scores, how ties are broken, that `refused` has just the pairs that came up as the best choice, once each and in order, and that the order of the records doesn't change the advice.
 - On generated herds of 20: that the order of the records and of each one's fathers changes neither the studbook nor any answer.
-- On generated herds of 14 with decisions: the values of scores and contributions once matings are counted, that warnings, females and full males are in order of number, and that every refusal is the one that `refusal` gives. Also that no decisions give `recommend`'s advice, that a declined request changes nothing else, and that the order of matings, their males and bars changes nothing.
-- Who stands by, with his score and how ties are broken, on both the herds of 14 and those of 60. On those of 14, also that he has the ancestors and the relationship that he'd have if he were requested, and that standbys change nothing else in a plan.
+- On generated herds of 14 with decisions: the values of scores and contributions once matings are counted, that warnings, females, full males and undecided males are in order of number and listed once, and that every refusal is the one that `refusal` gives. Also that no decisions give `recommend`'s advice, that a declined request changes nothing else, and that the order of matings, their males and bars changes nothing.
+- Who stands by, with his score, the undecided males and how ties are broken, on both the herds of 14 and those of 60. On those of 14, also that he has the ancestors and the relationship that he'd have if he were requested, and that standbys change nothing else in a plan.
+- That a female who's left out and has a plainly safe male with room isn't held up by her hard ones.
 - That with enough trials, a pair that's exactly at the limit is cleared, and one that's over it is said to be and isn't left undecided.
 - On generated herds of 14: that a refusal names no father that it could do without. It may name some if the pair and their ancestors have more than 2,000 combinations of fathers.
 - That fractions are in lowest terms, and how fractions and problems are displayed.

@@ -9,7 +9,7 @@ import ./planner { Advice, Recommendation }
 import ./policy { Policy }
 import ./promises {
   are_eligible, is_barred, is_breeding_female, is_breeding_male, is_fair_refusal, is_fit_pair,
-  is_left, may_be_refused, uses_of_female, uses_of_male,
+  is_left, is_undecided, may_be_refused, uses_of_female, uses_of_male,
 }
 import ./room
 import ./scores { Pair }
@@ -98,9 +98,9 @@ type Males {
   claim every pair: Couple {
     @bars.has(pair) == is_barred(@decisions, pair.female, pair.male)
   }
-  claim every pair: Couple {
-    @verdicts.has_refused(pair)
-      == @advice.refused.any(other => other.female == pair.female and other.male == pair.male)
+  claim @verdicts.are_for(@pedigree, @policy.limit)
+  claim every pair in @advice.refused {
+    @verdicts.has_refused(Couple { female: pair.female, male: pair.male })
   }
 
 fn Males.new(pedigree: Pedigree, policy: Policy, decisions: Decisions, advice: Advice) -> Males {
@@ -126,6 +126,7 @@ fn Males.explain(self, her: Animal) -> LeftOut {
 
   claim result.female == her.id
   claim result.reason.is_true_of(her, @pedigree, @policy, @decisions, @advice.pairs)
+  claim result.names_undecided(her, @pedigree, @policy, @decisions)
 
   var ids = @all.filter(him => @policy.connects(her.location, him.location)).map(him => him.id)
   prove every id: Int { ids.has(id) == is_near(id, her, @pedigree, @policy) }
@@ -141,6 +142,10 @@ fn Males.explain(self, her: Animal) -> LeftOut {
 
   // Screening is slow, so the full males are only tried if no other is cleared. One who is would
   // have been booked, if the season had room.
+  prove every id in ids {
+    @full.has(id) == is_full(id, @policy, @decisions, @advice.pairs)
+  }
+
   spare = ids.filter(id => not @full.has(id))
 
   // In most herds nearly any male will do, and one trial costs less than ranking them.
@@ -150,8 +155,14 @@ fn Males.explain(self, her: Animal) -> LeftOut {
   }
 
   order = @likeliest_first(her.id, spare) + ids.filter(id => @full.has(id))
+  prove every id: Int { order.has(id) == ids.has(id) }
   var cleared = List<Int>(), undecided = List<Int>()
   for at, male in order {
+    invariant every id: Int {
+      undecided.has(id)
+        == (order[..at].has(id) and is_undecided(@pedigree, @policy.limit, her.id, id))
+    }
+
     invariant order[..at].all(
       id => cleared.has(id) or may_be_refused(her.id, id, @pedigree, @policy)
     )
@@ -159,6 +170,7 @@ fn Males.explain(self, her: Animal) -> LeftOut {
       id => ids.has(id) and @full.has(id) and is_fit_pair(@pedigree, @policy, her.id, id)
     )
 
+    prove ids.has(male)
     match @verdicts.refusal(her.id, male) {
       none if @full.has(male) => cleared.push(male)
       none => {
@@ -170,6 +182,7 @@ fn Males.explain(self, her: Animal) -> LeftOut {
     }
   }
 
+  prove refuses_all_but(cleared, her, @pedigree, @policy, @decisions)
   cleared.sort()
   undecided.sort()
   reason: Obstacle = if cleared.is_empty() { :all_refused } else { :males_full(cleared) }
@@ -179,6 +192,8 @@ fn Males.explain(self, her: Animal) -> LeftOut {
 // Puts those who are likeliest to be cleared first. A plainly safe male takes one trial, where a
 // hard one may take them all.
 fn Males.likeliest_first(self, female: Int, males: [Int]) -> List<Int> {
+  claim every id: Int { result.has(id) == males.has(id) }
+
   if males.size <= 1 { return males }
 
   positions = males.map(male => @pedigree.known_position(male))
@@ -195,6 +210,25 @@ pub spec fn LeftOut.has_true_reason(
 ) -> Bool {
   pedigree.find(@female) is some(at)
     and @reason.is_true_of(pedigree.animals[at], pedigree, policy, decisions, booked)
+    and @names_undecided(pedigree.animals[at], pedigree, policy, decisions)
+}
+
+// Whether just her undecided males are named, or nobody if her reason doesn't rest on the limit.
+spec fn LeftOut.names_undecided(
+  self,
+  her: Animal,
+  pedigree: Pedigree,
+  policy: Policy,
+  decisions: Decisions,
+) -> Bool {
+  opaque
+
+  every id: Int {
+    @undecided.has(id)
+      == (@reason is :all_refused | :males_full(_)
+        and is_option(id, her, pedigree, policy, decisions)
+        and is_undecided(pedigree, policy.limit, her.id, id))
+  }
 }
 
 spec fn Obstacle.is_true_of(

@@ -170,6 +170,12 @@ type Season {
     is_fair_refusal(@ancestry.pedigree, @policy.limit, pair.female, pair.male, pair.reason)
       and not is_barred(@decisions, pair.female, pair.male)
   }
+  claim every pair in @closed {
+    is_allowed(pair, @ancestry.pedigree.animals, @policy, @decisions)
+  }
+  claim every pair: Pair {
+    if is_refused(pair, @ancestry.pedigree.animals, @refused) { @closed.has(pair) }
+  }
   claim if @keeps_alternatives {
     are_alternatives(@alternatives, @ancestry, @policy, @decisions, @pairs)
   }
@@ -257,8 +263,14 @@ fn Season.choose(edit self, scores: Scores) -> Pair? {
   var chosen: Pair? = none, reasons = Map<Pair, Refusal>()
   while chosen is none and ranking.next() is some(index) {
     invariant every pair, reason in reasons {
-      reason.is_fair(@policy.limit, pedigree, pair.female, pair.male)
-        and is_allowed(pair, pedigree.animals, @policy, @decisions)
+      is_allowed(pair, pedigree.animals, @policy, @decisions)
+        and is_fair_refusal(
+          pedigree,
+          @policy.limit,
+          pedigree.animals[pair.female].id,
+          pedigree.animals[pair.male].id,
+          reason,
+        )
     }
 
     invariant every at: Size {

@@ -30,6 +30,23 @@ pub spec fn is_fair_refusal(
   one = pedigree.find(one_id) else return false
   other = pedigree.find(other_id) else return false
   reason.is_fair(limit, pedigree, one, other)
+    and (reason is :undecided) == is_undecided(pedigree, limit, one_id, other_id)
+}
+
+// Whether this is what a caller who asked about the two would be told.
+pub spec fn is_undecided(pedigree: Pedigree, limit: Limit, one_id: Int, other_id: Int) -> Bool {
+  opaque
+
+  one = pedigree.find(one_id) else return false
+  other = pedigree.find(other_id) else return false
+  screening.refusal(pedigree, one, other, limit) returns _
+    and screening.refusal(pedigree, one, other, limit) is some(:undecided)
+}
+
+pub spec fn is_safe(pedigree: Pedigree, limit: Limit, one_id: Int, other_id: Int) -> Bool {
+  one = pedigree.find(one_id) else return false
+  other = pedigree.find(other_id) else return false
+  is_always_within(limit, pedigree.tree, one, other)
 }
 
 // Whether some choice of fathers puts the two over the limit, or they may be left undecided.

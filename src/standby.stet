@@ -12,7 +12,8 @@ import ./pedigree { Pedigree }
 import ./planner { GenePool, Recommendation, cub_of }
 import ./policy { Policy }
 import ./promises {
-  is_allowed, is_barred, is_fit_pair, is_gene_pool, may_be_refused, positions_of, uses_of_male,
+  is_allowed, is_barred, is_fit_pair, is_gene_pool, is_undecided, may_be_refused, positions_of,
+  uses_of_male,
 }
 import ./room
 import ./scores { Census, Pair, Scores }
@@ -53,6 +54,7 @@ pub fn for_pairs(
   verdicts: Verdicts,
 ) -> List<Choice> {
   proved require are_alternatives(alternatives, ancestry, policy, decisions, pairs)
+  proved require verdicts.are_for(ancestry.pedigree, policy.limit)
 
   claim result.size == pairs.size
   claim every at, pair in pairs {
@@ -60,7 +62,7 @@ pub fn for_pairs(
   }
 
   claim every at in 0..pairs.size {
-    is_next_best(result[at].standby, at, ancestry, policy, decisions, pairs)
+    is_next_best(result[at], at, ancestry, policy, decisions, pairs)
   }
 
   (pedigree, matings) = (ancestry.pedigree, decisions.matings)
@@ -75,15 +77,15 @@ pub fn for_pairs(
     }
 
     invariant every turn in 0..at {
-      is_next_best(choices[turn].standby, turn, ancestry, policy, decisions, pairs)
+      is_next_best(choices[turn], turn, ancestry, policy, decisions, pairs)
     }
 
     spare = alternatives[at].filter(other => not is_full[other.male])
     female = pedigree.known_position(pair.female)
     spec given = spare
-    choice = best_of(spare, female, ancestry, census, verdicts)
+    choice = best_of(spare, female, ancestry, census, policy, verdicts)
     proof is_right_standby(
-      choice.standby,
+      choice,
       given,
       alternatives[at],
       female,
@@ -107,14 +109,44 @@ fn best_of(
   female: Size,
   ancestry: Ancestry,
   census: Census,
+  policy: Policy,
   verdicts: Verdicts,
 ) -> Choice {
+  proved require verdicts.are_for(ancestry.pedigree, policy.limit)
+
+  claim is_best_of(result.standby, old spare, female, ancestry.pedigree, policy)
+  claim are_undecided_among(result, old spare, female, ancestry.pedigree, policy)
+
   animals = ancestry.pedigree.animals
   spare.sort_by_int(other => animals[other.male].id)
   spare.sort_with((a, b) => a.score.is_below(b.score))
 
   var best: Recommendation? = none, undecided = List<Undecided>()
-  for other in spare {
+  for at, other in spare {
+    invariant if best is some(found) {
+      spare[..at].any(tried => is_cleared_as(found, tried, female, ancestry.pedigree, policy))
+    }
+
+    invariant spare[..at].all(
+      tried => is_beaten_or_refused(tried, best, female, ancestry.pedigree, policy)
+    )
+
+    invariant every him in undecided {
+      is_no_worse(him.score, best) and any tried in spare[..at] {
+        tried.score == him.score
+          and is_undecided_as(him.male, tried, female, ancestry.pedigree, policy)
+      }
+    }
+
+    invariant every tried in spare[..at] {
+      every id: Int {
+        if is_undecided_as(id, tried, female, ancestry.pedigree, policy) {
+          is_beaten(tried, best)
+            or undecided.any(him => him.male == id and him.score == tried.score)
+        }
+      }
+    }
+
     if best is some(found) {
       if found.score.is_below(other.score) or found.relationship.kinship.is_zero() { break }
     }
@@ -144,7 +176,24 @@ fn best_of(
     }
   }
 
-  Choice { standby: best, undecided: undecided.map(him => him.male).sorted() }
+  prove every other in spare {
+    every id: Int {
+      if is_undecided_as(id, other, female, ancestry.pedigree, policy) {
+        is_beaten(other, best) or undecided.any(him => him.male == id)
+      }
+    }
+  }
+
+  named = undecided.map(him => him.male).sorted()
+  prove every id: Int { named.has(id) == undecided.any(him => him.male == id) }
+  prove every id in named {
+    any other in spare {
+      is_undecided_as(id, other, female, ancestry.pedigree, policy)
+        and is_no_worse(other.score, best)
+    }
+  }
+
+  Choice { standby: best, undecided: named }
 }
 
 data Undecided { male: Int, score: Fraction, kinship: Fraction }
@@ -179,9 +228,10 @@ spec fn can_stand_by(
 }
 
 // Whether the standby for the pair at this turn is scored with the cubs that came before it, and no
-// male who's sure to be cleared was passed over for a worse one or for nobody.
+// male who's sure to be cleared was passed over for a worse one or for nobody. One who's undecided
+// may be, but then he's named.
 pub spec fn is_next_best(
-  standby: Recommendation?,
+  choice: Choice,
   turn: Int,
   ancestry: Ancestry,
   policy: Policy,
@@ -196,7 +246,7 @@ pub spec fn is_next_best(
     is_gene_pool(pool, pedigree, decisions.matings, booked[..turn])
       and pool.scores(ancestry) returns _
       and has_lowest_score(
-        standby,
+        choice.standby,
         pair,
         pool.scores(ancestry),
         pedigree,
@@ -204,6 +254,7 @@ pub spec fn is_next_best(
         decisions,
         booked,
       )
+      and names_undecided(choice, pair, pool.scores(ancestry), pedigree, policy, decisions, booked)
   }
 }
 
@@ -233,4 +284,35 @@ spec fn has_lowest_score(
         and scores.is_no_worse(best, Pair { female, male })
     }
   }
+}
+
+// Whether each male who's named is undecided, could otherwise stand by and scores no worse than any
+// standby, and every such male who scores better is named. It says nothing more of ties.
+spec fn names_undecided(
+  choice: Choice,
+  pair: Recommendation,
+  scores: Scores,
+  pedigree: Pedigree,
+  policy: Policy,
+  decisions: Decisions,
+  booked: [Recommendation],
+) -> Bool {
+  opaque
+
+  female = pedigree.find(pair.female) else return false
+  best = if choice.standby is some(shown) { positions_of(shown, pedigree) } else { none }
+  choice.undecided.all(id => pedigree.find(id) is not none)
+    and every male, him in pedigree.animals {
+      other = Pair { female, male }
+      is_passed_over = him.id != pair.male
+        and is_allowed(other, pedigree.animals, policy, decisions)
+        and uses_of_male(him.id, decisions.matings, booked) < policy.max_pairs_per_male
+        and is_undecided(pedigree, policy.limit, pair.female, him.id)
+      if choice.undecided.has(him.id) {
+        is_passed_over
+          and (if best is some(chosen) { scores.is_no_worse(other, chosen) } else { true })
+      } else {
+        not is_passed_over or (best is some(chosen) and scores.is_no_worse(chosen, other))
+      }
+    }
 }

@@ -34,7 +34,7 @@ pub spec fn are_of_turn(
   }
 }
 
-// Whether these are her other males with their scores, less any who are full or may be refused.
+// Whether these are her other males with their scores, less any who are full.
 pub spec fn are_her_others(
   listed: [Alternative],
   pair: Pair,
@@ -60,7 +60,6 @@ pub spec fn are_her_others(
         and is_allowed(other, animals, policy, decisions)
         and uses_of_male(him.id, decisions.matings, earlier) < policy.max_pairs_per_male {
       listed.any(found => found.male == male)
-        or may_be_refused(animals[pair.female].id, him.id, pedigree, policy)
     }
   }
 }
@@ -77,6 +76,50 @@ spec fn is_best_of(
   } else {
     true
   }) and spare.all(other => is_beaten_or_refused(other, best, female, pedigree, policy))
+}
+
+// Whether these are undecided males who score no worse than the best, with all who score better.
+spec fn are_undecided_among(
+  choice: Choice,
+  spare: [Alternative],
+  female: Size,
+  pedigree: Pedigree,
+  policy: Policy,
+) -> Bool {
+  (every id in choice.undecided {
+    any other in spare {
+      is_undecided_as(id, other, female, pedigree, policy)
+        and is_no_worse(other.score, choice.standby)
+    }
+  })
+    and every other in spare {
+      every id: Int {
+        if is_undecided_as(id, other, female, pedigree, policy) {
+          choice.undecided.has(id) or is_beaten(other, choice.standby)
+        }
+      }
+    }
+}
+
+spec fn is_undecided_as(
+  id: Int,
+  other: Alternative,
+  female: Size,
+  pedigree: Pedigree,
+  policy: Policy,
+) -> Bool {
+  her = pedigree.animals.get(female) else return false
+  him = pedigree.animals.get(other.male) else return false
+  him.id == id and is_undecided(pedigree, policy.limit, her.id, id)
+}
+
+spec fn is_no_worse(score: Fraction, best: Recommendation?) -> Bool {
+  shown = best else return true
+  score.is_no_more_than(shown.score)
+}
+
+spec fn is_beaten(other: Alternative, best: Recommendation?) -> Bool {
+  best is some(shown) and shown.score.is_no_more_than(other.score)
 }
 
 spec fn is_cleared_as(
@@ -100,12 +143,11 @@ spec fn is_beaten_or_refused(
 ) -> Bool {
   her = pedigree.animals.get(female) else return true
   him = pedigree.animals.get(other.male) else return true
-  (best is some(shown) and shown.score.is_no_more_than(other.score))
-    or may_be_refused(her.id, him.id, pedigree, policy)
+  is_beaten(other, best) or may_be_refused(her.id, him.id, pedigree, policy)
 }
 
 proof fn is_right_standby(
-  best: Recommendation?,
+  choice: Choice,
   spare: [Alternative],
   listed: [Alternative],
   female: Size,
@@ -120,19 +162,29 @@ proof fn is_right_standby(
   require turn < pairs.size, pedigree.find(pairs[turn].female) == female
   require are_of_turn(listed, pairs[turn], ancestry, policy, decisions, pairs[..turn])
   require are_spare(spare, listed, pedigree, policy, decisions, pairs)
-  require is_best_of(best, spare, female, pedigree, policy)
+  require is_best_of(choice.standby, spare, female, pedigree, policy)
+  require are_undecided_among(choice, spare, female, pedigree, policy)
 
-  claim is_fit_standby(best, pairs[turn], pedigree, policy, decisions, pairs)
-  claim is_next_best(best, turn, ancestry, policy, decisions, pairs)
+  claim is_fit_standby(choice.standby, pairs[turn], pedigree, policy, decisions, pairs)
+  claim is_next_best(choice, turn, ancestry, policy, decisions, pairs)
 
   if positions_of(pairs[turn], pedigree) is some(pair) {
     prove every scores: Scores {
       if are_her_others(listed, pair, scores, pedigree, policy, decisions, pairs[..turn]) {
-        is_fit_standby(best, pairs[turn], pedigree, policy, decisions, pairs)
-          and has_lowest_score(best, pairs[turn], scores, pedigree, policy, decisions, pairs)
+        is_fit_standby(choice.standby, pairs[turn], pedigree, policy, decisions, pairs)
+          and has_lowest_score(
+            choice.standby,
+            pairs[turn],
+            scores,
+            pedigree,
+            policy,
+            decisions,
+            pairs,
+          )
+          and names_undecided(choice, pairs[turn], scores, pedigree, policy, decisions, pairs)
       }
     } by {
-      is_right_by(scores, best, spare, listed, pair, turn, pedigree, policy, decisions, pairs)
+      is_right_by(scores, choice, spare, listed, pair, turn, pedigree, policy, decisions, pairs)
     }
   }
 }
@@ -154,7 +206,7 @@ spec fn are_spare(
 
 proof fn is_right_by(
   scores: Scores,
-  best: Recommendation?,
+  choice: Choice,
   spare: [Alternative],
   listed: [Alternative],
   pair: Pair,
@@ -167,12 +219,14 @@ proof fn is_right_by(
   require turn < pairs.size, positions_of(pairs[turn], pedigree) == pair
   require are_her_others(listed, pair, scores, pedigree, policy, decisions, pairs[..turn])
   require are_spare(spare, listed, pedigree, policy, decisions, pairs)
-  require is_best_of(best, spare, pair.female, pedigree, policy)
+  require is_best_of(choice.standby, spare, pair.female, pedigree, policy)
+  require are_undecided_among(choice, spare, pair.female, pedigree, policy)
 
-  claim is_fit_standby(best, pairs[turn], pedigree, policy, decisions, pairs)
-  claim has_lowest_score(best, pairs[turn], scores, pedigree, policy, decisions, pairs)
+  claim is_fit_standby(choice.standby, pairs[turn], pedigree, policy, decisions, pairs)
+  claim has_lowest_score(choice.standby, pairs[turn], scores, pedigree, policy, decisions, pairs)
+  claim names_undecided(choice, pairs[turn], scores, pedigree, policy, decisions, pairs)
 
-  if best is some(shown) and positions_of(shown, pedigree) is some(chosen) {
+  if choice.standby is some(shown) and positions_of(shown, pedigree) is some(chosen) {
     prove scores.gives(chosen, shown.score)
     prove every other in spare {
       if shown.score.is_no_more_than(other.score) {
@@ -184,6 +238,19 @@ proof fn is_right_by(
         shown.score,
         Pair { female: pair.female, male: other.male },
         other.score,
+      )
+    }
+
+    prove every other in spare {
+      if other.score.is_no_more_than(shown.score) {
+        scores.is_no_worse(Pair { female: pair.female, male: other.male }, chosen)
+      }
+    } by {
+      scores.order_by_score(
+        Pair { female: pair.female, male: other.male },
+        other.score,
+        chosen,
+        shown.score,
       )
     }
   }
