@@ -163,7 +163,7 @@ These are for the made-up studbooks of [hosts/c/large.c](hosts/c/large.c), with 
 |-:|-:|-:|-:|-:|-:|-:|
 | 2,000 | 1/16 | 250 | 6 | 0 | 2 s | 60 MB |
 | 2,000 | 1/64 | 250 | 432 | 12 | 18 s | 60 MB |
-| 8,000 | 1/16 | 1,000 | 12 | 0 | 67 s | 350 MB |
+| 8,000 | 1/16 | 1,000 | 12 | 0 | 67 s | 380 MB |
 
 The slow pairs are those that are near the limit and have many uncertain ancestors. With every father uncertain, the first row takes over six minutes. A lower `max_trials` bounds that work, but leaves more pairs undecided.
 
@@ -171,4 +171,8 @@ A herd with few founders and a few popular fathers is harder than these, since m
 
 `plan` usually takes 10% to 45% longer than `recommend` for as many pairs, since each standby has to be checked against the limit and explained, and up to three times the memory. With a third of the females mated, as many bars and requests, and a fifth of the females left out of a full season, the three rows take 1 s, 9 s and 14 s, on a machine where `recommend` takes 1.5 s for the first.
 
+A short season takes seconds when the females who are left out have plainly safe males with room, meaning males whom the first trial clears. Those are tried before any hard ones. With 2,000 records, half of the fathers uncertain and a limit of 1/32, five pairs and 245 females left out take 3 s. **It may still be slow when many females have no such male,** since each one's males are then searched until one is cleared, and all of them if none is. That can take ten seconds or more for each female.
+
 A pair has no standby only once all her males with room have been checked, which added 8 s for 39 such pairs among 2,000 records. `plan` is also slower when the males run out, since it has to check every male for each female who's left out, to list her safe ones. With 125 such females and 125 full males among 2,000 records, it takes 21 s where `recommend` takes 2 s.
+
+`panda_Studbook_new` takes 0.4 s for the 2,000 records and 3 s for the 8,000. It's slower with more possible fathers: 2 s for 2,000 records if all are uncertain, and 20 s for 1,200 that each list up to 40.

@@ -139,21 +139,19 @@ fn Males.explain(self, her: Animal) -> LeftOut {
 
   if ids.is_empty() { return LeftOut { female: her.id, reason: :all_barred } }
   prove is_option(ids[0], her, @pedigree, @policy, @decisions)
-
-  // Screening is slow, so the full males are only tried if no other is cleared. One who is would
-  // have been booked, if the season had room.
   prove every id in ids {
     @full.has(id) == is_full(id, @policy, @decisions, @advice.pairs)
   }
 
+  // A cleared male with room would have been booked, if the season had room. In most herds nearly
+  // any male is one, and a single trial costs less than ranking them.
   spare = ids.filter(id => not @full.has(id))
-
-  // In most herds nearly any male will do, and one trial costs less than ranking them.
   if spare.first() is some(male) and @verdicts.is_plainly_safe(her.id, male) {
     proof @season_is_full(her, male)
     return LeftOut { female: her.id, reason: :season_full }
   }
 
+  // Screening is slow, so the full males are only tried if no other is cleared.
   order = @likeliest_first(her.id, spare) + ids.filter(id => @full.has(id))
   prove every id: Int { order.has(id) == ids.has(id) }
   var cleared = List<Int>(), undecided = List<Int>()
