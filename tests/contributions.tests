@@ -1,8 +1,8 @@
 import /panda { Studbook }
-import /src/founders { Contribution, Founder }
+import /src/founders { Contribution }
 import /src/fraction { Fraction }
 import /src/pedigree { Animal }
-import ./herds { female, male, random_herd, with_older_parents }
+import ./herds { female, gone, male, random_herd, with_older_parents }
 import ./model
 
 fn shares(contributions: [Contribution]) -> List<Text> {
@@ -26,7 +26,7 @@ test "an unrecorded parent is a founder too" {
 
 test "the population is the animals that aren't gone" {
   herd = [
-    Animal { ..female(1), status: :gone },
+    gone(female(1)),
     Animal { ..male(2), status: :resting },
     Animal { ..male(3, 1, [2]), age: 2 },
   ]

@@ -6,8 +6,9 @@ import /src/decisions { Decisions }
 import /src/left_out { Obstacle }
 import /src/limit { Limit }
 import /src/pedigree { Animal }
-import /src/policy { Ages, Policy }
-import ./herds { at_most, female, male }
+import /src/policy { Policy }
+import ./herds { at_most, female, gone, male }
+import ./policies { usual, with_trials }
 
 // Every female in a line of 40 is a daughter of #1 or #2. A son of #50 and #51 descends equally
 // from both, so he's just within 1/8 of the line's last cubs, but it takes about 2^40 trials to
@@ -15,7 +16,7 @@ import ./herds { at_most, female, male }
 fn ancestors() -> List<Animal> {
   line = List.filled_by(40, at => female(10 + at, if at == 0 { none } else { 9 + at }, [1, 2]))
   others = [male(1), male(2), female(50, none, [1]), male(51, none, [2]), male(52, none, [51])]
-  (line + others).map(animal => Animal { ..animal, status: :gone })
+  (line + others).map(animal => gone(animal))
 }
 
 test "a plainly safe male is found without searching the others, wherever he's listed" (seed: u64) {
@@ -27,15 +28,7 @@ test "a plainly safe male is found without searching the others, wherever he's l
   expect studbook.refusal(60, ids[1], Limit { ..at_most(1, 8), max_trials: 50 }) == :undecided
 
   // With no end to the trials, searching any other male would never finish.
-  policy = Policy {
-    limit: Limit { ..at_most(1, 8), max_trials: Int.max_value() },
-    female_ages: Ages { youngest: 5, oldest: 20 },
-    male_ages: Ages { youngest: 6, oldest: 22 },
-    routes: [],
-    max_pairs: 0,
-    max_pairs_per_male: 1,
-  }
-
+  policy = with_trials(Int.max_value(), Policy { ..usual, limit: at_most(1, 8), max_pairs: 0 })
   expect studbook.plan(policy, Decisions {}).left_out.map(her => (her.female, her.reason))
     == females.map(her => (her.id, Obstacle.season_full))
 }

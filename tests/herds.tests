@@ -17,9 +17,38 @@ pub fn male(id: Int, mother: Int? = none, take fathers: List<Int> = []) -> Anima
   Animal { ..female(id, mother, fathers), sex: :male }
 }
 
+pub fn gone(take animal: Animal) -> Animal { Animal { ..animal, status: :gone } }
+
 pub fn couple(her: Int, him: Int) -> Couple { Couple { female: her, male: him } }
 
 pub fn mating(her: Int, take males: List<Int>) -> Mating { Mating { female: her, males } }
+
+// #3 is a daughter of #1, by #4 or #5. The others are wild.
+pub const reserve: List<Animal> = [
+  female(1),
+  female(2),
+  Animal { ..female(3, 1, [4, 5]), age: 5 },
+  male(4),
+  male(5),
+  male(6),
+  gone(male(7)),
+]
+
+// #6 descends from both #1 and #2, but only one of them can be the father of #3. So the two are at
+// 1/16 either way, which takes three trials to show.
+pub const related_either_way: List<Animal> = [
+  gone(male(1)),
+  gone(male(2)),
+  female(3, none, [1, 2]),
+  gone(female(4, none, [1])),
+  gone(male(5, none, [2])),
+  male(6, 4, [5]),
+]
+
+// Replaces the record that has this one's number.
+pub fn with_record(herd: [Animal], changed: Animal) -> List<Animal> {
+  herd.filter(animal => animal.id != changed.id) + [changed]
+}
 
 // Makes each parent at least a year older than its cubs. The herd can't have a loop.
 pub fn with_older_parents(take herd: List<Animal>) -> List<Animal> {

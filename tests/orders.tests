@@ -6,6 +6,7 @@ import /src/decisions { Decisions }
 import /src/limit { Limit }
 import /src/policy { Ages, Policy }
 import ./herds { random_herd }
+import ./policies { usual }
 
 test "no answer depends on the order of fathers or of records" (seed: u64, dial: u8) {
   herd = random_herd(seed, 20)
@@ -25,10 +26,10 @@ test "no answer depends on the order of fathers or of records" (seed: u64, dial:
 
   ages = Ages { youngest: 0, oldest: 99 }
   policy = Policy {
+    ..usual,
     limit,
     female_ages: ages,
     male_ages: ages,
-    routes: [],
     max_pairs: 4,
     max_pairs_per_male: 2,
   }

@@ -4,23 +4,15 @@ import /panda { Studbook }
 import /src/decisions { Decisions }
 import /src/pedigree { Animal }
 import /src/planner { Recommendation }
-import /src/policy { Ages, Policy }
-import ./herds { at_most, couple, female, male, mating, random_herd }
+import /src/policy { Policy }
+import ./herds { at_most, couple, female, gone, male, mating, random_herd }
 import ./model
-
-const usual = Policy {
-  limit: at_most(1, 16),
-  female_ages: Ages { youngest: 5, oldest: 20 },
-  male_ages: Ages { youngest: 6, oldest: 22 },
-  routes: [],
-  max_pairs: 9,
-  max_pairs_per_male: 1,
-}
+import ./policies { usual }
 
 // #4 is a son of #2 or #3, who have these fathers.
 fn herd_with(grandfathers: [Int]) -> List<Animal> {
   ancestors = grandfathers.map(id => male(id)) + [2, 3].map(id => male(id, none, grandfathers))
-  ancestors.map(animal => Animal { ..animal, status: :gone })
+  ancestors.map(animal => gone(animal))
     + [female(1), male(4, none, [2, 3]), Animal { ..female(5, none, [4]), age: 2 }]
 }
 

@@ -1,34 +1,26 @@
 import /panda { Studbook }
 import /src/fraction { Fraction }
-import /src/limit { Limit }
 import /src/pedigree { Animal }
 import /src/planner { RefusedPair }
-import /src/policy { Ages, Policy, Route }
+import /src/policy { Ages, Policy }
 import /src/screening { Paternity, Possibility }
-import ./herds { at_most, female, male, random_herd }
+import ./herds { at_most, female, male, random_herd, related_either_way }
 import ./model
+import ./policies { three_sites, with_trials }
 
-const usual = Policy {
-  limit: at_most(1, 16),
-  female_ages: Ages { youngest: 5, oldest: 14 },
-  male_ages: Ages { youngest: 6, oldest: 15 },
-  routes: [Route { one: 0, other: 1 }, Route { one: 1, other: 2 }],
-  max_pairs: 10,
-  max_pairs_per_male: 1,
-}
-
-fn pairs(herd: [Animal], policy: Policy = usual) -> List<(Int, Int)> {
+fn pairs(herd: [Animal], policy: Policy = three_sites) -> List<(Int, Int)> {
   advice = Studbook(herd).recommend(policy)
   advice.pairs.map(pair => (pair.female, pair.male))
 }
 
 expect pairs([]).is_empty()
-expect pairs([female(1), male(2)], Policy { ..usual, max_pairs: 0 }).is_empty()
+expect pairs([female(1), male(2)], Policy { ..three_sites, max_pairs: 0 }).is_empty()
 
 test "a rare line comes before a father of many, until its planned cubs catch up" {
   herd = [female(1), female(2), female(3), male(4), male(5)]
   cubs = [6, 7].map(id => Animal { ..male(id, none, [4]), age: 1 })
-  expect pairs(cubs + herd, Policy { ..usual, max_pairs_per_male: 3 }) == [(1, 5), (2, 5), (3, 4)]
+  expect pairs(cubs + herd, Policy { ..three_sites, max_pairs_per_male: 3 })
+    == [(1, 5), (2, 5), (3, 4)]
 }
 
 test "routes work both ways, but don't chain" {
@@ -37,26 +29,17 @@ test "routes work both ways, but don't chain" {
   expect pairs([female(1), Animal { ..male(2), location: 2 }]).is_empty()
 }
 
-// #3 and #6 are at 1/16 whichever of #1 and #2 is her father, but that takes three trials to show.
-fn hard_to_settle() -> List<Animal> {
-  ancestors = [male(1), male(2), female(4, none, [1]), male(5, none, [2])]
-  ancestors.map(animal => Animal { ..animal, status: :gone })
-    + [female(3, none, [1, 2]), male(6, 4, [5])]
-}
-
-const hasty = Policy { ..usual, limit: Limit { ..usual.limit, max_trials: 2 } }
-
 test "an undecided pair is listed as refused, though no other pair is left" {
-  advice = Studbook(hard_to_settle()).recommend(hasty)
+  advice = Studbook(related_either_way).recommend(with_trials(2))
   expect advice.pairs.is_empty()
   expect advice.refused == [RefusedPair { female: 3, male: 6, reason: :undecided }]
-  expect pairs(hard_to_settle()) == [(3, 6)]
+  expect pairs(related_either_way) == [(3, 6)]
 }
 
 test "each better pair that's passed over is listed, in order and with its own reason" {
   half_brother = male(7, none, [1])
   cubs = [9, 10, 11].map(id => Animal { ..male(id, none, [8]), age: 1 })
-  advice = Studbook(hard_to_settle() + [half_brother, male(8)] + cubs).recommend(hasty)
+  advice = Studbook(related_either_way + [half_brother, male(8)] + cubs).recommend(with_trials(2))
 
   shown = Possibility { fathers: [Paternity { cub: 3, father: 1 }], least_kinship: Fraction(1, 8) }
   expect advice.pairs.map(pair => (pair.female, pair.male)) == [(3, 8)]
@@ -68,16 +51,16 @@ test "each better pair that's passed over is listed, in order and with its own r
 
 test "a policy that makes no sense is rejected" {
   ages = each(Ages { youngest: -1, oldest: 9 }, Ages { youngest: 9, oldest: 8 })
-  expect pairs([], Policy { ..usual, female_ages: ages }) fails :bad_ages
-  expect pairs([], Policy { ..usual, male_ages: ages }) fails :bad_ages
-  expect pairs([], Policy { ..usual, max_pairs: -1 }) fails :bad_pair_count
-  expect pairs([], Policy { ..usual, max_pairs_per_male: 0 }) fails :bad_pair_count
-  expect pairs([], Policy { ..usual, limit: at_most(1, 0) }) fails :bad_limit
+  expect pairs([], Policy { ..three_sites, female_ages: ages }) fails :bad_ages
+  expect pairs([], Policy { ..three_sites, male_ages: ages }) fails :bad_ages
+  expect pairs([], Policy { ..three_sites, max_pairs: -1 }) fails :bad_pair_count
+  expect pairs([], Policy { ..three_sites, max_pairs_per_male: 0 }) fails :bad_pair_count
+  expect pairs([], Policy { ..three_sites, limit: at_most(1, 0) }) fails :bad_limit
 }
 
 test "each pair is the best one left, once the earlier cubs are in the herd" (seed: u64, dial: u8) {
   var herd = random_herd(seed, 9), booked = List<Int>()
-  policy = Policy { ..usual, limit: at_most(dial % 5, 16), max_pairs_per_male: 1 + dial % 3 }
+  policy = Policy { ..three_sites, limit: at_most(dial % 5, 16), max_pairs_per_male: 1 + dial % 3 }
   advice = Studbook(herd).recommend(policy)
 
   for pair in advice.pairs {
@@ -102,7 +85,8 @@ test "each pair is the best one left, once the earlier cubs are in the herd" (se
 
 test "each ancestor behind a score is named once, with its own shares and part" (seed: u64) {
   var herd = random_herd(seed, 10)
-  advice = Studbook(herd).recommend(Policy { ..usual, limit: at_most(1, 1), max_pairs_per_male: 3 })
+  advice =
+    Studbook(herd).recommend(Policy { ..three_sites, limit: at_most(1, 1), max_pairs_per_male: 3 })
 
   for pair in advice.pairs {
     cub = newborn(herd, pair.female, pair.male)
@@ -144,5 +128,6 @@ fn plain_ranking(herd: [Animal], policy: Policy, booked: [Int]) -> List<(Int, In
 
 test "a shorter plan is the start of a longer one, in any order of records" (seed: u64) {
   herd = random_herd(seed, 30)
-  expect pairs(herd.reversed(), Policy { ..usual, max_pairs: 2 }) == pairs(herd).first_items(2)
+  expect pairs(herd.reversed(), Policy { ..three_sites, max_pairs: 2 })
+    == pairs(herd).first_items(2)
 }

@@ -2,7 +2,9 @@ import /panda { Studbook }
 import /src/fraction { Fraction }
 import /src/screening { Paternity, Possibility, Refusal }
 import /src/limit { Limit }
-import ./herds { at_most, female, male, random_herd, with_older_parents }
+import ./herds {
+  at_most, female, gone, male, random_herd, related_either_way, with_older_parents, with_record,
+}
 import ./model
 
 fn over_limit(least_kinship: Fraction, take fathers: List<Paternity> = []) -> Refusal {
@@ -29,25 +31,14 @@ test "one possible father is enough to refuse a pair, though the average is unde
     == over_limit(Fraction(1, 8), [Paternity { cub: 5, father: 2 }])
 }
 
-// #6 descends from both #1 and #2, but only one of them can be the father of #3.
-fn related_either_way() -> Studbook {
-  Studbook(with_older_parents([
-    male(1),
-    male(2),
-    female(3, none, [1, 2]),
-    female(4, none, [1]),
-    male(5, none, [2]),
-    male(6, 4, [5]),
-  ]))
-}
-
 test "a cub isn't given two fathers at once" {
-  expect related_either_way().refusal(3, 6, at_most(1, 16)) is none
+  expect Studbook(related_either_way).refusal(3, 6, at_most(1, 16)) is none
 }
 
 test "a pair is refused if the trials run out" {
-  expect related_either_way().refusal(3, 6, Limit { ..at_most(1, 16), max_trials: 2 }) == :undecided
-  expect related_either_way().refusal(3, 6, Limit { ..at_most(1, 16), max_trials: 3 }) is none
+  studbook = Studbook(related_either_way)
+  expect studbook.refusal(3, 6, Limit { ..at_most(1, 16), max_trials: 2 }) == :undecided
+  expect studbook.refusal(3, 6, Limit { ..at_most(1, 16), max_trials: 3 }) is none
 }
 
 test "a limit that makes no sense is rejected" {
@@ -56,7 +47,7 @@ test "a limit that makes no sense is rejected" {
     max_trials: 0,
   })
 
-  expect related_either_way().refusal(3, 6, bad) fails :bad_limit
+  expect Studbook(related_either_way).refusal(3, 6, bad) fails :bad_limit
 }
 
 test "the worst choice of fathers decides" (seed: u64, one_at: u8) {
@@ -133,13 +124,12 @@ test "a refusal names the grandfathers that it rests on, and no other fathers" {
 }
 
 test "a refusal names no father if the pair is over the limit with either" {
-  expect related_either_way().refusal(3, 6, at_most(1, 32)) == over_limit(Fraction(1, 16))
+  expect Studbook(related_either_way).refusal(3, 6, at_most(1, 32)) == over_limit(Fraction(1, 16))
 }
 
 test "a refusal blames the same father in whatever order they're listed" {
   fathers: List<Int> = each([1, 2, 7], [1, 7, 2], [2, 1, 7], [2, 7, 1], [7, 1, 2], [7, 2, 1])
-  relatives = [female(3, none, fathers), female(4, none, [1]), male(5, none, [2]), male(6, 4, [5])]
-  studbook = Studbook(with_older_parents([1, 2, 7].map(id => male(id)) + relatives))
+  studbook = Studbook(with_record(related_either_way, female(3, none, fathers)) + [gone(male(7))])
   expect studbook.refusal(3, 6, at_most(1, 32))
     == over_limit(Fraction(1, 16), [Paternity { cub: 3, father: 2 }])
 }
@@ -154,13 +144,12 @@ test "needless fathers are left out for up to 2,000 combinations, whatever the t
 // The same pair, with 200 * `count` combinations of fathers. Only #3's father bears on the kinship.
 fn related_either_way_with_doubts(count: Size) -> Studbook {
   strangers = List.filled_by(11, at => 100 + at)
-  founders = ([1, 2] + strangers).map(id => male(id))
   mothers = [
     female(7, none, strangers[..count]),
     female(8, 7, strangers[..10]),
     female(9, 8, strangers[..10]),
   ]
 
-  relatives = [female(3, 9, [1, 2]), female(4, none, [1]), male(5, none, [2]), male(6, 4, [5])]
-  Studbook(with_older_parents(founders + mothers + relatives))
+  herd = with_record(related_either_way, female(3, 9, [1, 2]))
+  Studbook(with_older_parents(herd + strangers.map(id => male(id)) + mothers))
 }

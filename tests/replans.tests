@@ -11,11 +11,12 @@ import /src/limit { Limit, usual_max_trials }
 import /src/pedigree { Animal, Pedigree, Sex }
 import /src/plan { Plan }
 import /src/planner { Outcome, RefusedPair }
-import /src/policy { Ages, Policy, Route }
+import /src/policy { Policy }
 import /src/requests { DeclinedRequest, Objection }
 import /src/screening { Refusal }
-import ./herds { couple, female, male, mating, random_herd }
+import ./herds { couple, female, gone, male, mating, random_herd }
 import ./model
+import ./policies { three_sites }
 
 data Spring { herd: List<Animal>, policy: Policy, decisions: Decisions }
 
@@ -28,14 +29,12 @@ fn Spring.new(seed: u64) -> Spring {
   var rng = random.new(~seed), herd = random_herd(seed, 14)
   for edit animal in herd[7..] { animal.fathers.truncate(rng.below(2)) }
   policy = Policy {
+    ..three_sites,
     limit: Limit {
       numerator: rng.below(4),
       denominator: 16,
       max_trials: if rng.below(3) == 0 { 1 } else { usual_max_trials },
     },
-    female_ages: Ages { youngest: 5, oldest: 14 },
-    male_ages: Ages { youngest: 6, oldest: 15 },
-    routes: [Route { one: 0, other: 1 }, Route { one: 1, other: 2 }],
     max_pairs: rng.below(8),
     max_pairs_per_male: 1 + rng.below(2),
   }
@@ -193,7 +192,7 @@ fn Spring.with_close_calls(seed: u64) -> Spring {
     male(6, none, [3]),
     female(7, none, [3]),
   ]
-  var herd = ancestors.map(animal => Animal { ..animal, status: :gone })
+  var herd = ancestors.map(animal => gone(animal))
   herd.extend([female(8, none, [1, 2]), female(9, none, [1, 2, 3][rng.below(3)..])])
   for id in ids[rng.below(7)..] {
     herd.push(

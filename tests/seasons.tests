@@ -6,18 +6,17 @@ import /src/fraction { Fraction }
 import /src/limit { Limit, usual_max_trials }
 import /src/pedigree { Animal }
 import /src/planner { RefusedPair }
-import /src/policy { Ages, Policy, Route }
+import /src/policy { Policy }
 import /src/screening { Refusal }
 import ./herds { female, large_herd }
 import ./model
+import ./policies { three_sites }
 
 test "the advice has each best pair, and each better one that was refused" (seed: u64, dial: u8) {
   set_time_limit(120s)
   policy = Policy {
+    ..three_sites,
     limit: Limit { numerator: dial % 5, denominator: 64, max_trials: each(1, usual_max_trials) },
-    female_ages: Ages { youngest: 5, oldest: 14 },
-    male_ages: Ages { youngest: 6, oldest: 15 },
-    routes: [Route { one: 0, other: 1 }, Route { one: 1, other: 2 }],
     max_pairs: Int.max_value(),
     max_pairs_per_male: 1 + dial % 3,
   }
