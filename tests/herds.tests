@@ -2,7 +2,7 @@
 
 import random
 import /src/decisions { Couple, Mating }
-import /src/pedigree { Animal, Status }
+import /src/pedigree { Animal, Sex, Status }
 import /src/limit { Limit, usual_max_trials }
 
 pub fn at_most(numerator: Int, denominator: Int) -> Limit {
@@ -44,6 +44,10 @@ pub const related_either_way: List<Animal> = [
   gone(male(5, none, [2])),
   male(6, 4, [5]),
 ]
+
+pub fn ids_of(herd: [Animal], sex: Sex) -> List<Int> {
+  herd.filter(animal => animal.sex == sex).map(animal => animal.id).sorted()
+}
 
 // Replaces the record that has this one's number.
 pub fn with_record(herd: [Animal], changed: Animal) -> List<Animal> {
