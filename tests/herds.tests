@@ -2,11 +2,17 @@
 
 import random
 import /src/decisions { Couple, Mating }
+import /src/fraction { Fraction }
+import /src/screening { Paternity, Possibility, Refusal }
 import /src/pedigree { Animal, Sex, Status }
 import /src/limit { Limit, usual_max_trials }
 
 pub fn at_most(numerator: Int, denominator: Int) -> Limit {
   Limit { numerator, denominator, max_trials: usual_max_trials }
+}
+
+pub fn over_limit(least_kinship: Fraction, take fathers: List<Paternity> = []) -> Refusal {
+  :over_limit(Possibility { fathers, least_kinship })
 }
 
 pub fn female(id: Int, mother: Int? = none, take fathers: List<Int> = []) -> Animal {

@@ -11,7 +11,8 @@ import /src/problem { Problem }
 import /src/requests { Objection }
 import /src/screening { Paternity, Possibility, Refusal }
 import ./herds { couple, female, gone, male, mating, reserve }
-import ./policies { plan_for, usual }
+import ./policies { usual }
+import ./sheets { plan_for, shares }
 
 fn pairs(plan: Plan) -> List<Text> {
   plan.pairs.map(planned => {
@@ -29,10 +30,6 @@ fn left_out(plan: Plan) -> List<(Int, Obstacle)> {
 }
 
 fn ids(refused: [RefusedPair]) -> List<(Int, Int)> { refused.map(pair => (pair.female, pair.male)) }
-
-fn shares(plan: Plan) -> List<Text> {
-  plan.founders_after.map(contribution => "{contribution.founder} {contribution.share}").sorted()
-}
 
 fn if_4_is_her_father() -> Refusal {
   fathers: List<Paternity> = [Paternity { cub: 3, father: 4 }]

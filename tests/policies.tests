@@ -1,10 +1,6 @@
 // The policies that the tests start from. A test spells out only what it changes.
 
-import /panda { Studbook }
-import /src/decisions { Decisions }
 import /src/limit { Limit }
-import /src/pedigree { Animal }
-import /src/plan { Plan }
 import /src/policy { Ages, Policy, Route }
 import ./herds { at_most }
 
@@ -29,12 +25,4 @@ pub const three_sites = Policy {
 
 pub fn with_trials(max_trials: Int, policy: Policy = usual) -> Policy {
   Policy { ..policy, limit: Limit { ..policy.limit, max_trials } }
-}
-
-pub fn plan_for(
-  herd: [Animal],
-  decisions: Decisions = Decisions {},
-  policy: Policy = usual,
-) -> Plan {
-  Studbook(herd).plan(policy, decisions)
 }

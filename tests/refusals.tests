@@ -1,15 +1,12 @@
 import /panda { Studbook }
 import /src/fraction { Fraction }
-import /src/screening { Paternity, Possibility, Refusal }
+import /src/screening { Paternity }
 import /src/limit { Limit }
 import ./herds {
-  at_most, female, gone, male, random_herd, related_either_way, with_older_parents, with_record,
+  at_most, female, gone, male, over_limit, random_herd, related_either_way, with_older_parents,
+  with_record,
 }
 import ./model
-
-fn over_limit(least_kinship: Fraction, take fathers: List<Paternity> = []) -> Refusal {
-  :over_limit(Possibility { fathers, least_kinship })
-}
 
 test "a pair at the limit is allowed, and one just over it isn't" {
   siblings = Studbook(with_older_parents([female(1), male(2), female(3, 1, [2]), male(4, 1, [2])]))

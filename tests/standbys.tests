@@ -4,26 +4,17 @@ import /panda { Studbook }
 import /src/decisions { Decisions }
 import /src/left_out { LeftOut }
 import /src/pedigree { Animal }
-import /src/plan { Plan }
-import /src/planner { Recommendation }
+import /src/plan
 import /src/policy { Policy, Route }
 import ./herds { at_most, couple, female, gone, male, mating, reserve, with_record }
-import ./policies { plan_for, usual, with_trials }
+import ./policies { usual, with_trials }
+import ./sheets { plan_for, sheet }
 
 const two_each = Policy { ..usual, max_pairs_per_male: 2 }
 const one_pair = Policy { ..usual, max_pairs: 1 }
 
 // The reserve before #3 is old enough to breed.
 const young_reserve = with_record(reserve, Animal { ..female(3, 1, [4, 5]), age: 2 })
-
-fn sheet(plan: Plan) -> List<Text> {
-  plan.pairs.map(planned => {
-    standby = planned.standby.map(other => with_score(other)) else "nobody"
-    "#{planned.pair.female} {with_score(planned.pair)} or {standby}"
-  })
-}
-
-fn with_score(pair: Recommendation) -> Text { "#{pair.male} {pair.score}" }
 
 test "a male may stand by for two females, but not if he's full by the end" {
   expect sheet(plan_for(young_reserve)) == ["#2 #6 1/12 or #5 3/32", "#1 #4 11/112 or #5 11/112"]

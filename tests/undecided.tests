@@ -7,7 +7,8 @@ import /src/plan { Plan }
 import /src/planner { RefusedPair }
 import /src/policy { Policy }
 import ./herds { couple, female, male, related_either_way }
-import ./policies { plan_for, usual, with_trials }
+import ./policies { usual, with_trials }
+import ./sheets { plan_for }
 
 const one_pair = Policy { ..usual, max_pairs: 1 }
 
