@@ -15,7 +15,7 @@ import ./src/promises {
 import ./src/records { are_copies, are_parents_older, are_sound, is_found_in, is_loop }
 import ./src/requests { are_answered }
 import ./src/screening { Refusal }
-import ./src/standby { Choice, is_fit_standby, is_next_best }
+import ./src/standby { has_best_standby_and_undecided, is_fit_standby }
 import ./src/limit { Limit }
 import ./src/worlds { is_always_within }
 import ./src/scores { Pair }
@@ -182,8 +182,7 @@ export fn Studbook.plan(self, policy: Policy, decisions: Decisions) -> Plan fail
 
   claim if succeeds {
     every at, planned in result.pairs {
-      choice = Choice { standby: planned.standby, undecided: planned.undecided }
-      is_next_best(choice, at, @ancestry, policy, decisions, result.booked())
+      has_best_standby_and_undecided(planned, at, @ancestry, policy, decisions, result.booked())
     }
   }
 
@@ -204,10 +203,9 @@ export fn Studbook.plan(self, policy: Policy, decisions: Decisions) -> Plan fail
     are_answered(decisions.requests, granted, result.declined, pedigree, policy, decisions)
   }
 
-  // This also says that she's told of just the males who are undecided with her.
   claim if succeeds {
     every her in result.left_out {
-      her.has_true_reason(pedigree, policy, decisions, result.booked())
+      her.has_true_reason_and_undecided(pedigree, policy, decisions, result.booked())
     }
   }
 

@@ -45,7 +45,7 @@ pub fn females(
   proved require is_finished(advice, pedigree, policy, decisions)
 
   claim every her in result {
-    her.has_true_reason(pedigree, policy, decisions, advice.pairs)
+    her.has_true_reason_and_undecided(pedigree, policy, decisions, advice.pairs)
   }
 
   claim every her in pedigree.animals {
@@ -57,7 +57,9 @@ pub fn females(
   males = Males(pedigree, policy, decisions, advice)
   var found = List<LeftOut>()
   for at, her in pedigree.animals {
-    invariant found.all(listed => listed.has_true_reason(pedigree, policy, decisions, advice.pairs))
+    invariant found.all(
+      listed => listed.has_true_reason_and_undecided(pedigree, policy, decisions, advice.pairs)
+    )
     invariant every place, other in pedigree.animals {
       is_unpaired = is_breeding_female(policy, other)
         and uses_of_female(other.id, decisions.matings, advice.pairs) == 0
@@ -199,7 +201,7 @@ fn Males.likeliest_first(self, female: Int, males: [Int]) -> List<Int> {
   List.filled_by(males.size, at => at).sorted_by(at => highest[at]).map(at => males[at])
 }
 
-pub spec fn LeftOut.has_true_reason(
+pub spec fn LeftOut.has_true_reason_and_undecided(
   self,
   pedigree: Pedigree,
   policy: Policy,

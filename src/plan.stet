@@ -11,20 +11,9 @@ import ./policy { Policy }
 import ./promises { is_fair_refusal }
 import ./requests { DeclinedRequest }
 import ./screening
-import ./standby
+import ./standby { PlannedPair }
 import ./verdicts { Verdicts }
 import ./worlds { is_always_within }
-
-pub data PlannedPair {
-  pair: Recommendation,
-  is_requested: Bool,
-  // She with her next best male who's within the limit and has room in the finished plan, scored
-  // at this pair's turn. He isn't booked, so he may stand by for others too.
-  standby: Recommendation?,
-  // Each male who was only refused as undecided, and would be the standby if he alone were cleared
-  // as well, by number. More trials may clear them.
-  undecided: List<Int>,
-}
 
 pub data Plan {
   // The granted requests and then the library's choices, in order. The matings aren't among them.
@@ -52,29 +41,11 @@ pub fn Plan.new(ancestry: Ancestry, policy: Policy, decisions: Decisions) -> Pla
   Outcome { advice, granted, declined, alternatives } =
     planner.recommend(ancestry, policy, decisions, keeps_alternatives: true)
   verdicts = Verdicts(ancestry.pedigree, policy.limit, advice.refused)
-  var choices = standby.for_pairs(ancestry, policy, decisions, advice.pairs, alternatives, verdicts)
-  spec named = choices
-  var pairs = List<PlannedPair>()
-  for at, pair in advice.pairs {
-    invariant pairs.map(planned => planned.pair) == advice.pairs[..at]
-    invariant pairs.count(planned => planned.is_requested) == min(at, granted)
-    invariant every index, planned in pairs { planned.is_requested == (index < granted) }
-    invariant every index, planned in pairs {
-      planned.standby == named[index].standby and planned.undecided == named[index].undecided
-    }
-
-    invariant choices.size == named.size and choices[at..] == named[at..]
-
-    pairs.push(PlannedPair {
-      pair,
-      is_requested: at < granted,
-      standby: choices[at].standby.take(),
-      undecided: choices[at].undecided,
-    })
-  }
 
   Plan {
-    pairs,
+    pairs: standby.for_pairs(
+      ancestry, policy, decisions, advice.pairs, granted, alternatives, verdicts,
+    ),
     refused: advice.refused,
     founders_after: advice.founders_after,
     warnings: warnings(ancestry.pedigree, policy.limit, decisions.matings),

@@ -18,7 +18,7 @@ import ./requests { DeclinedRequest, are_answered }
 import ./room
 import ./scores { Pair, ScoredAncestor, Scores }
 import ./screening { Refusal }
-import ./standby { Alternative, alternatives_to, are_alternatives, are_her_others, are_of_turn }
+import ./standby { Alternatives, alternatives_to, are_alternatives }
 import ./worlds { is_always_within }
 
 pub data Recommendation {
@@ -49,8 +49,8 @@ pub data Outcome {
   advice: Advice,
   granted: Size,
   declined: List<DeclinedRequest>,
-  // A list for each pair, or nothing if they weren't asked for.
-  alternatives: List<List<Alternative>>,
+  // One for each pair, or nothing if they weren't asked for.
+  alternatives: List<Alternatives>,
 }
 
 pub fn recommend(
@@ -147,7 +147,7 @@ type Season {
   // The refused pairs, by position.
   closed: List<Pair> = [],
   keeps_alternatives: Bool,
-  alternatives: List<List<Alternative>> = [],
+  alternatives: List<Alternatives> = [],
 }
   claim every pair in @pairs {
     is_fit_pair(@ancestry.pedigree, @policy, pair.female, pair.male)
@@ -247,7 +247,7 @@ fn Season.take_requests(edit self) -> List<DeclinedRequest> {
 
 // Returns the best open pair that's within the limit. Any better ones move to `refused`.
 fn Season.choose(edit self, scores: Scores) -> Pair? {
-  proved require scores.mean_kinships.size == @ancestry.pedigree.animals.size
+  proved require scores.cover(@ancestry.pedigree)
 
   claim if result is some(best) { @can_book(best) } else { @open.is_empty() }
   claim if result is some(best) {
@@ -307,24 +307,11 @@ fn Season.book(edit self, pair: Pair, scores: Scores) {
   claim @pairs.size == old @pairs.size + 1 and @pairs[..@pairs.size - 1] == old @pairs
   claim shows(@pairs[@pairs.size - 1], pair, scores, @ancestry.pedigree)
 
-  spec before = self
   male_id = @ancestry.pedigree.animals[pair.male].id
-  @pairs.push(describe(@ancestry, scores, pair))
+  @pairs.push(Recommendation(@ancestry, scores, pair, scores.explain(@ancestry, pair)))
   @gene_pool.cubs.push(Cub { mother: pair.female, fathers: [pair.male] })
   if @keeps_alternatives {
-    others = alternatives_to(pair, @open, scores) + alternatives_to(pair, @closed, scores)
-    prove are_her_others(
-      others, pair, scores, @ancestry.pedigree, @policy, @decisions, before.pairs,
-    )
-    prove are_of_turn(
-      others,
-      @pairs[before.pairs.size],
-      @ancestry,
-      @policy,
-      @decisions,
-      before.pairs,
-    )
-    @alternatives.push(others)
+    @alternatives.push(alternatives_to(pair, @open + @closed, scores))
   }
 
   is_male_full = room.is_male_full(male_id, @policy, @decisions.matings, @pairs)
@@ -391,7 +378,12 @@ fn eligible_pairs(animals: [Animal], policy: Policy) -> List<Pair> {
   pairs
 }
 
-fn describe(ancestry: Ancestry, scores: Scores, pair: Pair) -> Recommendation {
+pub fn Recommendation.new(
+  ancestry: Ancestry,
+  scores: Scores,
+  pair: Pair,
+  take ancestors: List<ScoredAncestor>,
+) -> Recommendation {
   claim result.female == ancestry.pedigree.animals[pair.female].id
   claim result.male == ancestry.pedigree.animals[pair.male].id
   claim scores.gives(pair, result.score)
@@ -400,7 +392,7 @@ fn describe(ancestry: Ancestry, scores: Scores, pair: Pair) -> Recommendation {
     female: ancestry.pedigree.animals[pair.female].id,
     male: ancestry.pedigree.animals[pair.male].id,
     score: scores.of(pair),
-    ancestors: scores.explain(ancestry, pair),
+    ancestors,
     relationship: ancestry.relationship(pair.female, pair.male),
   }
 }

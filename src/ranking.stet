@@ -2,7 +2,7 @@
 // female's and the male's studbook numbers.
 //
 // Usually only the first few are wanted. So the queue starts with just the best pair of each
-// female, and a pair's kinship isn't worked out until it reaches the front.
+// female, and a pair's kinship isn't worked out unless it reaches the front in a tie.
 
 part proofs/ranking
 
@@ -38,7 +38,7 @@ type Entry {
 type Stage = waiting(List<Size>) | ready
 
 pub fn Ranking.new(ancestry: Ancestry, scores: Scores, pairs: [Pair]) -> Ranking {
-  proved require every pair in pairs { pair.male < scores.mean_kinships.size }
+  proved require every pair in pairs { scores.mean_kinships.has(pair.male) }
 
   claim identical(result.scores, scores) and result.pairs == pairs
   claim every index: Size {
@@ -85,6 +85,7 @@ pub fn Ranking.next(edit self) -> Size? {
     entry = try @queue.pop(comes_before)
     :waiting(others) = entry.stage else return entry.index
     @queue_best(others)
+    if @queue.peek()?.score != entry.score { return entry.index }
 
     pair = @pairs[entry.index]
     kinship = @ancestry.relationship(pair.female, pair.male).kinship
@@ -128,7 +129,7 @@ fn comes_before(a: Entry, b: Entry) -> Bool {
 
 // Numbers the males by mean kinship, and then by id, since numbers are cheaper to compare.
 fn male_ranks(animals: [Animal], scores: Scores, pairs: [Pair]) -> List<Int> {
-  proved require every pair in pairs { pair.male < scores.mean_kinships.size }
+  proved require every pair in pairs { scores.mean_kinships.has(pair.male) }
 
   claim are_ranked(result, scores, pairs)
 

@@ -6,6 +6,7 @@ part proofs/scores
 import ./descent { Cub, ancestor_shares }
 import ./fraction { Fraction }
 import ./kinship { Ancestry, Split }
+import ./pedigree { Pedigree }
 
 // Two animals, by their positions.
 pub data Pair { female: Size, male: Size }
@@ -21,15 +22,18 @@ pub data ScoredAncestor {
   part_of_score: Fraction,
 }
 
-// How every animal stands in one population.
-pub type Scores { population_shares: List<Fraction>, pub readonly mean_kinships: List<Fraction> }
+// How the animals stand in one population, by position.
+pub type Scores {
+  population_shares: List<Fraction>,
+  pub readonly mean_kinships: Map<Size, Fraction>,
+}
 
 // An animal counts as often as the population lists it, and each expected cub counts once.
 pub fn Scores.new(ancestry: Ancestry, population: [Size], cubs: [Cub] = []) -> Scores {
-  claim result.mean_kinships.size == ancestry.pedigree.animals.size
+  claim result.cover(ancestry.pedigree)
 
   shares = ancestor_shares(ancestry.pedigree.tree, population, cubs)
-  var population_shares = List<Fraction>(), mean_kinships = List<Fraction>()
+  var population_shares = List<Fraction>(), mean_kinships = Map<Size, Fraction>()
   for animal, parents in ancestry.pedigree.tree.parents {
     share = shares.get(animal) else Fraction(0)
 
@@ -42,10 +46,28 @@ pub fn Scores.new(ancestry: Ancestry, population: [Size], cubs: [Cub] = []) -> S
     }
 
     population_shares.push(share)
-    mean_kinships.push(kinship)
+    mean_kinships[animal] = kinship
   }
 
   Scores { population_shares, mean_kinships }
+}
+
+// Returns just enough to score pairs of these animals, which takes far less memory to keep.
+pub fn Scores.only(self, animals: [Size]) -> Scores {
+  claim every animal in animals { result.agree_with(self, animal) }
+
+  mean_kinships = Map.of(animals, animal => (animal, @mean_kinships[animal]))
+  Scores { population_shares: [], mean_kinships }
+}
+
+pub spec fn Scores.cover(self, pedigree: Pedigree) -> Bool {
+  every animal: Size {
+    if animal < pedigree.animals.size { @mean_kinships.has(animal) }
+  }
+}
+
+pub spec fn Scores.agree_with(self, other: Scores, animal: Size) -> Bool {
+  @mean_kinships.has(animal) and @mean_kinships.get(animal) == other.mean_kinships.get(animal)
 }
 
 pub fn Scores.of(self, pair: Pair) -> Fraction {

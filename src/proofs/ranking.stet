@@ -84,7 +84,7 @@ proof fn group_has_best_last(
 proof fn ranks_follow_scores(ranks: [Int], males: [Size], scores: Scores, pairs: [Pair]) {
   require pairs.all(pair => males.has(pair.male))
   require every rank, male in males {
-    male < min(ranks.size, scores.mean_kinships.size) and ranks[male] == rank
+    male < ranks.size and scores.mean_kinships.has(male) and ranks[male] == rank
   }
 
   require every later in 0..males.size {

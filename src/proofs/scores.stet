@@ -15,7 +15,7 @@ pub proof fn Scores.order_by_score(
 }
 
 pub proof fn Scores.order_by_male(self, one: Pair, other: Pair) {
-  require one.female == other.female, max(one.male, other.male) < @mean_kinships.size
+  require one.female == other.female, @mean_kinships.has(one.male), @mean_kinships.has(other.male)
   require @mean_kinships[one.male].is_no_more_than(@mean_kinships[other.male])
 
   claim @is_no_worse(one, other)
@@ -25,4 +25,12 @@ pub proof fn Scores.order_is_transitive(self, a: Pair, b: Pair, c: Pair) {
   about @is_no_worse(a, b), @is_no_worse(b, c)
 
   claim if @is_no_worse(a, b) and @is_no_worse(b, c) { @is_no_worse(a, c) }
+}
+
+pub proof fn Scores.are_alike(self, other: Scores, a: Pair, b: Pair, score: Fraction) {
+  require @agree_with(other, a.female), @agree_with(other, a.male)
+  require @agree_with(other, b.female), @agree_with(other, b.male)
+
+  claim @is_no_worse(a, b) == other.is_no_worse(a, b)
+  claim @gives(a, score) == other.gives(a, score)
 }
