@@ -1,11 +1,13 @@
 // Breeding advice from a panda studbook, for a caller in C.
 
+import ./src/advice { Advice }
 import ./src/decisions { Decisions, is_mated_once }
 import ./src/founders { Contribution, sum_to_one }
 import ./src/kinship { Ancestry, Relationship }
+import ./src/limit { Limit }
 import ./src/pedigree { Animal, Pedigree }
 import ./src/plan { Plan, are_right_warnings }
-import ./src/planner { Advice }
+import ./src/planner
 import ./src/policy { Policy }
 import ./src/problem { Problem }
 import ./src/promises {
@@ -14,11 +16,10 @@ import ./src/promises {
 }
 import ./src/records { are_copies, are_parents_older, are_sound, is_found_in, is_loop }
 import ./src/requests { are_answered }
+import ./src/scores { Pair }
 import ./src/screening { Refusal }
 import ./src/standby { has_best_standby_and_undecided, is_fit_standby }
-import ./src/limit { Limit }
 import ./src/worlds { is_always_within }
-import ./src/scores { Pair }
 
 // A checked copy of the caller's records. Nothing changes it, so make another when they change.
 pub type Studbook { ancestry: Ancestry }

@@ -2,10 +2,10 @@
 
 part proofs/left_out
 
+import ./advice { Advice, Recommendation }
 import ./ceilings
 import ./decisions { Couple, Decisions }
 import ./pedigree { Animal, Pedigree }
-import ./planner { Advice, Recommendation }
 import ./policy { Policy }
 import ./promises {
   are_eligible, is_barred, is_breeding_female, is_breeding_male, is_fair_refusal, is_fit_pair,

@@ -1,17 +1,18 @@
 // The advice for the rest of a season, with what became of the keepers' decisions.
 
+import ./advice { PlannedPair, Recommendation, RefusedPair }
 import ./decisions { Decisions, Mating }
 import ./founders { Contribution }
 import ./kinship { Ancestry }
 import ./left_out { LeftOut }
 import ./limit { Limit }
 import ./pedigree { Pedigree }
-import ./planner { Outcome, Recommendation, RefusedPair }
+import ./planner { Outcome }
 import ./policy { Policy }
 import ./promises { is_fair_refusal }
 import ./requests { DeclinedRequest }
 import ./screening
-import ./standby { PlannedPair }
+import ./standby
 import ./verdicts { Verdicts }
 import ./worlds { is_always_within }
 

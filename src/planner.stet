@@ -2,47 +2,25 @@
 
 part proofs/planner
 
-import ./decisions { Couple, Decisions, Mating }
+import ./advice { Advice, Recommendation, RefusedPair }
+import ./decisions { Couple, Decisions }
 import ./descent { Cub }
-import ./founders { Contribution, sum_to_one }
-import ./fraction { Fraction }
-import ./kinship { Ancestry, Relationship }
-import ./pedigree { Animal, Pedigree }
+import ./founders { sum_to_one }
+import ./gene_pool { GenePool, cub_of }
+import ./kinship { Ancestry }
+import ./pedigree { Animal }
 import ./policy { Policy }
 import ./promises {
-  has_room, is_allowed, is_barred, is_best, is_best_first, is_cub_of, is_eligible, is_fair_refusal,
+  has_room, is_allowed, is_barred, is_best, is_best_first, is_eligible, is_fair_refusal,
   is_fit_pair, is_gene_pool, is_left, is_nobody_overbooked, is_refused, shows,
 }
 import ./ranking { Ranking }
 import ./requests { DeclinedRequest, are_answered }
 import ./room
-import ./scores { Pair, ScoredAncestor, Scores }
+import ./scores { Pair, Scores }
 import ./screening { Refusal }
 import ./standby { Alternatives, alternatives_to, are_alternatives }
 import ./worlds { is_always_within }
-
-pub data Recommendation {
-  female: Int,
-  male: Int,
-  // Their cub's mean kinship with the population, counting a cub for each earlier pair. Lower is
-  // better, and means that the cub would carry rarer lines.
-  score: Fraction,
-  // The largest part is first, and the parts add up to the score.
-  ancestors: List<ScoredAncestor>,
-  // How the two are related to each other.
-  relationship: Relationship,
-}
-
-pub data RefusedPair { female: Int, male: Int, reason: Refusal }
-
-pub data Advice {
-  // In the order that they were chosen. There are fewer than `max_pairs` only if no pair was left.
-  pairs: List<Recommendation>,
-  // The pairs that came up as the best choice, but were refused for their kinship.
-  refused: List<RefusedPair>,
-  // The population's founder contributions, if every recommended pair has one cub.
-  founders_after: List<Contribution>,
-}
 
 // The first `granted` of the advice's pairs are the requests that weren't declined.
 pub data Outcome {
@@ -128,11 +106,6 @@ pub fn recommend(
   advice = Advice { pairs: season.pairs, refused: season.refused, founders_after }
   Outcome { advice, granted, declined, alternatives: season.alternatives }
 }
-
-// Those who count in scores and founder contributions.
-pub data GenePool { living: List<Size>, cubs: List<Cub> }
-
-pub fn GenePool.scores(self, ancestry: Ancestry) -> Scores { Scores(ancestry, @living, @cubs) }
 
 // A plan in the making.
 type Season {
@@ -327,15 +300,6 @@ spec fn Season.can_book(self, pair: Pair) -> Bool {
     and is_always_within(@policy.limit, pedigree.tree, pair.female, pair.male)
 }
 
-pub fn cub_of(mating: Mating, pedigree: Pedigree) -> Cub {
-  claim is_cub_of(result, pedigree, mating.female, mating.males)
-
-  Cub {
-    mother: pedigree.known_position(mating.female),
-    fathers: mating.males.map(male => pedigree.known_position(male)),
-  }
-}
-
 // Returns the eligible pairs that aren't barred, and that the matings have left room for.
 fn open_pairs(animals: [Animal], policy: Policy, decisions: Decisions) -> List<Pair> {
   claim every pair: Pair {
@@ -376,23 +340,4 @@ fn eligible_pairs(animals: [Animal], policy: Policy) -> List<Pair> {
   }
 
   pairs
-}
-
-pub fn Recommendation.new(
-  ancestry: Ancestry,
-  scores: Scores,
-  pair: Pair,
-  take ancestors: List<ScoredAncestor>,
-) -> Recommendation {
-  claim result.female == ancestry.pedigree.animals[pair.female].id
-  claim result.male == ancestry.pedigree.animals[pair.male].id
-  claim scores.gives(pair, result.score)
-
-  Recommendation {
-    female: ancestry.pedigree.animals[pair.female].id,
-    male: ancestry.pedigree.animals[pair.male].id,
-    score: scores.of(pair),
-    ancestors,
-    relationship: ancestry.relationship(pair.female, pair.male),
-  }
 }

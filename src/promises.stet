@@ -1,12 +1,13 @@
 // What the claims say about advice, in terms of the caller's own records. None of this runs.
 
-import ./decisions { Couple, Decisions, Mating }
+import ./advice { Recommendation, RefusedPair }
+import ./decisions { Decisions, Mating }
 import ./descent { Cub }
 import ./difficulty { is_hard_to_decide }
+import ./gene_pool { GenePool }
 import ./kinship { Ancestry }
 import ./limit { Limit }
 import ./pedigree { Animal, Pedigree }
-import ./planner { GenePool, Recommendation, RefusedPair }
 import ./policy { Policy }
 import ./scores { Pair, Scores }
 import ./screening { Refusal }

@@ -1,8 +1,8 @@
 // Decides whether a pair that the keepers want can be booked.
 
+import ./advice { Recommendation }
 import ./decisions { Couple, Decisions }
 import ./pedigree { Pedigree }
-import ./planner { Recommendation }
 import ./policy { Policy }
 import ./promises {
   can_meet, is_barred, is_breeding_female, is_breeding_male, uses_of_female, uses_of_male,

@@ -1,7 +1,7 @@
 // Whether there's room for another pair, once the matings and the booked pairs are counted.
 
+import ./advice { Recommendation }
 import ./decisions { Mating }
-import ./planner { Recommendation }
 import ./policy { Policy }
 
 pub fn is_female_taken(id: Int, matings: [Mating], booked: [Recommendation]) -> Bool {

@@ -5,10 +5,11 @@
 
 part proofs/standby
 
+import ./advice { PlannedPair, Recommendation }
 import ./decisions { Decisions }
+import ./gene_pool { GenePool, cub_of }
 import ./kinship { Ancestry }
 import ./pedigree { Pedigree }
-import ./planner { GenePool, Recommendation, cub_of }
 import ./policy { Policy }
 import ./promises {
   is_allowed, is_barred, is_fit_pair, is_gene_pool, is_undecided, may_be_refused, positions_of,
@@ -18,17 +19,6 @@ import ./ranking { Ranking }
 import ./room
 import ./scores { Census, Pair, Scores }
 import ./verdicts { Verdicts }
-
-pub data PlannedPair {
-  pair: Recommendation,
-  is_requested: Bool,
-  // She with her next best male who's within the limit and has room in the finished plan, scored
-  // at this pair's turn. He isn't booked, so he may stand by for others too.
-  standby: Recommendation?,
-  // Each male who was only refused as undecided, and would be the standby if he alone were cleared
-  // as well, by number. More trials may clear them.
-  undecided: List<Int>,
-}
 
 // A female's other pairs when she was booked, and their scores then. Those that had been refused
 // are among them, since they may only be undecided.

@@ -1,9 +1,9 @@
 // What the limit says of a pair, without screening again those that the plan has already refused.
 
+import ./advice { RefusedPair }
 import ./decisions { Couple }
 import ./limit { Limit }
 import ./pedigree { Pedigree }
-import ./planner { RefusedPair }
 import ./promises { is_fair_refusal, is_safe, is_undecided }
 import ./screening { Refusal }
 

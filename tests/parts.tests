@@ -1,9 +1,9 @@
 // Each ancestor's part of a score or a kinship, where a father is uncertain.
 
 import /panda { Studbook }
+import /src/advice { Recommendation }
 import /src/decisions { Decisions }
 import /src/pedigree { Animal }
-import /src/planner { Recommendation }
 import /src/policy { Policy }
 import ./herds { at_most, couple, female, gone, male, mating, random_herd }
 import ./model

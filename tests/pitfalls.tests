@@ -1,12 +1,11 @@
 // Answers that may surprise a keeper, and that README.md or NOTES.md explains.
 
 import /panda { Studbook }
+import /src/advice { RefusedPair }
 import /src/decisions { Decisions }
 import /src/fraction { Fraction }
 import /src/left_out { LeftOut }
 import /src/pedigree { Animal }
-import /src/plan
-import /src/planner { RefusedPair }
 import /src/policy { Ages, Policy }
 import /src/requests { DeclinedRequest }
 import ./herds { at_most, couple, female, gone, male, mating, over_limit, related_either_way }

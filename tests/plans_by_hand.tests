@@ -1,11 +1,11 @@
 // Plans around the keepers' decisions, on herds that are small enough to work out by hand.
 
+import /src/advice { RefusedPair }
 import /src/decisions { Decisions }
 import /src/fraction { Fraction }
 import /src/left_out { Obstacle }
 import /src/pedigree { Animal }
 import /src/plan { Plan }
-import /src/planner { RefusedPair }
 import /src/policy { Policy }
 import /src/problem { Problem }
 import /src/requests { Objection }

@@ -1,11 +1,11 @@
 // Compares whole seasons with the model, on herds of 60: every pair, score, refusal and standby.
 
 import /panda { Studbook }
+import /src/advice { RefusedPair }
 import /src/decisions { Decisions }
 import /src/fraction { Fraction }
 import /src/limit { Limit, usual_max_trials }
 import /src/pedigree { Animal }
-import /src/planner { RefusedPair }
 import /src/policy { Policy }
 import /src/screening { Refusal }
 import ./herds { female, large_herd }

@@ -1,12 +1,13 @@
 // Plans for generated herds and decisions, compared with the plain season and with each other.
 
 import /panda { Studbook }
+import /src/advice { RefusedPair }
 import /src/decisions { Couple, Decisions, Mating }
 import /src/fraction { Fraction }
 import /src/kinship { Ancestry }
 import /src/pedigree { Pedigree }
 import /src/plan { Plan }
-import /src/planner { Outcome, RefusedPair }
+import /src/planner { Outcome }
 import /src/requests { DeclinedRequest }
 import ./herds { couple, ids_of }
 import ./plain_season { PlainSeason }

@@ -1,7 +1,7 @@
 import /panda { Studbook }
+import /src/advice { RefusedPair }
 import /src/fraction { Fraction }
 import /src/pedigree { Animal }
-import /src/planner { RefusedPair }
 import /src/policy { Ages, Policy }
 import /src/screening { Paternity, Possibility }
 import ./herds { at_most, female, male, random_herd, related_either_way }

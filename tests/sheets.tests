@@ -1,10 +1,10 @@
 // Asks for a plan, and writes parts of it as text for a test to compare.
 
 import /panda { Studbook }
+import /src/advice { Recommendation }
 import /src/decisions { Decisions }
 import /src/pedigree { Animal }
 import /src/plan { Plan }
-import /src/planner { Recommendation }
 import /src/policy { Policy }
 import ./policies { usual }
 

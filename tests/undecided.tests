@@ -1,10 +1,10 @@
 // The males whom a plan names as undecided, on herds that are small enough to work out by hand.
 
+import /src/advice { RefusedPair }
 import /src/decisions { Decisions }
 import /src/left_out { LeftOut }
 import /src/pedigree { Animal }
 import /src/plan { Plan }
-import /src/planner { RefusedPair }
 import /src/policy { Policy }
 import ./herds { couple, female, male, related_either_way }
 import ./policies { usual, with_trials }
