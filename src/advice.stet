@@ -2,8 +2,9 @@
 
 import ./founders { Contribution }
 import ./fraction { Fraction }
+import ./gene_pool { GenePool, ScoredAncestor }
 import ./kinship { Ancestry, Relationship }
-import ./scores { Pair, ScoredAncestor, Scores }
+import ./scores { Pair, Scores }
 import ./screening { Refusal }
 
 pub data Recommendation {
@@ -18,11 +19,12 @@ pub data Recommendation {
   relationship: Relationship,
 }
 
+// Describes a pair, given the pool that the scores came from.
 pub fn Recommendation.new(
-  ancestry: Ancestry,
-  scores: Scores,
   pair: Pair,
-  take ancestors: List<ScoredAncestor>,
+  ancestry: Ancestry,
+  pool: GenePool,
+  scores: Scores,
 ) -> Recommendation {
   claim result.female == ancestry.pedigree.animals[pair.female].id
   claim result.male == ancestry.pedigree.animals[pair.male].id
@@ -32,7 +34,7 @@ pub fn Recommendation.new(
     female: ancestry.pedigree.animals[pair.female].id,
     male: ancestry.pedigree.animals[pair.male].id,
     score: scores.of(pair),
-    ancestors,
+    ancestors: pool.explain(ancestry, pair),
     relationship: ancestry.relationship(pair.female, pair.male),
   }
 }

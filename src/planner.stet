@@ -4,9 +4,8 @@ part proofs/planner
 
 import ./advice { Advice, Recommendation, RefusedPair }
 import ./decisions { Couple, Decisions }
-import ./descent { Cub }
 import ./founders { sum_to_one }
-import ./gene_pool { GenePool, cub_of }
+import ./gene_pool { GenePool }
 import ./kinship { Ancestry }
 import ./pedigree { Animal }
 import ./policy { Policy }
@@ -101,8 +100,7 @@ pub fn recommend(
     )
   }
 
-  founders_after =
-    founders.of_group(ancestry.pedigree, season.gene_pool.living, season.gene_pool.cubs)
+  founders_after = season.gene_pool.contributions(ancestry.pedigree)
   advice = Advice { pairs: season.pairs, refused: season.refused, founders_after }
   Outcome { advice, granted, declined, alternatives: season.alternatives }
 }
@@ -160,8 +158,7 @@ fn Season.new(
   keeps_alternatives: Bool,
 ) -> Season {
   pedigree = ancestry.pedigree
-  cubs = decisions.matings.map(mating => cub_of(mating, pedigree))
-  gene_pool = GenePool { living: pedigree.population(), cubs }
+  gene_pool = GenePool(pedigree, decisions.matings)
   open = open_pairs(pedigree.animals, policy, decisions)
   Season { ancestry, policy, decisions, gene_pool, open, keeps_alternatives }
 }
@@ -281,8 +278,8 @@ fn Season.book(edit self, pair: Pair, scores: Scores) {
   claim shows(@pairs[@pairs.size - 1], pair, scores, @ancestry.pedigree)
 
   male_id = @ancestry.pedigree.animals[pair.male].id
-  @pairs.push(Recommendation(@ancestry, scores, pair, scores.explain(@ancestry, pair)))
-  @gene_pool.cubs.push(Cub { mother: pair.female, fathers: [pair.male] })
+  @pairs.push(Recommendation(pair, @ancestry, @gene_pool, scores))
+  @gene_pool.add_cub(@ancestry.pedigree.tree, pair)
   if @keeps_alternatives {
     @alternatives.push(alternatives_to(pair, @open + @closed, scores))
   }

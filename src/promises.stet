@@ -178,7 +178,8 @@ pub spec fn is_gene_pool(
   matings: [Mating],
   booked: [Recommendation],
 ) -> Bool {
-  pool.living == pedigree.living()
+  pool.counts_its_members(pedigree.tree)
+    and pool.living == pedigree.living()
     and pool.cubs.size == matings.size + booked.size
     and (every at, mating in matings {
       is_cub_of(pool.cubs[at], pedigree, mating.female, mating.males)

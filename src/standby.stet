@@ -7,7 +7,7 @@ part proofs/standby
 
 import ./advice { PlannedPair, Recommendation }
 import ./decisions { Decisions }
-import ./gene_pool { GenePool, cub_of }
+import ./gene_pool { GenePool }
 import ./kinship { Ancestry }
 import ./pedigree { Pedigree }
 import ./policy { Policy }
@@ -17,7 +17,7 @@ import ./promises {
 }
 import ./ranking { Ranking }
 import ./room
-import ./scores { Census, Pair, Scores }
+import ./scores { Pair, Scores }
 import ./verdicts { Verdicts }
 
 // A female's other pairs when she was booked, and their scores then. Those that had been refused
@@ -53,16 +53,17 @@ pub fn for_pairs(
   (pedigree, matings) = (ancestry.pedigree, decisions.matings)
   is_full = pedigree.animals.map(him => room.is_male_full(him.id, policy, matings, pairs))
 
-  cubs = matings.map(mating => cub_of(mating, pedigree))
-  var census = Census(ancestry, pedigree.population(), cubs), planned = List<PlannedPair>()
+  var pool = GenePool(pedigree, matings), planned = List<PlannedPair>()
   for at, pair in pairs {
     scores = alternatives[at].scores
     spare = alternatives[at].pairs.filter(other => not is_full[other.male])
     (best, undecided) = first_cleared(spare, ancestry, scores, verdicts)
-    standby =
-      best.map(other => Recommendation(ancestry, scores, other, census.explain(ancestry, other)))
+    standby = best.map(other => Recommendation(other, ancestry, pool, scores))
     planned.push(PlannedPair { pair, is_requested: at < granted, standby, undecided })
-    census.add_cub(ancestry, pair.ancestors)
+    pool.add_cub(pedigree.tree, Pair {
+      female: pedigree.known_position(pair.female),
+      male: pedigree.known_position(pair.male),
+    })
   }
 
   planned

@@ -4,8 +4,8 @@
 
 import /src/founders { Founder }
 import /src/fraction { Fraction }
+import /src/gene_pool { ScoredAncestor }
 import /src/pedigree { Animal }
-import /src/scores { ScoredAncestor }
 
 // This stands for 1, and can be halved as often as such a herd needs.
 pub const whole = 1 << 24

@@ -1,6 +1,7 @@
-import /tests/herds { female, male, random_herd, with_older_parents }
+import /tests/herds { female, male, mating, random_herd, with_older_parents }
 import /tests/model
-import ./pedigree { Animal, Pedigree }
+import ./fraction
+import ./pedigree { Animal }
 
 test "a father of many is most of his pair's score" {
   ancestry = Ancestry(Pedigree(with_older_parents([
@@ -9,11 +10,11 @@ test "a father of many is most of his pair's score" {
     male(2, none, [1]),
     male(3, none, [1]),
   ])))
-  scores = Scores(ancestry, [0, 1, 2, 3])
+  pool = GenePool(ancestry.pedigree)
   pair = Pair { female: 0, male: 1 }
 
-  expect scores.of(pair) == Fraction(3, 16)
-  expect scores.explain(ancestry, pair).map(describe) == ["#1 1/2 1/2 1/8", "#0 1/2 1/4 1/16"]
+  expect pool.scores(ancestry).of(pair) == Fraction(3, 16)
+  expect pool.explain(ancestry, pair).map(describe) == ["#1 1/2 1/2 1/8", "#0 1/2 1/4 1/16"]
 }
 
 fn describe(found: ScoredAncestor) -> Text {
@@ -34,9 +35,10 @@ test "a score is the cub's mean kinship, and its ancestors add up to it" (seed: 
   }
 
   ancestry = Ancestry(pedigree)
-  scores = Scores(ancestry, population)
+  pool = GenePool(pedigree)
+  scores = pool.scores(ancestry)
   expect scores.of(pair) == Fraction(total, worlds.size * population.size * model.whole)
-  parts = scores.explain(ancestry, pair).map(ancestor => ancestor.part_of_score)
+  parts = pool.explain(ancestry, pair).map(ancestor => ancestor.part_of_score)
   expect fraction.sum(parts) == scores.of(pair)
 }
 
@@ -46,33 +48,28 @@ test "an expected cub counts as it would with a record, whoever may be its fathe
   if males.is_empty() { return }
 
   pedigree = Pedigree(herd)
-  var cubs = List<Cub>(), records = List<Animal>()
+  var matings = List<Mating>(), records = List<Animal>()
   for at, mother in herd.filter(animal => animal.sex is :female) {
     fathers = males.first_items(at + 1)
     records.push(Animal { ..female(100 + at, mother.id, fathers), age: 0 })
-    cubs.push(Cub {
-      mother: pedigree.position(mother.id),
-      fathers: fathers.map(id => pedigree.position(id)),
-    })
+    matings.push(mating(mother.id, fathers))
   }
 
   later = Pedigree(herd + records)
-  expected = Scores(Ancestry(pedigree), pedigree.population(), cubs).mean_kinships
-  born = Scores(Ancestry(later), later.population()).mean_kinships
+  expected = GenePool(pedigree, matings).scores(Ancestry(pedigree)).mean_kinships
+  born = GenePool(later).scores(Ancestry(later)).mean_kinships
   for at, animal in pedigree.animals { expect expected[at] == born[later.position(animal.id)] }
 }
 
-test "a census explains a score as new scores would, after each cub" (seed: u64) {
-  ancestry = Ancestry(Pedigree(random_herd(seed, 12)))
-  population = ancestry.pedigree.population()
-  var cubs: List<Cub> = [Cub { mother: 11, fathers: [8, 9, 10] }]
-  var census = Census(ancestry, population, cubs)
+test "adding cubs one at a time gives the pool that counting them all at once would" (seed: u64) {
+  pedigree = Pedigree(random_herd(seed, 12))
+  ids = pedigree.animals.map(animal => animal.id)
+  var matings: List<Mating> = [mating(ids[11], ids[8..11])]
+  var pool = GenePool(pedigree, matings)
   for at in 0..6 {
     pair = Pair { female: 11 - at, male: 2 * at }
-    ancestors = census.explain(ancestry, pair)
-    expect ancestors == Scores(ancestry, population, cubs).explain(ancestry, pair)
-
-    census.add_cub(ancestry, ancestors)
-    cubs.push(Cub { mother: pair.female, fathers: [pair.male] })
+    pool.add_cub(pedigree.tree, pair)
+    matings.push(mating(ids[pair.female], [ids[pair.male]]))
+    expect pool == GenePool(pedigree, matings)
   }
 }
