@@ -2,16 +2,16 @@
 
 part proofs/left_out
 
-import ./advice { Advice, Recommendation }
+import ./advice { Recommendation }
 import ./ceilings
-import ./decisions { Couple, Decisions }
+import ./decisions { Decisions }
 import ./pedigree { Animal, Pedigree }
 import ./policy { Policy }
 import ./promises {
-  are_eligible, is_barred, is_breeding_female, is_breeding_male, is_fair_refusal, is_fit_pair,
-  is_left, is_undecided, may_be_refused, uses_of_female, uses_of_male,
+  are_eligible, is_barred, is_breeding_female, is_fit_pair, is_left, is_undecided, may_be_refused,
+  uses_of_female, uses_of_male,
 }
-import ./room
+import ./roster { Roster }
 import ./scores { Pair }
 import ./verdicts { Verdicts }
 
@@ -35,170 +35,102 @@ pub data LeftOut {
   undecided: List<Int> = [],
 }
 
-// Returns them by number.
-pub fn females(
-  pedigree: Pedigree,
-  policy: Policy,
-  decisions: Decisions,
-  advice: Advice,
-) -> List<LeftOut> {
-  proved require is_finished(advice, pedigree, policy, decisions)
+// Returns them by number, given the finished season's roster.
+pub fn females(roster: Roster, verdicts: Verdicts) -> List<LeftOut> {
+  spec pedigree = roster.pedigree
+  spec policy = roster.policy
+  spec decisions = roster.decisions
+
+  proved require is_finished(roster, verdicts)
 
   claim every her in result {
-    her.has_true_reason_and_undecided(pedigree, policy, decisions, advice.pairs)
+    her.has_true_reason_and_undecided(pedigree, policy, decisions, roster.pairs)
   }
 
   claim every her in pedigree.animals {
     is_unpaired = is_breeding_female(policy, her)
-      and uses_of_female(her.id, decisions.matings, advice.pairs) == 0
+      and uses_of_female(her.id, decisions.matings, roster.pairs) == 0
     result.count(listed => listed.female == her.id) == if is_unpaired { 1 } else { 0 }
   }
 
-  males = Males(pedigree, policy, decisions, advice)
   var found = List<LeftOut>()
-  for at, her in pedigree.animals {
+  for female, her in roster.pedigree.animals {
     invariant found.all(
-      listed => listed.has_true_reason_and_undecided(pedigree, policy, decisions, advice.pairs)
+      listed => listed.has_true_reason_and_undecided(pedigree, policy, decisions, roster.pairs)
     )
     invariant every place, other in pedigree.animals {
       is_unpaired = is_breeding_female(policy, other)
-        and uses_of_female(other.id, decisions.matings, advice.pairs) == 0
+        and uses_of_female(other.id, decisions.matings, roster.pairs) == 0
       found.count(listed => listed.female == other.id)
-        == if is_unpaired and place < at { 1 } else { 0 }
+        == if is_unpaired and place < female { 1 } else { 0 }
     }
 
-    if her.sex is not :female or not policy.can_breed(her) { continue }
-    if room.is_female_taken(her.id, decisions.matings, advice.pairs) { continue }
-    found.push(males.explain(her))
+    if her.sex is :female and roster.policy.can_breed(her) and not roster.is_taken(female) {
+      found.push(explain(female, roster, verdicts))
+    }
   }
 
   found.sort_by(her => her.female)
   found
 }
 
-// The males who could breed, and how they stand in the finished plan.
-type Males {
-  pedigree: read Pedigree,
-  policy: read Policy,
-  decisions: read Decisions,
-  advice: read Advice,
-  all: List<Animal>,
-  full: Set<Int>,
-  bars: Set<Couple>,
-  verdicts: Verdicts,
-}
-  claim is_finished(@advice, @pedigree, @policy, @decisions)
-  claim every him in @all {
-    is_recorded(him, @pedigree) and is_breeding_male(@policy, him)
-  }
-  claim every him in @pedigree.animals {
-    if is_breeding_male(@policy, him) { @all.has(him) }
-  }
-  claim every him in @all {
-    @full.has(him.id) == is_full(him.id, @policy, @decisions, @advice.pairs)
-  }
-  claim every pair: Couple {
-    @bars.has(pair) == is_barred(@decisions, pair.female, pair.male)
-  }
-  claim @verdicts.are_for(@pedigree, @policy.limit)
-  claim every pair in @advice.refused {
-    @verdicts.has_refused(Couple { female: pair.female, male: pair.male })
-  }
+fn explain(female: Size, roster: Roster, verdicts: Verdicts) -> LeftOut {
+  spec pedigree = roster.pedigree
 
-fn Males.new(pedigree: Pedigree, policy: Policy, decisions: Decisions, advice: Advice) -> Males {
-  proved require is_finished(advice, pedigree, policy, decisions)
+  proved require is_finished(roster, verdicts) and female < pedigree.animals.size
+  proved require is_breeding_female(roster.policy, pedigree.animals[female])
+  proved require uses_of_female(pedigree.animals[female].id, roster.decisions.matings, roster.pairs)
+    == 0
 
-  all = pedigree.animals.filter(him => him.sex is :male and policy.can_breed(him))
-  ids = all.map(him => him.id)
-  Males {
-    pedigree,
-    policy,
-    decisions,
-    advice,
-    all,
-    full: Set.of(ids.filter(id => room.is_male_full(id, policy, decisions.matings, advice.pairs))),
-    bars: Set.of(decisions.bars),
-    verdicts: Verdicts(pedigree, policy.limit, advice.refused),
-  }
-}
+  claim result.female == pedigree.animals[female].id
+  claim result.has_true_reason_and_undecided(
+    pedigree, roster.policy, roster.decisions, roster.pairs,
+  )
 
-fn Males.explain(self, her: Animal) -> LeftOut {
-  proved require is_recorded(her, @pedigree) and is_breeding_female(@policy, her)
-  proved require uses_of_female(her.id, @decisions.matings, @advice.pairs) == 0
+  animals = roster.pedigree.animals
+  her = animals[female]
+  if not roster.has_male_near(female) { return LeftOut { female: her.id, reason: :no_male } }
+  allowed = roster.allowed_pairs(female)
+  if allowed.is_empty() { return LeftOut { female: her.id, reason: :all_barred } }
 
-  claim result.female == her.id
-  claim result.reason.is_true_of(her, @pedigree, @policy, @decisions, @advice.pairs)
-  claim result.names_undecided(her, @pedigree, @policy, @decisions)
-
-  var ids = @all.filter(him => @policy.connects(her.location, him.location)).map(him => him.id)
-  prove every id: Int { ids.has(id) == is_near(id, her, @pedigree, @policy) }
-  if ids.is_empty() { return LeftOut { female: her.id, reason: :no_male } }
-  prove is_near(ids[0], her, @pedigree, @policy)
-  ids.retain(male => not @bars.has(Couple { female: her.id, male }))
-  prove every id: Int {
-    ids.has(id) == is_option(id, her, @pedigree, @policy, @decisions)
-  }
-
-  if ids.is_empty() { return LeftOut { female: her.id, reason: :all_barred } }
-  prove is_option(ids[0], her, @pedigree, @policy, @decisions)
-  prove every id in ids {
-    @full.has(id) == is_full(id, @policy, @decisions, @advice.pairs)
-  }
-
-  // A cleared male with room would have been booked, if the season had room. In most herds nearly
-  // any male is one, and a single trial costs less than ranking them.
-  spare = ids.filter(id => not @full.has(id))
-  if spare.first() is some(male) and @verdicts.is_plainly_safe(her.id, male) {
-    proof @season_is_full(her, male)
+  // A cleared male with room would have been booked, if the season had room.
+  var undecided = List<Int>()
+  spare = allowed.filter(pair => not roster.is_full(pair.male))
+  if clears_any(spare, roster.pedigree, verdicts, edit undecided) {
     return LeftOut { female: her.id, reason: :season_full }
   }
 
-  // Screening is slow, so the full males are only tried if no other is cleared.
-  order = @likeliest_first(her.id, spare) + ids.filter(id => @full.has(id))
-  prove every id: Int { order.has(id) == ids.has(id) }
-  var cleared = List<Int>(), undecided = List<Int>()
-  for at, male in order {
-    invariant every id: Int {
-      undecided.has(id)
-        == (order[..at].has(id) and is_undecided(@pedigree, @policy.limit, her.id, id))
-    }
-
-    invariant order[..at].all(
-      id => cleared.has(id) or may_be_refused(her.id, id, @pedigree, @policy)
-    )
-    invariant cleared.all(
-      id => ids.has(id) and @full.has(id) and is_fit_pair(@pedigree, @policy, her.id, id)
-    )
-
-    prove ids.has(male)
-    match @verdicts.refusal(her.id, male) {
-      none if @full.has(male) => cleared.push(male)
-      none => {
-        proof @season_is_full(her, male)
-        return LeftOut { female: her.id, reason: :season_full }
-      }
-      some(:undecided) => undecided.push(male)
-      some(:over_limit(_)) => {}
-    }
+  // Screening is slow, so the full males are only tried now that no other is cleared.
+  var cleared = List<Int>()
+  for pair in allowed.filter(pair => roster.is_full(pair.male)) {
+    if verdicts.clears(pair, edit undecided) { cleared.push(animals[pair.male].id) }
   }
 
-  prove refuses_all_but(cleared, her, @pedigree, @policy, @decisions)
-  cleared.sort()
-  undecided.sort()
-  reason: Obstacle = if cleared.is_empty() { :all_refused } else { :males_full(cleared) }
-  LeftOut { female: her.id, reason, undecided }
+  reason: Obstacle = if cleared.is_empty() { :all_refused } else { :males_full(cleared.sorted()) }
+  LeftOut { female: her.id, reason, undecided: undecided.sorted() }
 }
 
-// Puts those who are likeliest to be cleared first. A plainly safe male takes one trial, where a
-// hard one may take them all.
-fn Males.likeliest_first(self, female: Int, males: [Int]) -> List<Int> {
-  claim every id: Int { result.has(id) == males.has(id) }
+// Whether the limit clears any of one female's pairs. If not, it has listed her undecided males.
+// In most herds nearly any male is plainly safe, and a single trial costs less than ranking them.
+fn clears_any(
+  pairs: [Pair],
+  pedigree: Pedigree,
+  verdicts: Verdicts,
+  edit undecided: List<Int>,
+) -> Bool {
+  (pairs.first() is some(first) and verdicts.is_plainly_safe(first))
+    or likeliest_first(pairs, pedigree).any(pair => verdicts.clears(pair, edit undecided))
+}
 
-  if males.size <= 1 { return males }
+// Puts first those of one female's pairs that are likeliest to be cleared. A plainly safe male
+// takes one trial, where a hard one may take them all.
+fn likeliest_first(pairs: [Pair], pedigree: Pedigree) -> List<Pair> {
+  claim every pair: Pair { result.has(pair) == pairs.has(pair) }
 
-  positions = males.map(male => @pedigree.known_position(male))
-  highest = ceilings.between(@pedigree.tree, @pedigree.known_position(female), positions)
-  List.filled_by(males.size, at => at).sorted_by(at => highest[at]).map(at => males[at])
+  if pairs.size <= 1 { return pairs }
+
+  highest = ceilings.between(pedigree.tree, pairs[0].female, pairs.map(pair => pair.male))
+  List.filled_by(pairs.size, at => at).sorted_by(at => highest[at]).map(at => pairs[at])
 }
 
 pub spec fn LeftOut.has_true_reason_and_undecided(

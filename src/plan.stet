@@ -39,19 +39,17 @@ pub spec fn Plan.granted(self) -> Int { @pairs.count(planned => planned.is_reque
 pub fn Plan.new(ancestry: Ancestry, policy: Policy, decisions: Decisions) -> Plan {
   proved require decisions.are_sound(ancestry.pedigree)
 
-  Outcome { advice, granted, declined, alternatives } =
+  Outcome { advice, roster, granted, declined, alternatives } =
     planner.recommend(ancestry, policy, decisions, keeps_alternatives: true)
   verdicts = Verdicts(ancestry.pedigree, policy.limit, advice.refused)
 
   Plan {
-    pairs: standby.for_pairs(
-      ancestry, policy, decisions, advice.pairs, granted, alternatives, verdicts,
-    ),
+    pairs: standby.for_pairs(ancestry, roster, granted, alternatives, verdicts),
     refused: advice.refused,
     founders_after: advice.founders_after,
     warnings: warnings(ancestry.pedigree, policy.limit, decisions.matings),
     declined,
-    left_out: left_out.females(ancestry.pedigree, policy, decisions, advice),
+    left_out: left_out.females(roster, verdicts),
   }
 }
 

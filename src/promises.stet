@@ -223,6 +223,18 @@ pub spec fn is_allowed(
     and not is_barred(decisions, animals[pair.female].id, animals[pair.male].id)
 }
 
+// Whether the pair is allowed and he has room, whether or not she has.
+pub spec fn is_spare(
+  pair: Pair,
+  animals: [Animal],
+  policy: Policy,
+  decisions: Decisions,
+  booked: [Recommendation],
+) -> Bool {
+  is_allowed(pair, animals, policy, decisions)
+    and uses_of_male(animals[pair.male].id, decisions.matings, booked) < policy.max_pairs_per_male
+}
+
 pub spec fn is_eligible(pair: Pair, animals: [Animal], policy: Policy) -> Bool {
   her = animals.get(pair.female) else return false
   him = animals.get(pair.male) else return false

@@ -7,7 +7,8 @@ import ./policy { Policy }
 import ./promises {
   can_meet, is_barred, is_breeding_female, is_breeding_male, uses_of_female, uses_of_male,
 }
-import ./room
+import ./roster { Roster }
+import ./scores { Pair }
 import ./screening { Refusal }
 
 // Why a request was declined. It's the first of these that applied at the request's turn.
@@ -24,32 +25,24 @@ pub type Objection =
 
 pub data DeclinedRequest { female: Int, male: Int, reason: Objection }
 
-// Returns none if the request can be granted. `bars` has the decisions' bars, for a quick lookup.
-pub fn objection(
-  request: Couple,
-  pedigree: Pedigree,
-  policy: Policy,
-  decisions: Decisions,
-  bars: Set<Couple>,
-  booked: [Recommendation],
-) -> Objection? {
-  proved require request.is_sound(pedigree)
-  proved require bars.has(request) == is_barred(decisions, request.female, request.male)
+// Returns none if the request can be granted.
+pub fn objection(request: Couple, roster: Roster) -> Objection? {
+  proved require request.is_sound(roster.pedigree)
 
   claim if result is some(reason) {
-    reason.is_first(request, pedigree, policy, decisions, booked)
+    reason.is_first(request, roster.pedigree, roster.policy, roster.decisions, roster.pairs)
   }
 
-  matings = decisions.matings
+  (pedigree, policy) = (roster.pedigree, roster.policy)
   (female, male) = (pedigree.known_position(request.female), pedigree.known_position(request.male))
   (her, him) = (pedigree.animals[female], pedigree.animals[male])
 
-  if bars.has(request) { return :barred }
+  if roster.is_barred(Pair { female, male }) { return :barred }
   if not (policy.can_breed(her) and policy.can_breed(him)) { return :unavailable }
   if not policy.connects(her.location, him.location) { return :cannot_meet }
-  if room.is_female_taken(her.id, matings, booked) { return :female_taken }
-  if room.is_male_full(him.id, policy, matings, booked) { return :male_full }
-  if room.is_season_full(policy, matings, booked) { return :season_full }
+  if roster.is_taken(female) { return :female_taken }
+  if roster.is_full(male) { return :male_full }
+  if roster.is_season_full() { return :season_full }
   :refused(try screening.refusal(pedigree, female, male, policy.limit))
 }
 

@@ -12,34 +12,34 @@ import ./kinship { Ancestry }
 import ./pedigree { Pedigree }
 import ./policy { Policy }
 import ./promises {
-  is_allowed, is_barred, is_fit_pair, is_gene_pool, is_undecided, may_be_refused, positions_of,
-  uses_of_male,
+  is_allowed, is_barred, is_fit_pair, is_gene_pool, is_spare, is_undecided, may_be_refused,
+  positions_of, uses_of_male,
 }
 import ./ranking { Ranking }
-import ./room
+import ./roster { Roster }
 import ./scores { Pair, Scores }
 import ./verdicts { Verdicts }
 
-// A female's other pairs when she was booked, and their scores then. Those that had been refused
-// are among them, since they may only be undecided.
-pub data Alternatives { pairs: List<Pair>, scores: Scores }
+// The scores of a female's spare pairs when she was booked.
+pub type Alternatives = Scores
 
-pub fn alternatives_to(pair: Pair, all: [Pair], scores: Scores) -> Alternatives {
-  pairs = all.filter(other => other.female == pair.female and other.male != pair.male)
-  Alternatives { pairs, scores: scores.only([pair.female] + pairs.map(other => other.male)) }
+pub fn alternatives_to(pair: Pair, roster: Roster, scores: Scores) -> Alternatives {
+  scores.only([pair.female] + roster.spare_pairs(pair.female).map(other => other.male))
 }
 
 // Returns each pair with its standby, given each one's alternatives. The first `granted` were
 // requested.
 pub fn for_pairs(
   ancestry: Ancestry,
-  policy: Policy,
-  decisions: Decisions,
-  pairs: [Recommendation],
+  roster: Roster,
   granted: Size,
   alternatives: [Alternatives],
   verdicts: Verdicts,
 ) -> List<PlannedPair> {
+  spec policy = roster.policy
+  spec decisions = roster.decisions
+  spec pairs = roster.pairs
+
   proved require are_alternatives(alternatives, ancestry, policy, decisions, pairs)
   proved require verdicts.are_for(ancestry.pedigree, policy.limit)
 
@@ -50,20 +50,20 @@ pub fn for_pairs(
       and has_best_standby_and_undecided(planned, at, ancestry, policy, decisions, pairs)
   }
 
-  (pedigree, matings) = (ancestry.pedigree, decisions.matings)
-  is_full = pedigree.animals.map(him => room.is_male_full(him.id, policy, matings, pairs))
+  pedigree = ancestry.pedigree
+  var pool = GenePool(pedigree, roster.decisions.matings), planned = List<PlannedPair>()
+  for at, pair in roster.pairs {
+    scores = alternatives[at]
+    booked = Pair {
+      female: pedigree.known_position(pair.female),
+      male: pedigree.known_position(pair.male),
+    }
 
-  var pool = GenePool(pedigree, matings), planned = List<PlannedPair>()
-  for at, pair in pairs {
-    scores = alternatives[at].scores
-    spare = alternatives[at].pairs.filter(other => not is_full[other.male])
+    spare = roster.spare_pairs(booked.female).filter(other => other != booked)
     (best, undecided) = first_cleared(spare, ancestry, scores, verdicts)
     standby = best.map(other => Recommendation(other, ancestry, pool, scores))
     planned.push(PlannedPair { pair, is_requested: at < granted, standby, undecided })
-    pool.add_cub(pedigree.tree, Pair {
-      female: pedigree.known_position(pair.female),
-      male: pedigree.known_position(pair.male),
-    })
+    pool.add_cub(pedigree.tree, booked)
   }
 
   planned
@@ -77,15 +77,9 @@ fn first_cleared(
   scores: Scores,
   verdicts: Verdicts,
 ) -> (Pair?, List<Int>) {
-  animals = ancestry.pedigree.animals
   var ranking = Ranking(ancestry, scores, pairs), best: Pair? = none, undecided = List<Int>()
   while best is none and ranking.next() is some(index) {
-    (her, him) = (animals[pairs[index].female], animals[pairs[index].male])
-    match verdicts.refusal(her.id, him.id) {
-      none => best = pairs[index]
-      some(:undecided) => undecided.push(him.id)
-      some(:over_limit(_)) => {}
-    }
+    if verdicts.clears(pairs[index], edit undecided) { best = pairs[index] }
   }
 
   (best, undecided.sorted())

@@ -1,22 +1,25 @@
 // What the limit says of a pair, without screening again those that the plan has already refused.
 
 import ./advice { RefusedPair }
-import ./decisions { Couple }
 import ./limit { Limit }
 import ./pedigree { Pedigree }
-import ./promises { is_fair_refusal, is_safe, is_undecided }
+import ./promises { is_fair_refusal, is_refused, is_safe, is_undecided }
+import ./scores { Pair }
 import ./screening { Refusal }
+import ./worlds { is_always_within }
 
-pub type Verdicts { pedigree: read Pedigree, limit: Limit, known: Map<Couple, Refusal> }
+pub type Verdicts { pedigree: read Pedigree, limit: Limit, known: Map<Pair, Refusal> }
   claim every pair, reason in @known {
-    is_fair_refusal(@pedigree, @limit, pair.female, pair.male, reason)
+    @pedigree.animals.get(pair.female) is some(her)
+      and @pedigree.animals.get(pair.male) is some(him)
+      and is_fair_refusal(@pedigree, @limit, her.id, him.id, reason)
   }
 
 pub spec fn Verdicts.are_for(self, pedigree: Pedigree, limit: Limit) -> Bool {
   identical(@pedigree, pedigree) and @limit == limit
 }
 
-pub spec fn Verdicts.has_refused(self, pair: Couple) -> Bool { @known.has(pair) }
+pub spec fn Verdicts.has_refused(self, pair: Pair) -> Bool { @known.has(pair) }
 
 pub fn Verdicts.new(pedigree: Pedigree, limit: Limit, refused: [RefusedPair]) -> Verdicts {
   proved require every pair in refused {
@@ -24,39 +27,52 @@ pub fn Verdicts.new(pedigree: Pedigree, limit: Limit, refused: [RefusedPair]) ->
   }
 
   claim result.are_for(pedigree, limit)
-  claim every pair in refused {
-    result.has_refused(Couple { female: pair.female, male: pair.male })
+  claim every pair: Pair {
+    result.has_refused(pair) == is_refused(pair, pedigree.animals, refused)
   }
 
-  var known = Map<Couple, Refusal>()
+  var known = Map<Pair, Refusal>()
   for pair in refused {
-    known[Couple { female: pair.female, male: pair.male }] = pair.reason
+    (female, male) = (pedigree.known_position(pair.female), pedigree.known_position(pair.male))
+    known[Pair { female, male }] = pair.reason
   }
 
   Verdicts { pedigree, limit, known }
 }
 
-// Returns none if the limit clears them.
-pub fn Verdicts.refusal(self, female: Int, male: Int) -> Refusal? {
-  claim if result is some(reason) { is_fair_refusal(@pedigree, @limit, female, male, reason) }
-  claim if result is none {
-    is_safe(@pedigree, @limit, female, male)
-      and not is_undecided(@pedigree, @limit, female, male)
-      and not @has_refused(Couple { female, male })
+// Whether the limit clears the pair. If they're only undecided, it adds his number to the list.
+pub fn Verdicts.clears(self, pair: Pair, edit undecided: List<Int>) -> Bool {
+  proved require max(pair.female, pair.male) < @pedigree.animals.size
+
+  spec her = @pedigree.animals[pair.female].id
+  spec him = @pedigree.animals[pair.male].id
+
+  claim undecided
+    == if is_undecided(@pedigree, @limit, her, him) { old undecided + [him] } else { old undecided }
+  claim if result {
+    is_safe(@pedigree, @limit, her, him)
+      and not is_undecided(@pedigree, @limit, her, him)
+      and not @has_refused(pair)
+  } else {
+    any reason: Refusal { is_fair_refusal(@pedigree, @limit, her, him, reason) }
   }
 
-  if @known.get(Couple { female, male }) is some(reason) { return reason }
-  (her, him) = (@pedigree.known_position(female), @pedigree.known_position(male))
-  screening.refusal(@pedigree, her, him, @limit)
+  reason = @refusal(pair)
+  if reason is some(:undecided) { undecided.push(@pedigree.animals[pair.male].id) }
+  reason is none
 }
 
-// Whether the first trial clears them, in which case `refusal` does too.
-pub fn Verdicts.is_plainly_safe(self, female: Int, male: Int) -> Bool {
+fn Verdicts.refusal(self, pair: Pair) -> Refusal? {
+  if @known.get(pair) is some(reason) { return reason }
+  screening.refusal(@pedigree, pair.female, pair.male, @limit)
+}
+
+// Whether the first trial clears them, in which case `clears` does too.
+pub fn Verdicts.is_plainly_safe(self, pair: Pair) -> Bool {
   claim if result {
-    is_safe(@pedigree, @limit, female, male) and not @has_refused(Couple { female, male })
+    is_always_within(@limit, @pedigree.tree, pair.female, pair.male) and not @has_refused(pair)
   }
 
-  if @known.has(Couple { female, male }) { return false }
-  (her, him) = (@pedigree.known_position(female), @pedigree.known_position(male))
-  screening.refusal(@pedigree, her, him, Limit { ..@limit, max_trials: 1 }) is none
+  if @known.has(pair) { return false }
+  screening.refusal(@pedigree, pair.female, pair.male, Limit { ..@limit, max_trials: 1 }) is none
 }

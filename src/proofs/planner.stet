@@ -2,13 +2,6 @@
 
 part of planner
 
-spec fn has_all_before(pairs: [Pair], end: (Int, Int), animals: [Animal], policy: Policy) -> Bool {
-  every pair: Pair {
-    is_before = pair.female < end.0 or (pair.female == end.0 and pair.male < end.1)
-    if is_before and is_eligible(pair, animals, policy) { pairs.has(pair) }
-  }
-}
-
 proof fn stays_best_first(
   ancestry: Ancestry,
   policy: Policy,

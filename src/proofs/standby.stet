@@ -34,9 +34,9 @@ pub spec fn are_of_turn(
   }
 }
 
-// Whether these are her other males with their scores, less any who are full.
+// Whether these have her scores with each male who had room once she was booked.
 pub spec fn are_her_others(
-  listed: Alternatives,
+  kept: Scores,
   pair: Pair,
   scores: Scores,
   pedigree: Pedigree,
@@ -46,20 +46,16 @@ pub spec fn are_her_others(
 ) -> Bool {
   opaque
 
-  animals = pedigree.animals
-  are_true = listed.scores.agree_with(scores, pair.female) and every other in listed.pairs {
-    other.female == pair.female
-      and other != pair
-      and is_allowed(other, animals, policy, decisions)
-      and listed.scores.agree_with(scores, other.male)
-  }
-
-  are_true and every male, him in animals {
-    other = Pair { female: pair.female, male }
-    if other != pair
-        and is_allowed(other, animals, policy, decisions)
-        and uses_of_male(him.id, decisions.matings, earlier) < policy.max_pairs_per_male {
-      listed.pairs.has(other)
+  kept.agree_with(scores, pair.female) and every male: Size {
+    if male != pair.male
+        and is_spare(
+          Pair { female: pair.female, male },
+          pedigree.animals,
+          policy,
+          decisions,
+          earlier,
+        ) {
+      kept.agree_with(scores, male)
     }
   }
 }
