@@ -7,7 +7,6 @@ import ./src/kinship { Ancestry, Relationship }
 import ./src/limit { Limit }
 import ./src/pedigree { Animal, Pedigree }
 import ./src/plan { Plan, are_right_warnings }
-import ./src/planner
 import ./src/policy { Policy }
 import ./src/problem { Problem }
 import ./src/promises {
@@ -18,6 +17,7 @@ import ./src/records { are_copies, are_parents_older, are_sound, is_found_in, is
 import ./src/requests { are_answered }
 import ./src/scores { Pair }
 import ./src/screening { Refusal }
+import ./src/season
 import ./src/standby { has_best_standby_and_undecided, is_fit_standby }
 import ./src/worlds { is_always_within }
 
@@ -128,7 +128,7 @@ export fn Studbook.recommend(self, policy: Policy) -> Advice fails Problem {
   }
 
   policy.check()
-  planner.recommend(@ancestry, policy, Decisions {}).advice
+  season.recommend(@ancestry, policy)
 }
 
 // Proposes the rest of a season's pairs, around what the keepers have decided. It records nothing,

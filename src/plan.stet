@@ -7,11 +7,11 @@ import ./kinship { Ancestry }
 import ./left_out { LeftOut }
 import ./limit { Limit }
 import ./pedigree { Pedigree }
-import ./planner { Outcome }
 import ./policy { Policy }
 import ./promises { is_fair_refusal }
 import ./requests { DeclinedRequest }
 import ./screening
+import ./season { Season, Turn }
 import ./standby
 import ./verdicts { Verdicts }
 import ./worlds { is_always_within }
@@ -39,17 +39,30 @@ pub spec fn Plan.granted(self) -> Int { @pairs.count(planned => planned.is_reque
 pub fn Plan.new(ancestry: Ancestry, policy: Policy, decisions: Decisions) -> Plan {
   proved require decisions.are_sound(ancestry.pedigree)
 
-  Outcome { advice, roster, granted, declined, alternatives } =
-    planner.recommend(ancestry, policy, decisions, keeps_alternatives: true)
-  verdicts = Verdicts(ancestry.pedigree, policy.limit, advice.refused)
+  var season = Season(ancestry, policy, decisions)
+  var turns = List<Turn>(), declined = List<DeclinedRequest>()
 
+  // A request that the limit refuses stays open, so that it's only listed as refused if it would
+  // have been anyway.
+  for request in decisions.requests {
+    if requests.objection(request, season.roster) is some(reason) {
+      declined.push(DeclinedRequest { female: request.female, male: request.male, reason })
+    } else {
+      turn = season.grant(request)
+      turns.push(standby.trimmed(turn, season.roster))
+    }
+  }
+
+  while season.book_best() is some(turn) { turns.push(standby.trimmed(turn, season.roster)) }
+
+  verdicts = Verdicts(ancestry.pedigree, policy.limit, season.refused)
   Plan {
-    pairs: standby.for_pairs(ancestry, roster, granted, alternatives, verdicts),
-    refused: advice.refused,
-    founders_after: advice.founders_after,
+    pairs: standby.for_pairs(season, turns, verdicts),
+    refused: season.refused,
+    founders_after: season.gene_pool.contributions(ancestry.pedigree),
     warnings: warnings(ancestry.pedigree, policy.limit, decisions.matings),
     declined,
-    left_out: left_out.females(roster, verdicts),
+    left_out: left_out.females(season.roster, verdicts),
   }
 }
 

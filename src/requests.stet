@@ -5,7 +5,8 @@ import ./decisions { Couple, Decisions }
 import ./pedigree { Pedigree }
 import ./policy { Policy }
 import ./promises {
-  can_meet, is_barred, is_breeding_female, is_breeding_male, uses_of_female, uses_of_male,
+  can_meet, is_barred, is_breeding_female, is_breeding_male, is_fit_pair, uses_of_female,
+  uses_of_male,
 }
 import ./roster { Roster }
 import ./scores { Pair }
@@ -31,6 +32,8 @@ pub fn objection(request: Couple, roster: Roster) -> Objection? {
 
   claim if result is some(reason) {
     reason.is_first(request, roster.pedigree, roster.policy, roster.decisions, roster.pairs)
+  } else {
+    is_grantable(request, roster)
   }
 
   (pedigree, policy) = (roster.pedigree, roster.policy)
@@ -44,6 +47,16 @@ pub fn objection(request: Couple, roster: Roster) -> Objection? {
   if roster.is_full(male) { return :male_full }
   if roster.is_season_full() { return :season_full }
   :refused(try screening.refusal(pedigree, female, male, policy.limit))
+}
+
+// Whether the two are fit to be paired and aren't barred, and there's room for them.
+pub spec fn is_grantable(request: Couple, roster: Roster) -> Bool {
+  (policy, matings) = (roster.policy, roster.decisions.matings)
+  is_fit_pair(roster.pedigree, policy, request.female, request.male)
+    and not is_barred(roster.decisions, request.female, request.male)
+    and uses_of_female(request.female, matings, roster.pairs) == 0
+    and uses_of_male(request.male, matings, roster.pairs) < policy.max_pairs_per_male
+    and matings.size + roster.pairs.size < policy.max_pairs
 }
 
 // Whether each request, in order, is either the next granted pair or the next one declined.

@@ -77,6 +77,8 @@ pub fn Roster.book(edit self, take pair: Recommendation) {
   @full[@pedigree.known_position(male)] = has_no_room(male, @policy, @decisions.matings, @pairs)
 }
 
+pub fn Roster.into_pairs(take self) -> List<Recommendation> { @pairs }
+
 pub fn Roster.is_barred(self, pair: Pair) -> Bool {
   (her, him) = (@pedigree.animals[pair.female], @pedigree.animals[pair.male])
   @bars.has(Couple { female: her.id, male: him.id })

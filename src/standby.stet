@@ -1,7 +1,7 @@
 // Names the next best male for each pair of a finished plan.
 //
 // Who has room isn't known until the end, but a standby is scored at his pair's turn. So the
-// planner keeps her other males' scores from each turn, and he's picked from those afterward.
+// plan keeps her other males' scores from each turn, and he's picked by those afterward.
 
 part proofs/standby
 
@@ -18,52 +18,49 @@ import ./promises {
 import ./ranking { Ranking }
 import ./roster { Roster }
 import ./scores { Pair, Scores }
+import ./season { Season, Turn }
 import ./verdicts { Verdicts }
 
-// The scores of a female's spare pairs when she was booked.
-pub type Alternatives = Scores
-
-pub fn alternatives_to(pair: Pair, roster: Roster, scores: Scores) -> Alternatives {
-  scores.only([pair.female] + roster.spare_pairs(pair.female).map(other => other.male))
+// Returns a turn that was just taken, with only the scores that its standby could need.
+pub fn trimmed(turn: Turn, roster: Roster) -> Turn {
+  her = turn.pair.female
+  males = roster.spare_pairs(her).map(other => other.male)
+  Turn { pair: turn.pair, scores: turn.scores.only([her] + males) }
 }
 
-// Returns each pair with its standby, given each one's alternatives. The first `granted` were
-// requested.
-pub fn for_pairs(
-  ancestry: Ancestry,
-  roster: Roster,
-  granted: Size,
-  alternatives: [Alternatives],
-  verdicts: Verdicts,
-) -> List<PlannedPair> {
-  spec policy = roster.policy
-  spec decisions = roster.decisions
-  spec pairs = roster.pairs
+// Returns each pair of a finished season with its standby, given each one's turn.
+pub fn for_pairs(season: Season, turns: [Turn], verdicts: Verdicts) -> List<PlannedPair> {
+  spec policy = season.roster.policy
+  spec decisions = season.roster.decisions
+  spec pairs = season.roster.pairs
 
-  proved require are_alternatives(alternatives, ancestry, policy, decisions, pairs)
-  proved require verdicts.are_for(ancestry.pedigree, policy.limit)
+  proved require are_turns_of(turns, season)
+  proved require verdicts.are_for(season.ancestry.pedigree, policy.limit)
 
   claim result.map(planned => planned.pair) == pairs
   claim every at, planned in result {
-    planned.is_requested == (at < granted)
-      and is_fit_standby(planned.standby, planned.pair, ancestry.pedigree, policy, decisions, pairs)
-      and has_best_standby_and_undecided(planned, at, ancestry, policy, decisions, pairs)
+    planned.is_requested == (at < season.granted)
+      and is_fit_standby(
+        planned.standby, planned.pair, season.ancestry.pedigree, policy, decisions, pairs,
+      )
+      and has_best_standby_and_undecided(planned, at, season.ancestry, policy, decisions, pairs)
   }
 
-  pedigree = ancestry.pedigree
-  var pool = GenePool(pedigree, roster.decisions.matings), planned = List<PlannedPair>()
-  for at, pair in roster.pairs {
-    scores = alternatives[at]
-    booked = Pair {
-      female: pedigree.known_position(pair.female),
-      male: pedigree.known_position(pair.male),
-    }
+  (ancestry, roster) = (season.ancestry, season.roster)
 
-    spare = roster.spare_pairs(booked.female).filter(other => other != booked)
-    (best, undecided) = first_cleared(spare, ancestry, scores, verdicts)
-    standby = best.map(other => Recommendation(other, ancestry, pool, scores))
-    planned.push(PlannedPair { pair, is_requested: at < granted, standby, undecided })
-    pool.add_cub(pedigree.tree, booked)
+  // The cubs are counted again turn by turn, for the ancestors behind each standby's score.
+  var pool = GenePool(ancestry.pedigree, roster.decisions.matings), planned = List<PlannedPair>()
+  for at, turn in turns {
+    others = roster.spare_pairs(turn.pair.female).filter(other => other != turn.pair)
+    (best, undecided) = first_cleared(others, ancestry, turn.scores, verdicts)
+    planned.push(PlannedPair {
+      pair: roster.pairs[at],
+      is_requested: at < season.granted,
+      standby: best.map(other => Recommendation(other, ancestry, pool, turn.scores)),
+      undecided,
+    })
+
+    pool.add_cub(ancestry.pedigree.tree, turn.pair)
   }
 
   planned

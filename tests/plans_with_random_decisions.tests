@@ -7,8 +7,8 @@ import /src/fraction { Fraction }
 import /src/kinship { Ancestry }
 import /src/pedigree { Pedigree }
 import /src/plan { Plan }
-import /src/planner { Outcome }
 import /src/requests { DeclinedRequest }
+import /src/season { Season }
 import ./herds { couple, ids_of }
 import ./plain_season { PlainSeason }
 import ./springs { Spring }
@@ -92,11 +92,25 @@ test "a standby has all that he'd have if he were requested at that turn" (seed:
   }
 }
 
-test "keeping the alternatives for standbys changes nothing else" (seed: u64) {
+test "standbys change nothing else" (seed: u64) {
   Spring { herd, policy, decisions } = Spring(seed)
   ancestry = Ancestry(Pedigree(herd))
-  outcome = planner.recommend(ancestry, policy, decisions, keeps_alternatives: true)
-  expect Outcome { ..outcome, alternatives: [] } == planner.recommend(ancestry, policy, decisions)
+  var bare = Season(ancestry, policy, decisions), declined = List<DeclinedRequest>()
+  for request in decisions.requests {
+    match requests.objection(request, bare.roster) {
+      some(reason) =>
+        declined.push(DeclinedRequest { female: request.female, male: request.male, reason })
+      none => _ = bare.grant(request)
+    }
+  }
+
+  while bare.book_best() is not none {}
+
+  plan = Studbook(herd).plan(policy, decisions)
+  expect plan.pairs.map(planned => planned.pair) == bare.roster.pairs
+  expect plan.pairs.count(planned => planned.is_requested) == bare.granted
+  expect plan.refused == bare.refused and plan.declined == declined
+  expect plan.founders_after == bare.gene_pool.contributions(ancestry.pedigree)
 }
 
 test "with no decisions, a plan has what recommend gives" (seed: u64) {

@@ -2,21 +2,23 @@
 
 part of standby
 
-// Whether each pair has a list of its alternatives, with the scores of its turn.
-pub spec fn are_alternatives(
-  lists: [Alternatives],
-  ancestry: Ancestry,
-  policy: Policy,
-  decisions: Decisions,
-  pairs: [Recommendation],
-) -> Bool {
-  lists.size == pairs.size and every at, shown in pairs {
-    are_of_turn(lists[at], shown, ancestry, policy, decisions, pairs[..at])
+// Whether each of the season's pairs has its turn, with the scores that a standby could need.
+pub spec fn are_turns_of(turns: [Turn], season: Season) -> Bool {
+  roster = season.roster
+  turns.size == roster.pairs.size and every at, shown in roster.pairs {
+    is_turn_of(
+      turns[at],
+      shown,
+      season.ancestry,
+      roster.policy,
+      roster.decisions,
+      roster.pairs[..at],
+    )
   }
 }
 
-pub spec fn are_of_turn(
-  listed: Alternatives,
+spec fn is_turn_of(
+  turn: Turn,
   shown: Recommendation,
   ancestry: Ancestry,
   policy: Policy,
@@ -26,16 +28,23 @@ pub spec fn are_of_turn(
   opaque
 
   pedigree = ancestry.pedigree
-  pair = positions_of(shown, pedigree) else return false
-  any pool: GenePool {
+  positions_of(shown, pedigree) == turn.pair and any pool: GenePool {
     is_gene_pool(pool, pedigree, decisions.matings, earlier)
       and pool.scores(ancestry) returns _
-      and are_her_others(listed, pair, pool.scores(ancestry), pedigree, policy, decisions, earlier)
+      and keeps_her_others(
+        turn.scores,
+        turn.pair,
+        pool.scores(ancestry),
+        pedigree,
+        policy,
+        decisions,
+        earlier,
+      )
   }
 }
 
 // Whether these have her scores with each male who had room once she was booked.
-pub spec fn are_her_others(
+spec fn keeps_her_others(
   kept: Scores,
   pair: Pair,
   scores: Scores,

@@ -1,6 +1,39 @@
 // Why a plan stays in order, with the best pair first, as pairs and refusals are added to it.
 
-part of planner
+part of season
+
+pub spec fn Season.is_for(self, ancestry: Ancestry, policy: Policy, decisions: Decisions) -> Bool {
+  identical(@ancestry, ancestry) and @roster.is_for(ancestry.pedigree, policy, decisions)
+}
+
+// Whether the season is full, or has refused every pair that it could still book.
+pub spec fn Season.is_over(self) -> Bool {
+  @roster.decisions.matings.size + @roster.pairs.size >= @roster.policy.max_pairs
+    or every pair: Pair {
+      not is_left(
+        pair, @ancestry.pedigree.animals, @roster.policy, @roster.decisions, @roster.pairs,
+        @refused,
+      )
+    }
+}
+
+// Whether this is the same season, with the turn's pair added.
+pub spec fn Season.follows(self, before: Season, turn: Turn) -> Bool {
+  earlier = before.roster.pairs
+  @is_for(before.ancestry, before.roster.policy, before.roster.decisions)
+    and @roster.pairs.size == earlier.size + 1
+    and @roster.pairs[..earlier.size] == earlier
+    and before.gene_pool.scores(@ancestry) returns _
+    and identical(before.gene_pool.scores(@ancestry), turn.scores)
+    and shows(@roster.pairs[earlier.size], turn.pair, turn.scores, @ancestry.pedigree)
+}
+
+spec fn Season.can_book(self, pair: Pair) -> Bool {
+  pedigree = @ancestry.pedigree
+  is_allowed(pair, pedigree.animals, @roster.policy, @roster.decisions)
+    and has_room(pair, pedigree.animals, @roster.policy, @roster.decisions.matings, @roster.pairs)
+    and is_always_within(@roster.policy.limit, pedigree.tree, pair.female, pair.male)
+}
 
 proof fn stays_best_first(
   ancestry: Ancestry,
