@@ -40,6 +40,7 @@ pub fn Plan.new(ancestry: Ancestry, policy: Policy, decisions: Decisions) -> Pla
   proved require decisions.are_sound(ancestry.pedigree)
 
   var season = Season(ancestry, policy, decisions)
+  first_pool = season.gene_pool
   var turns = List<Turn>(), declined = List<DeclinedRequest>()
 
   // A request that the limit refuses stays open, so that it's only listed as refused if it would
@@ -57,7 +58,7 @@ pub fn Plan.new(ancestry: Ancestry, policy: Policy, decisions: Decisions) -> Pla
 
   verdicts = Verdicts(ancestry.pedigree, policy.limit, season.refused)
   Plan {
-    pairs: standby.for_pairs(season, turns, verdicts),
+    pairs: standby.for_pairs(season, turns, first_pool, verdicts),
     refused: season.refused,
     founders_after: season.gene_pool.contributions(ancestry.pedigree),
     warnings: warnings(ancestry.pedigree, policy.limit, decisions.matings),

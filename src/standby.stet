@@ -28,8 +28,14 @@ pub fn trimmed(turn: Turn, roster: Roster) -> Turn {
   Turn { pair: turn.pair, scores: turn.scores.only([her] + males) }
 }
 
-// Returns each pair of a finished season with its standby, given each one's turn.
-pub fn for_pairs(season: Season, turns: [Turn], verdicts: Verdicts) -> List<PlannedPair> {
+// Returns each pair of a finished season with its standby, given each one's turn. The pool is the
+// one that the season began with, and gains its cubs again, to explain each standby's score.
+pub fn for_pairs(
+  season: Season,
+  turns: [Turn],
+  take pool: GenePool,
+  verdicts: Verdicts,
+) -> List<PlannedPair> {
   spec policy = season.roster.policy
   spec decisions = season.roster.decisions
   spec pairs = season.roster.pairs
@@ -47,9 +53,7 @@ pub fn for_pairs(season: Season, turns: [Turn], verdicts: Verdicts) -> List<Plan
   }
 
   (ancestry, roster) = (season.ancestry, season.roster)
-
-  // The cubs are counted again turn by turn, for the ancestors behind each standby's score.
-  var pool = GenePool(ancestry.pedigree, roster.decisions.matings), planned = List<PlannedPair>()
+  var planned = List<PlannedPair>()
   for at, turn in turns {
     others = roster.spare_pairs(turn.pair.female).filter(other => other != turn.pair)
     (best, undecided) = first_cleared(others, ancestry, turn.scores, verdicts)
