@@ -60,6 +60,11 @@ fn totals_of(tree: Tree, living: [Size], cubs: [Cub]) -> List<Fraction> {
 }
 
 pub fn GenePool.add_cub(edit self, tree: Tree, pair: Pair) {
+  claim @living == old @living and @cubs.size == old @cubs.size + 1
+  claim @cubs[..@cubs.size - 1] == old @cubs
+  claim @cubs[@cubs.size - 1].mother == pair.female and @cubs[@cubs.size - 1].fathers == [pair.male]
+  claim if (old self).counts_its_members(tree) { @counts_its_members(tree) }
+
   cub = Cub { mother: pair.female, fathers: [pair.male] }
   @totals = with_cub(@totals, tree, cub)
   @cubs.push(cub)
@@ -108,6 +113,8 @@ pub fn GenePool.contributions(self, pedigree: Pedigree) -> List<Contribution> {
 // Whether the totals were worked out from just these members. Without this, a claim about "some
 // pool" could have any scores at all.
 pub spec fn GenePool.counts_its_members(self, tree: Tree) -> Bool {
+  opaque
+
   are_totals_of(@totals, tree, @living, @cubs)
 }
 

@@ -3,13 +3,12 @@
 part proofs/left_out
 
 import ./advice { Recommendation }
-import ./ceilings
 import ./decisions { Decisions }
 import ./pedigree { Animal, Pedigree }
 import ./policy { Policy }
 import ./promises {
-  are_eligible, is_barred, is_breeding_female, is_fit_pair, is_left, is_undecided, may_be_refused,
-  uses_of_female, uses_of_male,
+  are_eligible, is_allowed, is_barred, is_breeding_female, is_eligible, is_fit_pair, is_left,
+  is_spare, is_undecided, may_be_refused, uses_of_female, uses_of_male,
 }
 import ./roster { Roster }
 import ./scores { Pair }
@@ -87,50 +86,39 @@ fn explain(female: Size, roster: Roster, verdicts: Verdicts) -> LeftOut {
     pedigree, roster.policy, roster.decisions, roster.pairs,
   )
 
-  animals = roster.pedigree.animals
-  her = animals[female]
+  her = roster.pedigree.animals[female]
+  proof has_her_males(female, roster)
   if not roster.has_male_near(female) { return LeftOut { female: her.id, reason: :no_male } }
   allowed = roster.allowed_pairs(female)
   if allowed.is_empty() { return LeftOut { female: her.id, reason: :all_barred } }
+  prove is_option(
+    pedigree.animals[allowed[0].male].id,
+    her,
+    pedigree,
+    roster.policy,
+    roster.decisions,
+  )
 
-  // A cleared male with room would have been booked, if the season had room.
+  // A cleared male with room would have been booked, if the season had room. In most herds nearly
+  // any male is plainly safe, and a single trial costs less than ranking them.
   var undecided = List<Int>()
   spare = allowed.filter(pair => not roster.is_full(pair.male))
-  if clears_any(spare, roster.pedigree, verdicts, edit undecided) {
+  if (spare.first() is some(first) and verdicts.is_plainly_safe(first))
+      or verdicts.clears_any(spare, edit undecided) {
+    proof season_is_full(female, spare, roster, verdicts)
     return LeftOut { female: her.id, reason: :season_full }
   }
 
   // Screening is slow, so the full males are only tried now that no other is cleared.
-  var cleared = List<Int>()
-  for pair in allowed.filter(pair => roster.is_full(pair.male)) {
-    if verdicts.clears(pair, edit undecided) { cleared.push(animals[pair.male].id) }
-  }
-
-  reason: Obstacle = if cleared.is_empty() { :all_refused } else { :males_full(cleared.sorted()) }
-  LeftOut { female: her.id, reason, undecided: undecided.sorted() }
-}
-
-// Whether the limit clears any of one female's pairs. If not, it has listed her undecided males.
-// In most herds nearly any male is plainly safe, and a single trial costs less than ranking them.
-fn clears_any(
-  pairs: [Pair],
-  pedigree: Pedigree,
-  verdicts: Verdicts,
-  edit undecided: List<Int>,
-) -> Bool {
-  (pairs.first() is some(first) and verdicts.is_plainly_safe(first))
-    or likeliest_first(pairs, pedigree).any(pair => verdicts.clears(pair, edit undecided))
-}
-
-// Puts first those of one female's pairs that are likeliest to be cleared. A plainly safe male
-// takes one trial, where a hard one may take them all.
-fn likeliest_first(pairs: [Pair], pedigree: Pedigree) -> List<Pair> {
-  claim every pair: Pair { result.has(pair) == pairs.has(pair) }
-
-  if pairs.size <= 1 { return pairs }
-
-  highest = ceilings.between(pedigree.tree, pairs[0].female, pairs.map(pair => pair.male))
-  List.filled_by(pairs.size, at => at).sorted_by(at => highest[at]).map(at => pairs[at])
+  full = allowed.filter(pair => roster.is_full(pair.male))
+  spec of_spare = undecided
+  var cleared = verdicts.cleared_males(full, edit undecided)
+  proof verdicts.add_up(cleared, undecided, of_spare, spare, full, allowed)
+  cleared.sort()
+  undecided.sort()
+  proof limit_is_the_reason(cleared, undecided, female, allowed, roster, verdicts)
+  reason: Obstacle = if cleared.is_empty() { :all_refused } else { :males_full(cleared) }
+  LeftOut { female: her.id, reason, undecided }
 }
 
 pub spec fn LeftOut.has_true_reason_and_undecided(

@@ -2,17 +2,17 @@
 
 import ./advice { PlannedPair, Recommendation, RefusedPair }
 import ./decisions { Decisions, Mating }
-import ./founders { Contribution }
+import ./founders { Contribution, sum_to_one }
 import ./kinship { Ancestry }
 import ./left_out { LeftOut }
 import ./limit { Limit }
 import ./pedigree { Pedigree }
 import ./policy { Policy }
 import ./promises { is_fair_refusal }
-import ./requests { DeclinedRequest }
+import ./requests { DeclinedRequest, are_answered }
 import ./screening
 import ./season { Season, Turn }
-import ./standby
+import ./standby { are_turns_of }
 import ./verdicts { Verdicts }
 import ./worlds { is_always_within }
 
@@ -39,22 +39,12 @@ pub spec fn Plan.granted(self) -> Int { @pairs.count(planned => planned.is_reque
 pub fn Plan.new(ancestry: Ancestry, policy: Policy, decisions: Decisions) -> Plan {
   proved require decisions.are_sound(ancestry.pedigree)
 
-  var season = Season(ancestry, policy, decisions)
+  claim ancestry.pedigree.population().is_empty() or sum_to_one(result.founders_after)
+
+  var season = Season(ancestry, policy, decisions), turns = List<Turn>()
   first_pool = season.gene_pool
-  var turns = List<Turn>(), declined = List<DeclinedRequest>()
-
-  // A request that the limit refuses stays open, so that it's only listed as refused if it would
-  // have been anyway.
-  for request in decisions.requests {
-    if requests.objection(request, season.roster) is some(reason) {
-      declined.push(DeclinedRequest { female: request.female, male: request.male, reason })
-    } else {
-      turn = season.grant(request)
-      turns.push(standby.trimmed(turn, season.roster))
-    }
-  }
-
-  while season.book_best() is some(turn) { turns.push(standby.trimmed(turn, season.roster)) }
+  declined = take_requests(edit season, edit turns)
+  book_the_rest(edit season, edit turns)
 
   verdicts = Verdicts(ancestry.pedigree, policy.limit, season.refused)
   Plan {
@@ -64,6 +54,62 @@ pub fn Plan.new(ancestry: Ancestry, policy: Policy, decisions: Decisions) -> Pla
     warnings: warnings(ancestry.pedigree, policy.limit, decisions.matings),
     declined,
     left_out: left_out.females(season.roster, verdicts),
+  }
+}
+
+// Books each request that can be granted, and returns the others. One that the limit refuses stays
+// open, so that it's only listed as refused if it would have been anyway.
+fn take_requests(edit season: Season, edit turns: List<Turn>) -> List<DeclinedRequest> {
+  spec ancestry = old season.ancestry
+  spec policy = old season.roster.policy
+  spec decisions = old season.roster.decisions
+
+  proved require season.roster.pairs.is_empty() and turns.is_empty()
+  proved require season.roster.decisions.requests.all(
+    request => request.is_sound(season.ancestry.pedigree)
+  )
+
+  claim season.is_for(ancestry, policy, decisions) and are_turns_of(turns, season)
+  claim season.granted == season.roster.pairs.size
+  claim are_answered(
+    decisions.requests, season.roster.pairs, result, ancestry.pedigree, policy, decisions,
+  )
+
+  var declined = List<DeclinedRequest>()
+  for at, request in copy season.roster.decisions.requests {
+    invariant season.is_for(ancestry, policy, decisions) and are_turns_of(turns, season)
+    invariant season.granted == season.roster.pairs.size
+    invariant are_answered(
+      decisions.requests[..at],
+      season.roster.pairs,
+      declined,
+      ancestry.pedigree,
+      policy,
+      decisions,
+    )
+
+    if requests.objection(request, season.roster) is some(reason) {
+      declined.push(DeclinedRequest { female: request.female, male: request.male, reason })
+    } else {
+      turn = season.grant(request)
+      turns.push(standby.trimmed(turn, season.roster))
+    }
+  }
+
+  declined
+}
+
+fn book_the_rest(edit season: Season, edit turns: List<Turn>) {
+  spec before = old season
+
+  proved require are_turns_of(turns, season)
+
+  claim season.extends(before) and are_turns_of(turns, season) and season.is_over()
+
+  while season.book_best() is some(turn) {
+    invariant season.extends(before) and are_turns_of(turns, season)
+
+    turns.push(standby.trimmed(turn, season.roster))
   }
 }
 

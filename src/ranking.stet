@@ -75,10 +75,14 @@ pub fn Ranking.next(edit self) -> Size? {
     }
   }
 
+  // Only those that were still to come are given, now or later.
+  claim if result is some(best) { (old self).has(best) }
+  claim every index: Size {
+    if @has(index) { (old self).has(index) }
+  }
+
   loop {
-    invariant every index: Size {
-      if (old self).has(index) { @has(index) }
-    }
+    invariant every index: Size { (old self).has(index) == @has(index) }
 
     proof @front_is_best()
     proof is_ordering(@queue.items())
@@ -99,9 +103,7 @@ fn Ranking.queue_best(edit self, take indexes: List<Size>) {
   proved require has_best_last(indexes, @scores, @pairs)
 
   claim identical(@scores, old @scores) and @pairs == old @pairs
-  claim every at: Size {
-    if (old self).has(at) or (old indexes).has(at) { @has(at) }
-  }
+  claim every at: Size { @has(at) == ((old self).has(at) or (old indexes).has(at)) }
 
   index = indexes.pop() else return
   pair = @pairs[index]

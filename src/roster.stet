@@ -130,6 +130,12 @@ pub fn Roster.open_pairs(self) -> List<Pair> {
 
   var open = List<Pair>()
   for female in 0..@pedigree.animals.size {
+    invariant every pair: Pair {
+      open.has(pair)
+        == (pair.female < female
+          and is_left(pair, @pedigree.animals, @policy, @decisions, @pairs, []))
+    }
+
     if not @is_taken(female) { open.append(@spare_pairs(female)) }
   }
 

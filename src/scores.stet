@@ -53,7 +53,13 @@ pub spec fn Scores.agree_with(self, other: Scores, animal: Size) -> Bool {
 pub fn Scores.of(self, pair: Pair) -> Fraction {
   claim @gives(pair, result)
 
-  @mean_kinships[pair.female].plus(@mean_kinships[pair.male]).divided_by(2)
+  mean_of(@mean_kinships[pair.female], @mean_kinships[pair.male])
+}
+
+fn mean_of(her: Fraction, his: Fraction) -> Fraction {
+  claim result.equals(unreduced_mean(her, his).0, unreduced_mean(her, his).1)
+
+  her.plus(his).divided_by(2)
 }
 
 pub spec fn Scores.gives(self, pair: Pair, score: Fraction) -> Bool {
@@ -77,6 +83,10 @@ spec fn Scores.unreduced(self, pair: Pair) -> (Int, Int) {
 
   her = @mean_kinships.get(pair.female) else return (0, 1)
   his = @mean_kinships.get(pair.male) else return (0, 1)
+  unreduced_mean(her, his)
+}
+
+spec fn unreduced_mean(her: Fraction, his: Fraction) -> (Int, Int) {
   (
     her.numerator.value() * his.denominator.value()
       + his.numerator.value() * her.denominator.value(),

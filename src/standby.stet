@@ -9,20 +9,28 @@ import ./advice { PlannedPair, Recommendation }
 import ./decisions { Decisions }
 import ./gene_pool { GenePool }
 import ./kinship { Ancestry }
+import ./limit { Limit }
 import ./pedigree { Pedigree }
 import ./policy { Policy }
 import ./promises {
   is_allowed, is_barred, is_fit_pair, is_gene_pool, is_spare, is_undecided, may_be_refused,
-  positions_of, uses_of_male,
+  positions_of, shows, uses_of_male,
 }
 import ./ranking { Ranking }
 import ./roster { Roster }
 import ./scores { Pair, Scores }
 import ./season { Season, Turn }
-import ./verdicts { Verdicts }
+import ./verdicts { Verdicts, is_refusable, is_undecided_as }
+import ./worlds { is_always_within }
 
 // Returns a turn that was just taken, with only the scores that its standby could need.
 pub fn trimmed(turn: Turn, roster: Roster) -> Turn {
+  claim result.pair == turn.pair
+  claim keeps_her_scores(
+    result.scores, turn.scores, turn.pair.female, roster.pedigree, roster.policy, roster.decisions,
+    roster.pairs,
+  )
+
   her = turn.pair.female
   males = roster.spare_pairs(her).map(other => other.male)
   Turn { pair: turn.pair, scores: turn.scores.only([her] + males) }
@@ -44,6 +52,7 @@ pub fn for_pairs(
   proved require verdicts.are_for(season.ancestry.pedigree, policy.limit)
 
   claim result.map(planned => planned.pair) == pairs
+  claim result.count(planned => planned.is_requested) == season.granted
   claim every at, planned in result {
     planned.is_requested == (at < season.granted)
       and is_fit_standby(
@@ -55,7 +64,16 @@ pub fn for_pairs(
   (ancestry, roster) = (season.ancestry, season.roster)
   var planned = List<PlannedPair>()
   for at, turn in turns {
+    invariant planned.map(done => done.pair) == pairs[..at]
+    invariant planned.count(done => done.is_requested) == min(at, season.granted)
+    invariant every index, done in planned {
+      done.is_requested == (index < season.granted)
+        and is_fit_standby(done.standby, pairs[index], ancestry.pedigree, policy, decisions, pairs)
+        and has_best_standby_and_undecided(done, index, ancestry, policy, decisions, pairs)
+    }
+
     others = roster.spare_pairs(turn.pair.female).filter(other => other != turn.pair)
+    proof keeps_spare_scores(turn, at, ancestry, policy, decisions, pairs)
     (best, undecided) = first_cleared(others, ancestry, turn.scores, verdicts)
     planned.push(PlannedPair {
       pair: roster.pairs[at],
@@ -64,6 +82,7 @@ pub fn for_pairs(
       undecided,
     })
 
+    proof is_right_standby(planned[at], best, others, turn, at, ancestry, policy, decisions, pairs)
     pool.add_cub(ancestry.pedigree.tree, turn.pair)
   }
 
@@ -78,8 +97,42 @@ fn first_cleared(
   scores: Scores,
   verdicts: Verdicts,
 ) -> (Pair?, List<Int>) {
+  spec pedigree = ancestry.pedigree
+
+  proved require identical(verdicts.pedigree, pedigree)
+  proved require every pair in pairs {
+    max(pair.female, pair.male) < pedigree.animals.size and scores.mean_kinships.has(pair.male)
+  }
+
+  claim is_first_cleared(result.0, result.1, pairs, scores, pedigree, verdicts.limit)
+
   var ranking = Ranking(ancestry, scores, pairs), best: Pair? = none, undecided = List<Int>()
   while best is none and ranking.next() is some(index) {
+    invariant identical(ranking.scores, scores) and ranking.pairs == pairs
+    invariant if best is some(chosen) {
+      pairs.has(chosen)
+        and is_always_within(verdicts.limit, pedigree.tree, chosen.female, chosen.male)
+    }
+
+    invariant every at: Size {
+      if at < pairs.size and not is_passed_over(pairs[at], undecided, pedigree, verdicts.limit) {
+        if best is some(chosen) { scores.is_no_worse(chosen, pairs[at]) } else { ranking.has(at) }
+      }
+    }
+
+    invariant every id in undecided {
+      any pair in pairs {
+        is_undecided_as(id, pair, pedigree, verdicts.limit)
+          and if best is some(chosen) {
+            scores.is_no_worse(pair, chosen)
+          } else {
+            every at: Size {
+              if ranking.has(at) { at < pairs.size and scores.is_no_worse(pair, pairs[at]) }
+            }
+          }
+      }
+    }
+
     if verdicts.clears(pairs[index], edit undecided) { best = pairs[index] }
   }
 

@@ -1,14 +1,23 @@
 // What the limit says of a pair, without screening again those that the plan has already refused.
+// A call that's given `undecided` adds the number of each male whom it finds to be only undecided.
+
+part proofs/verdicts
 
 import ./advice { RefusedPair }
+import ./ceilings
+import ./difficulty { is_hard_to_decide }
 import ./limit { Limit }
 import ./pedigree { Pedigree }
-import ./promises { is_fair_refusal, is_refused, is_safe, is_undecided }
+import ./promises { is_fair_refusal, is_refused, is_undecided }
 import ./scores { Pair }
 import ./screening { Refusal }
 import ./worlds { is_always_within }
 
-pub type Verdicts { pedigree: read Pedigree, limit: Limit, known: Map<Pair, Refusal> }
+pub type Verdicts {
+  pub readonly pedigree: read Pedigree,
+  pub readonly limit: Limit,
+  known: Map<Pair, Refusal>,
+}
   claim every pair, reason in @known {
     @pedigree.animals.get(pair.female) is some(her)
       and @pedigree.animals.get(pair.male) is some(him)
@@ -40,26 +49,69 @@ pub fn Verdicts.new(pedigree: Pedigree, limit: Limit, refused: [RefusedPair]) ->
   Verdicts { pedigree, limit, known }
 }
 
-// Whether the limit clears the pair. If they're only undecided, it adds his number to the list.
 pub fn Verdicts.clears(self, pair: Pair, edit undecided: List<Int>) -> Bool {
   proved require max(pair.female, pair.male) < @pedigree.animals.size
 
-  spec her = @pedigree.animals[pair.female].id
-  spec him = @pedigree.animals[pair.male].id
-
-  claim undecided
-    == if is_undecided(@pedigree, @limit, her, him) { old undecided + [him] } else { old undecided }
-  claim if result {
-    is_safe(@pedigree, @limit, her, him)
-      and not is_undecided(@pedigree, @limit, her, him)
-      and not @has_refused(pair)
-  } else {
-    any reason: Refusal { is_fair_refusal(@pedigree, @limit, her, him, reason) }
+  claim every id: Int {
+    undecided.has(id) == ((old undecided).has(id) or is_undecided_as(id, pair, @pedigree, @limit))
   }
+
+  claim if result { @have_cleared(pair) } else { is_refusable(pair, @pedigree, @limit) }
+  claim if result { undecided == old undecided }
 
   reason = @refusal(pair)
   if reason is some(:undecided) { undecided.push(@pedigree.animals[pair.male].id) }
   reason is none
+}
+
+// Whether the limit clears any of one female's pairs. It stops at the first.
+pub fn Verdicts.clears_any(self, pairs: [Pair], edit undecided: List<Int>) -> Bool {
+  proved require pairs.all(pair => max(pair.female, pair.male) < @pedigree.animals.size)
+
+  claim if result {
+    pairs.any(pair => @have_cleared(pair))
+  } else {
+    pairs.all(pair => is_refusable(pair, @pedigree, @limit))
+      and @adds_undecided(undecided, old undecided, pairs)
+  }
+
+  order = likeliest_first(pairs, @pedigree)
+  for at, pair in order {
+    invariant order[..at].all(tried => is_refusable(tried, @pedigree, @limit))
+    invariant @adds_undecided(undecided, old undecided, order[..at])
+
+    if @clears(pair, edit undecided) { return true }
+  }
+
+  false
+}
+
+// Puts first those of one female's pairs that are likeliest to be cleared. A plainly safe male
+// takes one trial, where a hard one may take them all.
+fn likeliest_first(pairs: [Pair], pedigree: Pedigree) -> List<Pair> {
+  claim every pair: Pair { result.has(pair) == pairs.has(pair) }
+
+  if pairs.size <= 1 { return pairs }
+
+  highest = ceilings.between(pedigree.tree, pairs[0].female, pairs.map(pair => pair.male))
+  List.filled_by(pairs.size, at => at).sorted_by(at => highest[at]).map(at => pairs[at])
+}
+
+// Returns the number of the male in each pair that the limit clears.
+pub fn Verdicts.cleared_males(self, pairs: [Pair], edit undecided: List<Int>) -> List<Int> {
+  proved require pairs.all(pair => max(pair.female, pair.male) < @pedigree.animals.size)
+
+  claim @are_cleared_of(result, pairs) and @adds_undecided(undecided, old undecided, pairs)
+
+  var cleared = List<Int>()
+  for at, pair in pairs {
+    invariant @are_cleared_of(cleared, pairs[..at])
+    invariant @adds_undecided(undecided, old undecided, pairs[..at])
+
+    if @clears(pair, edit undecided) { cleared.push(@pedigree.animals[pair.male].id) }
+  }
+
+  cleared
 }
 
 fn Verdicts.refusal(self, pair: Pair) -> Refusal? {
@@ -69,9 +121,7 @@ fn Verdicts.refusal(self, pair: Pair) -> Refusal? {
 
 // Whether the first trial clears them, in which case `clears` does too.
 pub fn Verdicts.is_plainly_safe(self, pair: Pair) -> Bool {
-  claim if result {
-    is_always_within(@limit, @pedigree.tree, pair.female, pair.male) and not @has_refused(pair)
-  }
+  claim if result { @have_cleared(pair) }
 
   if @known.has(pair) { return false }
   screening.refusal(@pedigree, pair.female, pair.male, Limit { ..@limit, max_trials: 1 }) is none

@@ -19,6 +19,17 @@ pub proof fn Scores.order_by_male(self, one: Pair, other: Pair) {
   require @mean_kinships[one.male].is_no_more_than(@mean_kinships[other.male])
 
   claim @is_no_worse(one, other)
+
+  if @mean_kinships.get(one.female) is some(her) {
+    mean_keeps_order(her, @mean_kinships[one.male], @mean_kinships[other.male])
+  }
+}
+
+proof fn mean_keeps_order(her: Fraction, low: Fraction, high: Fraction) {
+  require low.is_no_more_than(high)
+
+  claim unreduced_mean(her, low).0 * unreduced_mean(her, high).1
+    <= unreduced_mean(her, high).0 * unreduced_mean(her, low).1
 }
 
 pub proof fn Scores.order_is_transitive(self, a: Pair, b: Pair, c: Pair) {

@@ -17,6 +17,13 @@ pub spec fn Season.is_over(self) -> Bool {
     }
 }
 
+// Whether this is the same season, with the same requests granted and perhaps more pairs chosen.
+pub spec fn Season.extends(self, before: Season) -> Bool {
+  @is_for(before.ancestry, before.roster.policy, before.roster.decisions)
+    and @granted == before.granted
+    and @roster.pairs[..@granted] == before.roster.pairs[..@granted]
+}
+
 // Whether this is the same season, with the turn's pair added.
 pub spec fn Season.follows(self, before: Season, turn: Turn) -> Bool {
   earlier = before.roster.pairs
