@@ -54,9 +54,6 @@ pub fn females(roster: Roster, verdicts: Verdicts) -> List<LeftOut> {
 
   var found = List<LeftOut>()
   for female, her in roster.pedigree.animals {
-    invariant found.all(
-      listed => listed.has_true_reason_and_undecided(pedigree, policy, decisions, roster.pairs)
-    )
     invariant every place, other in pedigree.animals {
       is_unpaired = is_breeding_female(policy, other)
         and uses_of_female(other.id, decisions.matings, roster.pairs) == 0

@@ -76,17 +76,8 @@ fn take_requests(edit season: Season, edit turns: List<Turn>) -> List<DeclinedRe
   )
 
   var declined = List<DeclinedRequest>()
-  for at, request in copy season.roster.decisions.requests {
+  for request in copy season.roster.decisions.requests {
     invariant season.is_for(ancestry, policy, decisions) and are_turns_of(turns, season)
-    invariant season.granted == season.roster.pairs.size
-    invariant are_answered(
-      decisions.requests[..at],
-      season.roster.pairs,
-      declined,
-      ancestry.pedigree,
-      policy,
-      decisions,
-    )
 
     if requests.objection(request, season.roster) is some(reason) {
       declined.push(DeclinedRequest { female: request.female, male: request.male, reason })

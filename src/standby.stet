@@ -108,7 +108,6 @@ fn first_cleared(
 
   var ranking = Ranking(ancestry, scores, pairs), best: Pair? = none, undecided = List<Int>()
   while best is none and ranking.next() is some(index) {
-    invariant identical(ranking.scores, scores) and ranking.pairs == pairs
     invariant if best is some(chosen) {
       pairs.has(chosen)
         and is_always_within(verdicts.limit, pedigree.tree, chosen.female, chosen.male)

@@ -104,10 +104,7 @@ pub fn Verdicts.cleared_males(self, pairs: [Pair], edit undecided: List<Int>) ->
   claim @are_cleared_of(result, pairs) and @adds_undecided(undecided, old undecided, pairs)
 
   var cleared = List<Int>()
-  for at, pair in pairs {
-    invariant @are_cleared_of(cleared, pairs[..at])
-    invariant @adds_undecided(undecided, old undecided, pairs[..at])
-
+  for pair in pairs {
     if @clears(pair, edit undecided) { cleared.push(@pedigree.animals[pair.male].id) }
   }
 

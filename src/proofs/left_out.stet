@@ -59,13 +59,6 @@ proof fn season_is_full(female: Size, spare: [Pair], roster: Roster, verdicts: V
       and is_spare(pair, pedigree.animals, roster.policy, roster.decisions, roster.pairs)
   ) is some(pair) {
     prove is_left(pair, pedigree.animals, roster.policy, roster.decisions, roster.pairs, [])
-    prove is_safe_option(
-      pedigree.animals[pair.male].id,
-      pedigree.animals[female],
-      pedigree,
-      roster.policy,
-      roster.decisions,
-    )
   }
 }
 

@@ -223,6 +223,15 @@ proof fn is_right_by(
   claim has_lowest_score(planned.standby, pair, scores, pedigree, policy, decisions, pairs)
   claim names_undecided(planned, pair, scores, pedigree, policy, decisions, pairs)
 
+  // Each male who could stand by was searched, and only one whom the limit may refuse was skipped.
+  prove every male, him in pedigree.animals {
+    other = Pair { female: turn.pair.female, male }
+    if can_stand_by(him.id, pair, pedigree, policy, decisions, pairs)
+        and not may_be_refused(pair.female, him.id, pedigree, policy) {
+      others.has(other) and best is some(chosen) and turn.scores.is_no_worse(chosen, other)
+    }
+  }
+
   if best is some(chosen) and planned.standby is some(shown) {
     prove every other in others {
       scores.is_no_worse(chosen, other) == turn.scores.is_no_worse(chosen, other)
