@@ -66,7 +66,7 @@ pub type Season {
       pair, @ancestry.pedigree.animals, @roster.policy, @roster.decisions.matings, @roster.pairs,
     )
   }
-  claim every pair: Pair {
+  claim @roster.is_season_full() or every pair: Pair {
     if is_left(
       pair, @ancestry.pedigree.animals, @roster.policy, @roster.decisions, @roster.pairs, @refused,
     ) {
@@ -117,7 +117,11 @@ pub fn Season.book_best(edit self) -> Turn? {
       and @is_over()
   }
 
-  if @roster.is_season_full() { return none }
+  if @roster.is_season_full() {
+    @open = []  // This can be large, and a plan still has slow work to do.
+    return none
+  }
+
   scores = @gene_pool.scores(@ancestry)
   pair = try @choose(scores)
   @book(pair, scores, is_requested: false)
