@@ -12,6 +12,13 @@ compile() {
 compile test
 dist/test
 
+# README.md shows this program and what it prints.
+readme_block() { sed -n "/^\`\`\`$1\$/,/^\`\`\`\$/p" README.md | sed '1d;$d'; }
+readme_block c | diff - hosts/c/first_plan.c
+compile first_plan
+dist/first_plan >dist/first_plan.txt
+readme_block text | diff - dist/first_plan.txt
+
 compile demo
 dist/demo >dist/demo.txt
 diff hosts/c/demo.txt dist/demo.txt
