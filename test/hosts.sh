@@ -39,3 +39,7 @@ test "$(dist/large 100 6 25 1 2 5)" = \
 # A short season, where most of each female's males are hard to decide. It gets 10 s of CPU time.
 test "$(ulimit -t 10 && dist/large 8 250 50 32 0 5)" = \
   "5 pairs, 5 standbys, 0 warnings, 0 declined, 245 left out, 245 for a full season"
+
+# Every male is screened for each female who's left out, which mustn't take new memory each time.
+compile males_run_out
+dist/males_run_out
