@@ -43,3 +43,5 @@ test "$(ulimit -t 10 && dist/large 8 250 50 32 0 5)" = \
 # Every male is screened for each female who's left out, which mustn't take new memory each time.
 compile males_run_out
 dist/males_run_out
+compile memory_reuse
+dist/memory_reuse
