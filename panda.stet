@@ -11,11 +11,12 @@ import ./src/policy { Policy }
 import ./src/problem { Problem }
 import ./src/promises {
   has_safe_pair, is_barred, is_best_first, is_breeding_female, is_fair_refusal, is_fit_pair,
-  is_left, is_nobody_overbooked, is_usable_limit, is_usable_policy, uses_of_female,
+  is_left, is_nobody_overbooked, is_undecided, is_usable_limit, is_usable_policy, uses_of_female,
 }
 import ./src/records { are_copies, are_parents_older, are_sound, is_found_in, is_loop }
 import ./src/requests { are_answered }
 import ./src/scores { Pair }
+import ./src/scratch { Scratch }
 import ./src/screening { Refusal }
 import ./src/season
 import ./src/standby { has_best_standby_and_undecided, is_fit_standby }
@@ -80,9 +81,15 @@ export fn Studbook.refusal(self, one: Int, other: Int, limit: Limit) -> Refusal?
     is_fair_refusal(@ancestry.pedigree, limit, one, other, reason)
   }
 
+  // This is what a plan's claims mean by undecided.
+  claim if succeeds {
+    (result is some(:undecided)) == is_undecided(@ancestry.pedigree, limit, one, other)
+  }
+
   limit.check()
   pedigree = @ancestry.pedigree
-  screening.refusal(pedigree, pedigree.position(one), pedigree.position(other), limit)
+  var scratch = Scratch {}
+  screening.refusal(pedigree, pedigree.position(one), pedigree.position(other), limit, edit scratch)
 }
 
 // Proposes this season's pairs. It records nothing, and the final choice is the caller's.

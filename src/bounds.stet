@@ -30,21 +30,24 @@ pub spec fn agree(choices: [Size], picks: [Size?]) -> Bool {
 }
 
 // Each animal's row has its kinship with every animal up to itself.
-type Row = List<Range>
+pub type Row = List<Range>
 
 pub type Bounds { pub readonly tree: Tree, pub readonly picks: Picks, rows: List<Row> }
   claim @rows.size == @tree.parents.size and are_safe(@rows, @tree, @picks)
   claim are_tight(@rows, @tree, @picks)
 
-// Begins with every father open.
-pub fn Bounds.new(take tree: Tree) -> Bounds {
+// Begins with every father open. It writes over the rows, and keeps their memory.
+pub fn Bounds.new(take tree: Tree, take rows: List<Row>) -> Bounds {
+  require rows.size == tree.parents.size
+
   claim result.tree == old tree and result.picks.all(pick => pick is none)
 
   picks = List<Size?>.filled(tree.parents.size, none)
-  var rows = List<Row>()
-  add_missing_rows(edit rows, tree, picks)
+  fill_from(0, edit rows, tree, picks)
   Bounds { tree, picks, rows }
 }
+
+pub fn Bounds.into_rows(take self) -> List<Row> { @rows }
 
 // A pick can't affect the animals before it, so their rows are kept. Most picks are about a pair's
 // few recent ancestors, which makes this much faster than starting again.
@@ -57,8 +60,7 @@ pub fn Bounds.assume(edit self, picks: Picks) {
   while kept < picks.size and picks[kept] == @picks[kept] { kept += 1 }
 
   @picks = picks
-  @rows.truncate(kept)
-  add_missing_rows(edit @rows, @tree, picks)
+  fill_from(kept, edit @rows, @tree, picks)
 }
 
 pub fn Bounds.between(self, one: Size, other: Size) -> Range { look_up(@rows, one, other) }
@@ -77,14 +79,18 @@ pub spec fn Bounds.is_open(self, animal: Size) -> Bool { @fathers(animal).size >
 
 fn look_up(rows: [Row], one: Size, other: Size) -> Range { rows[max(one, other)][min(one, other)] }
 
-fn add_missing_rows(edit rows: List<Row>, tree: Tree, picks: Picks) {
-  proved require are_safe(rows, tree, picks), are_tight(rows, tree, picks)
+fn fill_from(first: Size, edit rows: List<Row>, tree: Tree, picks: Picks) {
+  proved require first <= rows.size and rows.size == tree.parents.size
+  proved require are_safe(rows[..first], tree, picks), are_tight(rows[..first], tree, picks)
 
   claim rows.size == tree.parents.size and are_safe(rows, tree, picks)
   claim are_tight(rows, tree, picks)
 
-  for animal in rows.size..tree.parents.size {
-    rows.push(next_row(rows, narrowed(tree.parents[animal], picks[animal])))
+  for animal in first..rows.size {
+    invariant are_safe(rows[..animal], tree, picks) and are_tight(rows[..animal], tree, picks)
+
+    row = replace(edit rows[animal], [])
+    rows[animal] = next_row(row, rows[..animal], narrowed(tree.parents[animal], picks[animal]))
   }
 }
 
@@ -97,11 +103,11 @@ fn narrowed(parents: Parents, pick: Size?) -> Parents {
 
 // An animal's kinship with an earlier one is the mean of its parents' kinships with it. With
 // itself, it's the mean of 1 and the kinship between its parents.
-fn next_row(rows: [Row], parents: Parents) -> Row {
+fn next_row(take row: Row, rows: [Row], parents: Parents) -> Row {
   claim is_safe(result, rows, parents.mother, parents.fathers)
   claim is_tight(result, rows, parents.mother, parents.fathers)
 
-  var row = List<Range>()
+  row.clear()
   row.reserve(rows.size + 1)
   for other in 0..rows.size {
     invariant row.size == other

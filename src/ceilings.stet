@@ -6,30 +6,34 @@
 
 import ./bounds { scale }
 import ./family { Family, with_ancestors }
+import ./scratch { Scratch }
 import ./tree { Parents, Tree }
 
 // Returns a ceiling for each of the others, in order.
-pub fn between(tree: Tree, one: Size, others: [Size]) -> List<Int> {
+pub fn between(tree: Tree, one: Size, others: [Size], edit scratch: Scratch) -> List<Int> {
   claim result.size == others.size
 
   family = Family(tree, one, one)
-  var rows = List.filled(tree.parents.size, Row())
+  var rows = scratch.ceilings.lend(tree.parents.size)
   for animal in with_ancestors(tree, others + [one]) {
-    rows[animal] = next_row(rows, family, animal, tree.parents[animal])
+    rows[animal] =
+      next_row(replace(edit rows[animal], []), rows, family, animal, tree.parents[animal])
   }
 
   place = family.position(one)
-  others.map(other => rows[other][place])
+  found = others.map(other => rows[other][place])
+  scratch.ceilings.take_back(rows)
+  found
 }
 
 // An animal's ceiling with each member of the one's family.
 type Row = List<Int>
 
 // As in Bounds, the later of two animals has the mean of its mother's ceiling and the highest of
-// its fathers'.
-fn next_row(rows: [Row], family: Family, animal: Size, parents: Parents) -> Row {
+// its fathers'. The row that's given is empty, and is only there for its memory.
+fn next_row(take row: Row, rows: [Row], family: Family, animal: Size, parents: Parents) -> Row {
   earlier = family.members.partition_point(member => member < animal)
-  var row = List.filled(family.members.size, 0)
+  row.grow_to(family.members.size, 0)
   for father in parents.fathers {
     for at, ceiling in rows[father][..earlier] { row[at] = max(row[at], ceiling) }
   }

@@ -1,5 +1,5 @@
 import /tests/herds { random_herd }
-import ./bounds { Bounds }
+import /tests/tables { open_bounds }
 import ./pedigree { Pedigree }
 
 test "a ceiling is the upper bound that a search starts from" (
@@ -8,8 +8,13 @@ test "a ceiling is the upper bound that a search starts from" (
   picks: List<u8>,
 ) {
   tree = Pedigree(random_herd(seed, 20)).tree
-  bounds = Bounds(tree)
+  bounds = open_bounds(tree)
   others = picks.map(pick => Size(pick % 20))
-  expect between(tree, one % 20, others)
-    == others.map(other => Int(bounds.between(one % 20, other).high))
+
+  // The second animal gets the rows that the first has used.
+  var scratch = Scratch {}
+  for animal in [19 - one % 20, one % 20] {
+    expect between(tree, animal, others, edit scratch)
+      == others.map(other => Int(bounds.between(animal, other).high))
+  }
 }

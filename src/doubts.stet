@@ -11,12 +11,19 @@ const least_weight = 1e-300
 // the pair's upper bound would drop if he were picked.
 pub data Doubt { cub: Size, drops: List<F64> }
 
-// Returns none if the pair's upper bound doesn't pass through any open father.
-pub fn most_telling(bounds: Bounds, one: Size, other: Size) -> Doubt? {
+// How much each cell of the table counts toward the pair's upper bound.
+pub type Weights = List<List<F64>>
+
+// Returns none if the pair's upper bound doesn't pass through any open father. It writes over the
+// weights, which need a row for each animal.
+pub fn most_telling(bounds: Bounds, one: Size, other: Size, edit weights: Weights) -> Doubt? {
   claim if result is some(doubt) { bounds.is_open(doubt.cub) } else { bounds.is_narrow(one, other) }
 
-  // How much each cell of the table counts toward the pair's upper bound.
-  var weights = List.filled_by(max(one, other) + 1, animal => List.filled(animal + 1, 0.0))
+  for animal, edit row in weights {
+    row.clear()
+    row.grow_by(animal + 1, 0.0)
+  }
+
   add_weight(edit weights, one, other, 1.0)
 
   var doubts = List<Doubt>()
@@ -43,7 +50,7 @@ fn Doubt.promise(self) -> F64 {
 
 // Moves the weight of a cub's row to the cells that its upper bounds came from. Returns the drop
 // for each father that's still possible, or none if no uncertain cell of the row has any weight.
-fn pass_to_parents(edit weights: List<List<F64>>, bounds: Bounds, cub: Size) -> List<F64>? {
+fn pass_to_parents(edit weights: Weights, bounds: Bounds, cub: Size) -> List<F64>? {
   claim if result is some(drops) { drops.size == bounds.fathers(cub).size }
   claim if (result is none or not bounds.is_open(cub)) and are_narrow(weights, bounds, cub) {
     are_narrow(old weights, bounds, cub + 1)
@@ -81,7 +88,7 @@ fn pass_to_parents(edit weights: List<List<F64>>, bounds: Bounds, cub: Size) -> 
 }
 
 // A cell that counts keeps some weight however far back it is, so no open father is overlooked.
-fn add_weight(edit weights: List<List<F64>>, one: Size, other: Size, weight: F64) {
+fn add_weight(edit weights: Weights, one: Size, other: Size, weight: F64) {
   claim counts(weights, one, other) and loses_no_cell(old weights, weights)
 
   edit cell = weights[max(one, other)][min(one, other)]

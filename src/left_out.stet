@@ -12,6 +12,7 @@ import ./promises {
 }
 import ./roster { Roster }
 import ./scores { Pair }
+import ./scratch { Scratch }
 import ./verdicts { Verdicts }
 
 // It's the first of these that applies to the finished plan.
@@ -35,7 +36,7 @@ pub data LeftOut {
 }
 
 // Returns them by number, given the finished season's roster.
-pub fn females(roster: Roster, verdicts: Verdicts) -> List<LeftOut> {
+pub fn females(roster: Roster, verdicts: Verdicts, edit scratch: Scratch) -> List<LeftOut> {
   spec pedigree = roster.pedigree
   spec policy = roster.policy
   spec decisions = roster.decisions
@@ -62,7 +63,7 @@ pub fn females(roster: Roster, verdicts: Verdicts) -> List<LeftOut> {
     }
 
     if her.sex is :female and roster.policy.can_breed(her) and not roster.is_taken(female) {
-      found.push(explain(female, roster, verdicts))
+      found.push(explain(female, roster, verdicts, edit scratch))
     }
   }
 
@@ -70,7 +71,7 @@ pub fn females(roster: Roster, verdicts: Verdicts) -> List<LeftOut> {
   found
 }
 
-fn explain(female: Size, roster: Roster, verdicts: Verdicts) -> LeftOut {
+fn explain(female: Size, roster: Roster, verdicts: Verdicts, edit scratch: Scratch) -> LeftOut {
   spec pedigree = roster.pedigree
 
   proved require is_finished(roster, verdicts) and female < pedigree.animals.size
@@ -100,8 +101,8 @@ fn explain(female: Size, roster: Roster, verdicts: Verdicts) -> LeftOut {
   // any male is plainly safe, and a single trial costs less than ranking them.
   var undecided = List<Int>()
   spare = allowed.filter(pair => not roster.is_full(pair.male))
-  if (spare.first() is some(first) and verdicts.is_plainly_safe(first))
-      or verdicts.clears_any(spare, edit undecided) {
+  if (spare.first() is some(first) and verdicts.is_plainly_safe(first, edit scratch))
+      or verdicts.clears_any(spare, edit undecided, edit scratch) {
     proof season_is_full(female, spare, roster, verdicts)
     return LeftOut { female: her.id, reason: :season_full }
   }
@@ -109,7 +110,7 @@ fn explain(female: Size, roster: Roster, verdicts: Verdicts) -> LeftOut {
   // Screening is slow, so the full males are only tried now that no other is cleared.
   full = allowed.filter(pair => roster.is_full(pair.male))
   spec of_spare = undecided
-  var cleared = verdicts.cleared_males(full, edit undecided)
+  var cleared = verdicts.cleared_males(full, edit undecided, edit scratch)
   proof verdicts.add_up(cleared, undecided, of_spare, spare, full, allowed)
   cleared.sort()
   undecided.sort()

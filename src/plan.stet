@@ -10,6 +10,7 @@ import ./pedigree { Pedigree }
 import ./policy { Policy }
 import ./promises { is_fair_refusal }
 import ./requests { DeclinedRequest, are_answered }
+import ./scratch { Scratch }
 import ./screening
 import ./season { Season, Turn }
 import ./standby { are_turns_of }
@@ -41,25 +42,29 @@ pub fn Plan.new(ancestry: Ancestry, policy: Policy, decisions: Decisions) -> Pla
 
   claim ancestry.pedigree.population().is_empty() or sum_to_one(result.founders_after)
 
-  var season = Season(ancestry, policy, decisions), turns = List<Turn>()
+  var season = Season(ancestry, policy, decisions), turns = List<Turn>(), scratch = Scratch {}
   first_pool = season.gene_pool
-  declined = take_requests(edit season, edit turns)
-  book_the_rest(edit season, edit turns)
+  declined = take_requests(edit season, edit turns, edit scratch)
+  book_the_rest(edit season, edit turns, edit scratch)
 
   verdicts = Verdicts(ancestry.pedigree, policy.limit, season.refused)
   Plan {
-    pairs: standby.for_pairs(season, turns, first_pool, verdicts),
+    pairs: standby.for_pairs(season, turns, first_pool, verdicts, edit scratch),
     refused: season.refused,
     founders_after: season.gene_pool.contributions(ancestry.pedigree),
-    warnings: warnings(ancestry.pedigree, policy.limit, decisions.matings),
+    warnings: warnings(ancestry.pedigree, policy.limit, decisions.matings, edit scratch),
     declined,
-    left_out: left_out.females(season.roster, verdicts),
+    left_out: left_out.females(season.roster, verdicts, edit scratch),
   }
 }
 
 // Books each request that can be granted, and returns the others. One that the limit refuses stays
 // open, so that it's only listed as refused if it would have been anyway.
-fn take_requests(edit season: Season, edit turns: List<Turn>) -> List<DeclinedRequest> {
+fn take_requests(
+  edit season: Season,
+  edit turns: List<Turn>,
+  edit scratch: Scratch,
+) -> List<DeclinedRequest> {
   spec ancestry = old season.ancestry
   spec policy = old season.roster.policy
   spec decisions = old season.roster.decisions
@@ -79,7 +84,7 @@ fn take_requests(edit season: Season, edit turns: List<Turn>) -> List<DeclinedRe
   for request in copy season.roster.decisions.requests {
     invariant season.is_for(ancestry, policy, decisions) and are_turns_of(turns, season)
 
-    if requests.objection(request, season.roster) is some(reason) {
+    if requests.objection(request, season.roster, edit scratch) is some(reason) {
       declined.push(DeclinedRequest { female: request.female, male: request.male, reason })
     } else {
       turn = season.grant(request)
@@ -90,21 +95,26 @@ fn take_requests(edit season: Season, edit turns: List<Turn>) -> List<DeclinedRe
   declined
 }
 
-fn book_the_rest(edit season: Season, edit turns: List<Turn>) {
+fn book_the_rest(edit season: Season, edit turns: List<Turn>, edit scratch: Scratch) {
   spec before = old season
 
   proved require are_turns_of(turns, season)
 
   claim season.extends(before) and are_turns_of(turns, season) and season.is_over()
 
-  while season.book_best() is some(turn) {
+  while season.book_best(edit scratch) is some(turn) {
     invariant season.extends(before) and are_turns_of(turns, season)
 
     turns.push(standby.trimmed(turn, season.roster))
   }
 }
 
-fn warnings(pedigree: Pedigree, limit: Limit, matings: [Mating]) -> List<RefusedPair> {
+fn warnings(
+  pedigree: Pedigree,
+  limit: Limit,
+  matings: [Mating],
+  edit scratch: Scratch,
+) -> List<RefusedPair> {
   claim are_right_warnings(result, pedigree, limit, matings)
 
   var found = List<RefusedPair>()
@@ -120,7 +130,8 @@ fn warnings(pedigree: Pedigree, limit: Limit, matings: [Mating]) -> List<Refused
         id => is_warned_or_safe(found, pedigree, limit, mating.female, id)
       )
 
-      reason = screening.refusal(pedigree, her, pedigree.known_position(male), limit) else continue
+      him = pedigree.known_position(male)
+      reason = screening.refusal(pedigree, her, him, limit, edit scratch) else continue
       found.push(RefusedPair { female: mating.female, male, reason })
     }
   }

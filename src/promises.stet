@@ -40,8 +40,7 @@ pub spec fn is_undecided(pedigree: Pedigree, limit: Limit, one_id: Int, other_id
 
   one = pedigree.find(one_id) else return false
   other = pedigree.find(other_id) else return false
-  screening.refusal(pedigree, one, other, limit) returns _
-    and screening.refusal(pedigree, one, other, limit) is some(:undecided)
+  screening.is_left_undecided(pedigree.tree, one, other, limit)
 }
 
 pub spec fn is_safe(pedigree: Pedigree, limit: Limit, one_id: Int, other_id: Int) -> Bool {

@@ -10,6 +10,7 @@ import ./promises {
 }
 import ./roster { Roster }
 import ./scores { Pair }
+import ./scratch { Scratch }
 import ./screening { Refusal }
 
 // Why a request was declined. It's the first of these that applied at the request's turn.
@@ -27,7 +28,7 @@ pub type Objection =
 pub data DeclinedRequest { female: Int, male: Int, reason: Objection }
 
 // Returns none if the request can be granted.
-pub fn objection(request: Couple, roster: Roster) -> Objection? {
+pub fn objection(request: Couple, roster: Roster, edit scratch: Scratch) -> Objection? {
   proved require request.is_sound(roster.pedigree)
 
   claim if result is some(reason) {
@@ -46,7 +47,7 @@ pub fn objection(request: Couple, roster: Roster) -> Objection? {
   if roster.is_taken(female) { return :female_taken }
   if roster.is_full(male) { return :male_full }
   if roster.is_season_full() { return :season_full }
-  :refused(try screening.refusal(pedigree, female, male, policy.limit))
+  :refused(try screening.refusal(pedigree, female, male, policy.limit, edit scratch))
 }
 
 // Whether the two are fit to be paired and aren't barred, and there's room for them.

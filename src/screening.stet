@@ -8,7 +8,9 @@ import ./family { Family }
 import ./fraction { Fraction }
 import ./pedigree { Pedigree }
 import ./limit { Limit }
-import ./search { Evidence }
+import ./scratch { Scratch }
+import ./search { Evidence, Tables }
+import ./tree { Tree }
 import ./worlds { World, is_always_within, is_fully_traced, is_within, same_gene_count }
 
 pub data Paternity { cub: Int, father: Int }
@@ -82,13 +84,26 @@ pub spec fn Refusal.is_fair(
 }
 
 // Returns none if the pair is within the limit for every choice of fathers.
-pub fn refusal(pedigree: Pedigree, one: Size, other: Size, limit: Limit) -> Refusal? {
+pub fn refusal(
+  pedigree: Pedigree,
+  one: Size,
+  other: Size,
+  limit: Limit,
+  edit scratch: Scratch,
+) -> Refusal? {
   claim if result is none { is_always_within(limit, pedigree.tree, one, other) }
   claim if result is some(reason) { reason.is_fair(limit, pedigree, one, other) }
+  claim (result is some(:undecided)) == is_left_undecided(pedigree.tree, one, other, limit)
 
   family = Family(pedigree.tree, one, other)
   (first, second) = (family.position(one), family.position(other))
-  match search.search(family.tree, first, second, limit) {
+  size = family.members.size
+  blank = Tables { ranges: scratch.ranges.lend(size), weights: scratch.weights.lend(size) }
+  (finding, used) = search.search(family.tree, first, second, limit, blank)
+  scratch.ranges.take_back(take used.ranges)
+  scratch.weights.take_back(take used.weights)
+
+  match finding {
     :within => {
       proof family.speaks_for(pedigree.tree, limit, first, second)
       none
@@ -110,6 +125,21 @@ pub fn refusal(pedigree: Pedigree, one: Size, other: Size, limit: Limit) -> Refu
       proof shown.is_not_within(limit, pedigree, one, other)
       :over_limit(shown)
     }
+  }
+}
+
+// Whether the search of the pair's family ends undecided, when it starts from blank tables.
+pub spec fn is_left_undecided(tree: Tree, one: Size, other: Size, limit: Limit) -> Bool {
+  opaque
+
+  if not (Family(tree, one, other) returns _) { return false }
+  family = Family(tree, one, other)
+  first = family.members.find(one) else return false
+  second = family.members.find(other) else return false
+  any tables: Tables {
+    tables.are_blank(family.members.size)
+      and search.search(family.tree, first, second, limit, tables) returns _
+      and search.search(family.tree, first, second, limit, tables).0 is :undecided
   }
 }
 

@@ -5,10 +5,11 @@
 
 part proofs/search, proofs/trials
 
-import ./bounds { Bounds, Picks, Scaled, agree, scale }
+import ./bounds { Bounds, Picks, Row, Scaled, agree, scale }
 import ./difficulty { combinations, has_margin, is_well_within }
-import ./doubts { Doubt }
+import ./doubts { Doubt, Weights }
 import ./limit { Limit }
+import ./scratch { are_empty }
 import ./tree { Tree }
 import ./worlds {
   World, are_possible, is_always_within, is_fully_traced, is_within, same_gene_count,
@@ -30,8 +31,37 @@ pub spec fn Evidence.holds(self, tree: Tree, one: Size, other: Size) -> Bool {
 
 pub type Finding = within | over(Evidence) | undecided
 
-pub fn search(tree: Tree, one: Size, other: Size, limit: Limit) -> Finding {
+// What a search works in. Each table has a row for each animal.
+pub data Tables { ranges: List<Row>, weights: Weights }
+
+pub spec fn Tables.are_blank(self, size: Int) -> Bool {
+  @ranges.size == size and are_empty(@ranges) and @weights.size == size and are_empty(@weights)
+}
+
+// Returns the tables too, so that the next search can have their memory.
+pub fn search(
+  tree: Tree,
+  one: Size,
+  other: Size,
+  limit: Limit,
+  take tables: Tables,
+) -> (Finding, Tables) {
+  var bounds = Bounds(tree, take tables.ranges), weights = take tables.weights
+  finding = run_trials(edit bounds, edit weights, one, other, limit)
+  (finding, Tables { ranges: bounds.into_rows(), weights })
+}
+
+fn run_trials(
+  edit bounds: Bounds,
+  edit weights: Weights,
+  one: Size,
+  other: Size,
+  limit: Limit,
+) -> Finding {
+  spec tree = old bounds.tree
+
   require limit.denominator > 0
+  proved require bounds.picks.all(pick => pick is none)
 
   claim if result is :within { is_always_within(limit, tree, one, other) }
   claim if result is :over(evidence) {
@@ -45,7 +75,6 @@ pub fn search(tree: Tree, one: Size, other: Size, limit: Limit) -> Finding {
       or not is_well_within(limit, tree.parents.size, tree, one, other)
   }
 
-  var bounds = Bounds(tree)
   var untried: List<Picks> = [bounds.picks]
   spec no_picks = bounds.picks
   for trial in 0..limit.max_trials {
@@ -65,10 +94,12 @@ pub fn search(tree: Tree, one: Size, other: Size, limit: Limit) -> Finding {
       continue
     }
 
-    if not limit.allows(range.low) { return :over(simplify(edit bounds, one, other, limit)) }
+    if not limit.allows(range.low) {
+      return :over(simplify(edit bounds, edit weights, one, other, limit))
+    }
 
     // With no doubt left, the kinship is too near the limit to tell after rounding.
-    doubt = doubts.most_telling(bounds, one, other) else {
+    doubt = doubts.most_telling(bounds, one, other, edit weights) else {
       proof too_near_to_tell(bounds, limit, one, other)
       return :undecided
     }
@@ -89,7 +120,13 @@ pub fn search(tree: Tree, one: Size, other: Size, limit: Limit) -> Finding {
 }
 
 // Drops the picks that the refusal doesn't rest on, so keepers see which paternity tests matter.
-fn simplify(edit bounds: Bounds, one: Size, other: Size, limit: Limit) -> Evidence {
+fn simplify(
+  edit bounds: Bounds,
+  edit weights: Weights,
+  one: Size,
+  other: Size,
+  limit: Limit,
+) -> Evidence {
   proved require one < bounds.picks.size and other < bounds.picks.size
   proved require not limit.allows(bounds.between(one, other).low)
 
@@ -101,7 +138,8 @@ fn simplify(edit bounds: Bounds, one: Size, other: Size, limit: Limit) -> Eviden
   for animal in 0..evidence.picks.size {
     if evidence.picks[animal] is none { continue }
     fewer = with_pick(copy evidence.picks, animal, none)
-    evidence = as_evidence(edit bounds, fewer, one, other, limit, may_branch) else continue
+    evidence =
+      as_evidence(edit bounds, edit weights, fewer, one, other, limit, may_branch) else continue
   }
 
   evidence
@@ -122,6 +160,7 @@ fn has_few_combinations(tree: Tree) -> Bool {
 // are.
 fn as_evidence(
   edit bounds: Bounds,
+  edit weights: Weights,
   picks: Picks,
   one: Size,
   other: Size,
@@ -144,7 +183,7 @@ fn as_evidence(
 
   // Each of a cub's fathers may put the pair over the limit, by a line of his own. The least
   // related is tried first, since he's the likeliest not to.
-  doubt = try doubts.most_telling(bounds, one, other)
+  doubt = try doubts.most_telling(bounds, one, other, edit weights)
   narrower = branches(bounds, doubt).reversed()
   var kinship: Scaled = scale
   for at, branch in narrower {
@@ -154,7 +193,7 @@ fn as_evidence(
     }
 
     // allow(may-not-terminate): each call picks an open father, and there are at most 10.
-    found = try as_evidence(edit bounds, branch, one, other, limit, may_branch)
+    found = try as_evidence(edit bounds, edit weights, branch, one, other, limit, may_branch)
     kinship = min(kinship, found.kinship)
   }
 

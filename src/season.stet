@@ -15,14 +15,15 @@ import ./ranking { Ranking }
 import ./requests { is_grantable }
 import ./roster { Roster }
 import ./scores { Pair, Scores }
+import ./scratch { Scratch }
 import ./screening { Refusal }
 import ./worlds { is_always_within }
 
 // Proposes a whole season, with nothing decided beforehand.
 pub fn recommend(ancestry: Ancestry, policy: Policy) -> Advice {
   decisions = Decisions {}
-  var season = Season(ancestry, policy, decisions)
-  while season.book_best() is not none {
+  var season = Season(ancestry, policy, decisions), scratch = Scratch {}
+  while season.book_best(edit scratch) is not none {
     invariant season.is_for(ancestry, policy, decisions) and season.granted == 0
   }
 
@@ -107,7 +108,7 @@ pub fn Season.grant(edit self, request: Couple) -> Turn {
 
 // Books the best pair that's left. Returns none if the season is full, or the limit refuses them
 // all.
-pub fn Season.book_best(edit self) -> Turn? {
+pub fn Season.book_best(edit self, edit scratch: Scratch) -> Turn? {
   claim @granted == old @granted
   claim if result is some(turn) {
     @follows(old self, turn)
@@ -123,13 +124,13 @@ pub fn Season.book_best(edit self) -> Turn? {
   }
 
   scores = @gene_pool.scores(@ancestry)
-  pair = try @choose(scores)
+  pair = try @choose(scores, edit scratch)
   @book(pair, scores, is_requested: false)
   Turn { pair, scores }
 }
 
 // Returns the best open pair that's within the limit. Any better ones move to `refused`.
-fn Season.choose(edit self, scores: Scores) -> Pair? {
+fn Season.choose(edit self, scores: Scores, edit scratch: Scratch) -> Pair? {
   proved require scores.cover(@ancestry.pedigree)
 
   claim if result is some(best) { @can_book(best) } else { @open.is_empty() }
@@ -162,7 +163,7 @@ fn Season.choose(edit self, scores: Scores) -> Pair? {
     }
 
     pair = @open[index]
-    match screening.refusal(pedigree, pair.female, pair.male, @roster.policy.limit) {
+    match screening.refusal(pedigree, pair.female, pair.male, @roster.policy.limit, edit scratch) {
       some(reason) => reasons[pair] = reason
       none => chosen = pair
     }

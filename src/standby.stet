@@ -19,6 +19,7 @@ import ./promises {
 import ./ranking { Ranking }
 import ./roster { Roster }
 import ./scores { Pair, Scores }
+import ./scratch { Scratch }
 import ./season { Season, Turn }
 import ./verdicts { Verdicts, is_refusable, is_undecided_as }
 import ./worlds { is_always_within }
@@ -43,6 +44,7 @@ pub fn for_pairs(
   turns: [Turn],
   take pool: GenePool,
   verdicts: Verdicts,
+  edit scratch: Scratch,
 ) -> List<PlannedPair> {
   spec policy = season.roster.policy
   spec decisions = season.roster.decisions
@@ -74,7 +76,7 @@ pub fn for_pairs(
 
     others = roster.spare_pairs(turn.pair.female).filter(other => other != turn.pair)
     proof keeps_spare_scores(turn, at, ancestry, policy, decisions, pairs)
-    (best, undecided) = first_cleared(others, ancestry, turn.scores, verdicts)
+    (best, undecided) = first_cleared(others, ancestry, turn.scores, verdicts, edit scratch)
     planned.push(PlannedPair {
       pair: roster.pairs[at],
       is_requested: at < season.granted,
@@ -96,6 +98,7 @@ fn first_cleared(
   ancestry: Ancestry,
   scores: Scores,
   verdicts: Verdicts,
+  edit scratch: Scratch,
 ) -> (Pair?, List<Int>) {
   spec pedigree = ancestry.pedigree
 
@@ -132,7 +135,7 @@ fn first_cleared(
       }
     }
 
-    if verdicts.clears(pairs[index], edit undecided) { best = pairs[index] }
+    if verdicts.clears(pairs[index], edit undecided, edit scratch) { best = pairs[index] }
   }
 
   (best, undecided.sorted())

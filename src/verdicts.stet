@@ -10,6 +10,7 @@ import ./limit { Limit }
 import ./pedigree { Pedigree }
 import ./promises { is_fair_refusal, is_refused, is_undecided }
 import ./scores { Pair }
+import ./scratch { Scratch }
 import ./screening { Refusal }
 import ./worlds { is_always_within }
 
@@ -49,7 +50,7 @@ pub fn Verdicts.new(pedigree: Pedigree, limit: Limit, refused: [RefusedPair]) ->
   Verdicts { pedigree, limit, known }
 }
 
-pub fn Verdicts.clears(self, pair: Pair, edit undecided: List<Int>) -> Bool {
+pub fn Verdicts.clears(self, pair: Pair, edit undecided: List<Int>, edit scratch: Scratch) -> Bool {
   proved require max(pair.female, pair.male) < @pedigree.animals.size
 
   claim every id: Int {
@@ -59,13 +60,18 @@ pub fn Verdicts.clears(self, pair: Pair, edit undecided: List<Int>) -> Bool {
   claim if result { @have_cleared(pair) } else { is_refusable(pair, @pedigree, @limit) }
   claim if result { undecided == old undecided }
 
-  reason = @refusal(pair)
+  reason = @refusal(pair, edit scratch)
   if reason is some(:undecided) { undecided.push(@pedigree.animals[pair.male].id) }
   reason is none
 }
 
 // Whether the limit clears any of one female's pairs. It stops at the first.
-pub fn Verdicts.clears_any(self, pairs: [Pair], edit undecided: List<Int>) -> Bool {
+pub fn Verdicts.clears_any(
+  self,
+  pairs: [Pair],
+  edit undecided: List<Int>,
+  edit scratch: Scratch,
+) -> Bool {
   proved require pairs.all(pair => max(pair.female, pair.male) < @pedigree.animals.size)
 
   claim if result {
@@ -75,12 +81,12 @@ pub fn Verdicts.clears_any(self, pairs: [Pair], edit undecided: List<Int>) -> Bo
       and @adds_undecided(undecided, old undecided, pairs)
   }
 
-  order = likeliest_first(pairs, @pedigree)
+  order = likeliest_first(pairs, @pedigree, edit scratch)
   for at, pair in order {
     invariant order[..at].all(tried => is_refusable(tried, @pedigree, @limit))
     invariant @adds_undecided(undecided, old undecided, order[..at])
 
-    if @clears(pair, edit undecided) { return true }
+    if @clears(pair, edit undecided, edit scratch) { return true }
   }
 
   false
@@ -88,38 +94,45 @@ pub fn Verdicts.clears_any(self, pairs: [Pair], edit undecided: List<Int>) -> Bo
 
 // Puts first those of one female's pairs that are likeliest to be cleared. A plainly safe male
 // takes one trial, where a hard one may take them all.
-fn likeliest_first(pairs: [Pair], pedigree: Pedigree) -> List<Pair> {
+fn likeliest_first(pairs: [Pair], pedigree: Pedigree, edit scratch: Scratch) -> List<Pair> {
   claim every pair: Pair { result.has(pair) == pairs.has(pair) }
 
   if pairs.size <= 1 { return pairs }
 
-  highest = ceilings.between(pedigree.tree, pairs[0].female, pairs.map(pair => pair.male))
+  males = pairs.map(pair => pair.male)
+  highest = ceilings.between(pedigree.tree, pairs[0].female, males, edit scratch)
   List.filled_by(pairs.size, at => at).sorted_by(at => highest[at]).map(at => pairs[at])
 }
 
 // Returns the number of the male in each pair that the limit clears.
-pub fn Verdicts.cleared_males(self, pairs: [Pair], edit undecided: List<Int>) -> List<Int> {
+pub fn Verdicts.cleared_males(
+  self,
+  pairs: [Pair],
+  edit undecided: List<Int>,
+  edit scratch: Scratch,
+) -> List<Int> {
   proved require pairs.all(pair => max(pair.female, pair.male) < @pedigree.animals.size)
 
   claim @are_cleared_of(result, pairs) and @adds_undecided(undecided, old undecided, pairs)
 
   var cleared = List<Int>()
   for pair in pairs {
-    if @clears(pair, edit undecided) { cleared.push(@pedigree.animals[pair.male].id) }
+    if @clears(pair, edit undecided, edit scratch) { cleared.push(@pedigree.animals[pair.male].id) }
   }
 
   cleared
 }
 
-fn Verdicts.refusal(self, pair: Pair) -> Refusal? {
+fn Verdicts.refusal(self, pair: Pair, edit scratch: Scratch) -> Refusal? {
   if @known.get(pair) is some(reason) { return reason }
-  screening.refusal(@pedigree, pair.female, pair.male, @limit)
+  screening.refusal(@pedigree, pair.female, pair.male, @limit, edit scratch)
 }
 
 // Whether the first trial clears them, in which case `clears` does too.
-pub fn Verdicts.is_plainly_safe(self, pair: Pair) -> Bool {
+pub fn Verdicts.is_plainly_safe(self, pair: Pair, edit scratch: Scratch) -> Bool {
   claim if result { @have_cleared(pair) }
 
   if @known.has(pair) { return false }
-  screening.refusal(@pedigree, pair.female, pair.male, Limit { ..@limit, max_trials: 1 }) is none
+  one_trial = Limit { ..@limit, max_trials: 1 }
+  screening.refusal(@pedigree, pair.female, pair.male, one_trial, edit scratch) is none
 }

@@ -8,6 +8,7 @@ import /src/kinship { Ancestry }
 import /src/pedigree { Pedigree }
 import /src/plan { Plan }
 import /src/requests { DeclinedRequest }
+import /src/scratch { Scratch }
 import /src/season { Season }
 import ./herds { couple, ids_of }
 import ./plain_season { PlainSeason }
@@ -95,16 +96,18 @@ test "a standby has all that he'd have if he were requested at that turn" (seed:
 test "standbys change nothing else" (seed: u64) {
   Spring { herd, policy, decisions } = Spring(seed)
   ancestry = Ancestry(Pedigree(herd))
-  var bare = Season(ancestry, policy, decisions), declined = List<DeclinedRequest>()
+  var bare = Season(ancestry, policy, decisions)
+  var declined = List<DeclinedRequest>()
+  var scratch = Scratch {}
   for request in decisions.requests {
-    match requests.objection(request, bare.roster) {
+    match requests.objection(request, bare.roster, edit scratch) {
       some(reason) =>
         declined.push(DeclinedRequest { female: request.female, male: request.male, reason })
       none => _ = bare.grant(request)
     }
   }
 
-  while bare.book_best() is not none {}
+  while bare.book_best(edit scratch) is not none {}
 
   plan = Studbook(herd).plan(policy, decisions)
   expect plan.pairs.map(planned => planned.pair) == bare.roster.pairs
