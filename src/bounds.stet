@@ -32,15 +32,15 @@ pub spec fn agree(choices: [Size], picks: [Size?]) -> Bool {
 // Each animal's row has its kinship with every animal up to itself.
 pub type Row = List<Range>
 
-pub type Bounds { pub readonly tree: Tree, pub readonly picks: Picks, rows: List<Row> }
+pub type Bounds { pub readonly tree: read Tree, pub readonly picks: Picks, rows: List<Row> }
   claim @rows.size == @tree.parents.size and are_safe(@rows, @tree, @picks)
   claim are_tight(@rows, @tree, @picks)
 
 // Begins with every father open. It writes over the rows, and keeps their memory.
-pub fn Bounds.new(take tree: Tree, take rows: List<Row>) -> Bounds {
+pub fn Bounds.new(tree: Tree, take rows: List<Row>) -> Bounds {
   require rows.size == tree.parents.size
 
-  claim result.tree == old tree and result.picks.all(pick => pick is none)
+  claim result.tree == tree and result.picks.all(pick => pick is none)
 
   picks = List<Size?>.filled(tree.parents.size, none)
   fill_from(0, edit rows, tree, picks)
@@ -65,8 +65,11 @@ pub fn Bounds.assume(edit self, picks: Picks) {
 
 pub fn Bounds.between(self, one: Size, other: Size) -> Range { look_up(@rows, one, other) }
 
-// Returns the parents that are still possible for an animal.
-pub fn Bounds.parents(self, animal: Size) -> Parents {
+// The parents that are still possible for an animal. The fathers are borrowed, since each trial
+// asks for every animal's.
+pub data PossibleParents { mother: Size?, fathers: [Size] }
+
+pub fn Bounds.parents(self, animal: Size) -> PossibleParents {
   narrowed(@tree.parents[animal], @picks[animal])
 }
 
@@ -94,16 +97,21 @@ fn fill_from(first: Size, edit rows: List<Row>, tree: Tree, picks: Picks) {
   }
 }
 
-fn narrowed(parents: Parents, pick: Size?) -> Parents {
+fn narrowed(parents: Parents, pick: Size?) -> PossibleParents {
   claim result.mother == parents.mother and result.fathers == remaining(parents.fathers, pick)
 
-  index = pick else return parents
-  Parents { mother: parents.mother, fathers: [parents.fathers[index]] }
+  fathers = if pick is some(index) {
+    parents.fathers[index..index + 1]
+  } else {
+    parents.fathers[..]
+  }
+
+  PossibleParents { mother: parents.mother, fathers }
 }
 
 // An animal's kinship with an earlier one is the mean of its parents' kinships with it. With
 // itself, it's the mean of 1 and the kinship between its parents.
-fn next_row(take row: Row, rows: [Row], parents: Parents) -> Row {
+fn next_row(take row: Row, rows: [Row], parents: PossibleParents) -> Row {
   claim is_safe(result, rows, parents.mother, parents.fathers)
   claim is_tight(result, rows, parents.mother, parents.fathers)
 
