@@ -18,6 +18,7 @@ These are the rules that neither SPEC.md nor README.md gives.
 
 **Records**
 - A mother is either known or unrecorded, and never uncertain. An empty list of fathers means a wild father, and not "any male".
+- The listed fathers are equally likely in founder contributions, and in the kinship that's given for a relationship and each ancestor's part of it. Each is exactly the mean over every choice of fathers.
 - A loop is rejected even if it runs through only one of several possible fathers.
 - Only one problem is shown at a time, and only one of several loops. A repeated number or a parent with no record comes before a loop.
 - The policy is checked before the decisions. Those are rejected first for an animal with no record or of the wrong or unknown sex, then for a mating with no male or the same male twice, and then for a mated female who's gone or has two matings.

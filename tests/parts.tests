@@ -41,6 +41,17 @@ test "a father of both possible fathers has his whole part" {
   expect kinship_parts(studbook) == ["#4 3/16", "#3 3/128", "#2 3/128", "#6 1/64"]
 }
 
+test "either father is equally likely in her founders, and in a kinship's parts" {
+  studbook = Studbook([gone(male(1)), gone(male(2)), female(3, none, [1, 2]), female(4, none, [1])])
+  expect studbook.founders_of(3).map(found => "{found.founder} {found.share}").sorted()
+    == ["animal(1) 1/4", "animal(2) 1/4", "mother_of(3) 1/2"]
+
+  related = studbook.relationship(3, 4)
+  expect "{related.kinship}" == "1/16"
+  expect related.shared_ancestors.map(shared => "#{shared.id} {shared.part_of_kinship}")
+    == ["#1 1/16"]
+}
+
 test "a standby's parts are the mean over his fathers too" {
   plan = Studbook(herd_with([]) + [male(7)]).plan(usual, Decisions { requests: [couple(1, 7)] })
   expect plan.pairs[0].standby.map(other => score_parts(other))
