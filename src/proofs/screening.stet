@@ -53,6 +53,8 @@ proof fn evidence_carries_over(
     family.is_no_larger(pedigree.tree)
     prove is_fully_traced(family.tree, inner)
     inner_count = same_gene_count(family.tree, inner.choices, one, other, inner.tosses)
+
+    // The evidence holds in the family, whose counts are those of the whole pedigree.
     prove evidence.kinship * pow2(inner.tosses) <= inner_count * scale
     family.counts_match(pedigree.tree, world.choices, one, other, world.tosses)
   }

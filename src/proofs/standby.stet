@@ -238,6 +238,8 @@ proof fn is_right_by(
         and scores.is_no_worse(other, chosen) == turn.scores.is_no_worse(other, chosen)
     } by {
       turn.scores.are_alike(scores, chosen, other, shown.score)
+
+      // The claim compares the two both ways.
       turn.scores.are_alike(scores, other, chosen, shown.score)
     }
 
