@@ -6,7 +6,8 @@ import ./decisions { Couple, Decisions, Mating }
 import ./pedigree { Animal, Pedigree }
 import ./policy { Policy }
 import ./promises {
-  is_allowed, is_barred, is_eligible, is_left, is_spare, uses_of_female, uses_of_male,
+  is_allowed, is_barred, is_breeding_female, is_breeding_male, is_eligible, is_left, is_spare,
+  uses_of_female, uses_of_male,
 }
 import ./scores { Pair }
 
@@ -16,8 +17,8 @@ pub type Roster {
   pub readonly decisions: read Decisions,
   // In the order that they were booked.
   pub readonly pairs: List<Recommendation>,
-  // For each female who can breed, the males who can breed and can meet her.
-  near: List<List<Size>>,
+  // For each location with a female who can breed, the males who can breed and can meet her.
+  near: Map<Int, List<Size>>,
   bars: Set<Couple>,
   // For each animal, whether it has no room left as a female, and as a male.
   taken: List<Bool>,
@@ -50,16 +51,19 @@ pub fn Roster.new(pedigree: Pedigree, policy: Policy, decisions: Decisions) -> R
   }
 }
 
-fn near_males(animals: [Animal], policy: Policy) -> List<List<Size>> {
+fn near_males(animals: [Animal], policy: Policy) -> Map<Int, List<Size>> {
   claim are_near(result, animals, policy)
 
   males = List<Size>
     .filled_by(animals.size, at => at)
     .filter(at => animals[at].sex is :male and policy.can_breed(animals[at]))
-  animals.map(her => {
-    if her.sex is not :female or not policy.can_breed(her) { return [] }
-    males.filter(male => policy.connects(her.location, animals[male].location))
-  })
+  var near = Map<Int, List<Size>>()
+  for her in animals {
+    if her.sex is not :female or not policy.can_breed(her) or near.has(her.location) { continue }
+    near[her.location] = males.filter(male => policy.connects(her.location, animals[male].location))
+  }
+
+  near
 }
 
 fn has_no_room(male: Int, policy: Policy, matings: [Mating], booked: [Recommendation]) -> Bool {
@@ -93,13 +97,22 @@ pub fn Roster.is_season_full(self) -> Bool {
   @decisions.matings.size + @pairs.size >= @policy.max_pairs
 }
 
+fn Roster.males_near(self, female: Size) -> [Size] {
+  claim every male: Size {
+    result.has(male) == is_eligible(Pair { female, male }, @pedigree.animals, @policy)
+  }
+
+  her = @pedigree.animals[female]
+  if her.sex is :female and @policy.can_breed(her) { @near[her.location][..] } else { [] }
+}
+
 // Whether any male who can breed can meet her.
 pub fn Roster.has_male_near(self, female: Size) -> Bool {
   claim result == any male: Size {
     is_eligible(Pair { female, male }, @pedigree.animals, @policy)
   }
 
-  not @near[female].is_empty()
+  not @males_near(female).is_empty()
 }
 
 // Returns her with each male who can breed, can meet her and isn't barred with her, full or not.
@@ -109,7 +122,7 @@ pub fn Roster.allowed_pairs(self, female: Size) -> List<Pair> {
       == (pair.female == female and is_allowed(pair, @pedigree.animals, @policy, @decisions))
   }
 
-  @near[female].map(male => Pair { female, male }).filter(pair => not @is_barred(pair))
+  @males_near(female).map(male => Pair { female, male }).filter(pair => not @is_barred(pair))
 }
 
 // Returns those of her allowed pairs whose male has room.
@@ -136,7 +149,18 @@ pub fn Roster.open_pairs(self) -> List<Pair> {
           and is_left(pair, @pedigree.animals, @policy, @decisions, @pairs, []))
     }
 
-    if not @is_taken(female) { open.append(@spare_pairs(female)) }
+    if @is_taken(female) { continue }
+    males = @males_near(female)
+    for at, male in males {
+      invariant every pair: Pair {
+        open.has(pair)
+          == ((pair.female < female or (pair.female == female and males[..at].has(pair.male)))
+            and is_left(pair, @pedigree.animals, @policy, @decisions, @pairs, []))
+      }
+
+      pair = Pair { female, male }
+      if not (@is_full(male) or @is_barred(pair)) { open.push(pair) }
+    }
   }
 
   open
@@ -146,10 +170,14 @@ pub spec fn Roster.is_for(self, pedigree: Pedigree, policy: Policy, decisions: D
   identical(@pedigree, pedigree) and @policy == policy and @decisions == decisions
 }
 
-spec fn are_near(near: [List<Size>], animals: [Animal], policy: Policy) -> Bool {
-  near.size == animals.size and every female, males in near {
-    every male: Size {
-      males.has(male) == is_eligible(Pair { female, male }, animals, policy)
+spec fn are_near(near: Map<Int, List<Size>>, animals: [Animal], policy: Policy) -> Bool {
+  animals.all(her => near.has(her.location) or not is_breeding_female(policy, her))
+    and every location, males in near {
+      every male: Size {
+        males.has(male)
+          == (animals.get(male) is some(him)
+            and is_breeding_male(policy, him)
+            and policy.connects(location, him.location))
+      }
     }
-  }
 }
