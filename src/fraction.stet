@@ -40,9 +40,20 @@ pub fn Fraction.reduced(numerator: Nat, denominator: Nat) -> Fraction {
   claim result.numerator.value() * denominator.value()
     == numerator.value() * result.denominator.value()
 
+  // Most fractions are small, and an Int is far quicker to divide than a Nat.
+  if as_int(numerator) is some(above) and as_int(denominator) is some(below) {
+    divisor = above.gcd(below)
+    return Fraction {
+      numerator: Nat.from_u64(u64(above / divisor)),
+      denominator: Nat.from_u64(u64(below / divisor)),
+    }
+  }
+
   common = numerator.gcd(denominator)
   Fraction { numerator: cancel(numerator, common), denominator: cancel(denominator, common) }
 }
+
+fn as_int(number: Nat) -> Int? { Int.of(try number.to_u64()) }
 
 fn cancel(number: Nat, factor: Nat) -> Nat {
   claim result.value() * factor.value() == number.value()

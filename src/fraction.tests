@@ -22,3 +22,13 @@ test "a fraction stays exact beyond 64 bits" {
   expect tiny.to_text() == "1/1267650600228229401496703205376"
   expect Fraction(1).is_below(Fraction(1).plus(tiny))
 }
+
+test "a fraction has the same lowest terms, whether or not its parts fit an Int" (
+  a: u16,
+  b: Denominator,
+) {
+  shift = each(0, 47, 48, 49, 62, 63, 64)
+  (above, below) = (Nat.from_u64(a), Nat.from_u64(b))
+  expect Fraction.reduced(above.shl(shift), below.shl(shift))
+    == Fraction.reduced(above.shl(100), below.shl(100))
+}
