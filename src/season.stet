@@ -4,6 +4,7 @@ part proofs/season
 
 import ./advice { Advice, Recommendation, RefusedPair }
 import ./decisions { Couple, Decisions }
+import ./founders
 import ./gene_pool { GenePool }
 import ./kinship { Ancestry }
 import ./policy { Policy }
@@ -21,6 +22,13 @@ import ./worlds { is_always_within }
 
 // Proposes a whole season, with nothing decided beforehand.
 pub fn recommend(ancestry: Ancestry, policy: Policy) -> Advice {
+  // With nothing to score, setting up a season would take most of the call. These are the founders
+  // that its gene pool would give.
+  if policy.max_pairs == 0 {
+    founders_now = founders.of_group(ancestry.pedigree, ancestry.pedigree.population())
+    return Advice { pairs: [], refused: [], founders_after: founders_now }
+  }
+
   decisions = Decisions {}
   var season = Season(ancestry, policy, decisions), scratch = Scratch {}
   while season.book_best(edit scratch) is not none {
