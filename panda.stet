@@ -11,7 +11,8 @@ import ./src/policy { Policy }
 import ./src/problem { Problem }
 import ./src/promises {
   has_safe_pair, is_barred, is_best_first, is_breeding_female, is_fair_refusal, is_fit_pair,
-  is_left, is_nobody_overbooked, is_undecided, is_usable_limit, is_usable_policy, uses_of_female,
+  is_left, is_nobody_overbooked, is_undecided, is_usable_limit, is_usable_policy, keeps_a_safe_pair,
+  uses_of_female,
 }
 import ./src/records { are_copies, are_parents_older, are_sound, is_found_in, is_loop }
 import ./src/requests { are_answered }
@@ -135,7 +136,11 @@ export fn Studbook.recommend(self, policy: Policy) -> Advice fails Problem {
   }
 
   policy.check()
-  season.recommend(@ancestry, policy)
+  advice = season.recommend(@ancestry, policy)
+
+  // A plainly safe pair can't have been refused, so it's left unless something was booked.
+  proof keeps_a_safe_pair(@ancestry.pedigree, policy, advice.refused)
+  advice
 }
 
 // Proposes the rest of a season's pairs, around what the keepers have decided. It records nothing,

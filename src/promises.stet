@@ -65,6 +65,19 @@ pub spec fn has_safe_pair(pedigree: Pedigree, policy: Policy) -> Bool {
   }
 }
 
+pub proof fn keeps_a_safe_pair(pedigree: Pedigree, policy: Policy, refused: [RefusedPair]) {
+  require is_usable_policy(policy)
+  require every pair in refused {
+    is_fair_refusal(pedigree, policy.limit, pair.female, pair.male, pair.reason)
+  }
+
+  claim if has_safe_pair(pedigree, policy) {
+    any pair: Pair {
+      is_left(pair, pedigree.animals, policy, Decisions {}, [], refused)
+    }
+  }
+}
+
 pub spec fn are_eligible(policy: Policy, her: Animal, him: Animal) -> Bool {
   is_breeding_female(policy, her) and is_breeding_male(policy, him) and can_meet(policy, her, him)
 }

@@ -237,9 +237,10 @@ proof fn is_right_by(
       scores.is_no_worse(chosen, other) == turn.scores.is_no_worse(chosen, other)
         and scores.is_no_worse(other, chosen) == turn.scores.is_no_worse(other, chosen)
     } by {
+      // This compares the standby with the other male.
       turn.scores.are_alike(scores, chosen, other, shown.score)
 
-      // The claim compares the two both ways.
+      // This compares them the other way round.
       turn.scores.are_alike(scores, other, chosen, shown.score)
     }
 
