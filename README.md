@@ -177,7 +177,7 @@ Most of these tests compare the library with a plain model that lists every choi
 - Generated herds of 14 test that a refusal names no father that it could do without. It may name some if the pair and their ancestors have more than 2,000 combinations of fathers.
 - Other tests check that, with enough trials, a pair that's exactly at the limit is cleared, and one that's over it is said to be and isn't left undecided. They check that a female who's left out and has a plainly safe male with room isn't held up by her hard ones, that fractions are in lowest terms, and how fractions and problems are displayed.
 
-The programs in hosts/c/ test the built library, on up to 2,000 records. `stet prove` checks the proofs, and `stet test --scripts` runs all the tests.
+The programs in hosts/c/ test the built library, on up to 2,000 records. Two of them check that a call reuses its memory from one pair to the next, since taking it anew is slow. `stet prove` checks the proofs, and `stet test --scripts` runs all the tests.
 
 ## How long it takes
 [hosts/c/large.c](hosts/c/large.c) makes up a studbook and times one call. Build it as you built the example above, with `large` in place of `first_plan`. These rows were measured one after another on one machine, where a row's time can vary by half from run to run. Each has eight generations and the usual trials, and a quarter of the fathers are uncertain unless it says otherwise.
@@ -187,9 +187,9 @@ The programs in hosts/c/ test the built library, on up to 2,000 records. `stet p
 | `out/large 8 250 25 16` | 2,000 | 1/16 | `recommend` gives 250 pairs and refuses 6, with none undecided. | 3 s | 65 MB |
 | `out/large 8 250 25 64` | 2,000 | 1/64 | `recommend` gives 250 pairs and refuses 432, with 12 undecided. | 26 s | 70 MB |
 | `out/large 8 1000 25 16` | 8,000 | 1/16 | `recommend` gives 1,000 pairs and refuses 12, with none undecided. | 83 s | 410 MB |
-| `out/large 8 250 25 16 0 250` | 2,000 | 1/16 | `plan` gives 250 pairs with standbys. | 4 s | 165 MB |
+| `out/large 8 250 25 16 0 250` | 2,000 | 1/16 | `plan` gives 250 pairs with standbys. | 4 s | 160 MB |
 | `out/large 8 250 25 16 80 200` | 2,000 | 1/16 | `plan` gives 120 pairs around 80 matings, and leaves out 50 females. | 2 s | 85 MB |
-| `out/large 8 250 50 32 0 5` | 2,000 | 1/32 | `plan` gives 5 pairs and leaves out 245 females, with half of the fathers uncertain. | 3 s | 30 MB |
+| `out/large 8 250 50 32 0 5` | 2,000 | 1/32 | `plan` gives 5 pairs and leaves out 245 females, with half of the fathers uncertain. | 3 s | 35 MB |
 
 In the same runs, `panda_Studbook_new` took under 1 s for 2,000 records, and 2.5 s for 8,000. Some calls take far longer than these:
 
